@@ -1,0 +1,101 @@
+// A week in one pen. Nothing here knows that there are other pens.
+import random { Rng }
+import ./genes { Genes, wobble }
+import ./seating { Perch, pen_size }
+
+pub const days_in_week = 7
+
+// Each hen makes one gesture a day, and the hens take turns.
+pub const beats_in_week = days_in_week * pen_size
+
+pub type Beat = Int where 0 <= it < beats_in_week
+
+// A restless hen is below 0, and a calm one is above.
+pub type Mood = Int where -1000 <= it <= 1000
+
+pub type Gesture = ruffle | stretch
+
+// Every hen goes through these once a week, in any order. So a bully has her sleepy days and a
+// soother her cross ones, and watching alone won't tell which is which.
+const whims = [-150, -100, -50, 0, 50, 100, 150]
+
+const whole_egg = 1000
+
+// Each hen's nest, and the tally on the pen's gate.
+pub type Eggs { pub readonly nests: [Size; pen_size], pub readonly total: Size }
+  claim @total == @nests[0] + @nests[1] + @nests[2]
+
+pub fn Eggs.new() -> Eggs { Eggs { nests: [0; pen_size], total: 0 } }
+
+fn Eggs.lay(edit self, perch: Perch) {
+  @nests[perch] += 1
+  @total += 1
+}
+
+// How the pen stands just after one hen's gesture.
+pub data Scene { actor: Perch, gesture: Gesture, moods: [Mood; pen_size], eggs: Eggs }
+
+pub data PenWeek { scenes: List<Scene> } where scenes.size == beats_in_week
+
+pub fn PenWeek.ending(self) -> Scene { @scenes[beats_in_week - 1] }
+
+// What nobody can see of a hen during the week.
+type Inner { genes: Genes, whims: [Int; days_in_week], luck: Int, egg_so_far: Int }
+
+fn Inner.new(genes: Genes, edit rng: Rng) -> Inner {
+  var order = whims
+  rng.shuffle(edit order)
+  Inner { genes, whims: order, luck: wobble(edit rng, 90), egg_so_far: rng.between(300, 700) }
+}
+
+// She passes on a little of whatever mood she has caught.
+fn Inner.push_on(self, day: Int, mood: Mood) -> Int { @genes.sway + @whims[day] + mood / 10 }
+
+// Returns true if she lays today. Calm speeds an egg along, but never past one a day.
+fn Inner.grow_egg(edit self, mood: Mood) -> Bool {
+  @egg_so_far += (@genes.laying + @luck + mood).clamp(0, whole_egg)
+  if @egg_so_far < whole_egg { return false }
+  @egg_so_far -= whole_egg
+  true
+}
+
+// One hen's gesture moves the moods of the other two.
+fn spread(edit moods: [Mood; pen_size], actor: Perch, push: Int) -> Gesture {
+  claim moods[actor] == old moods[actor]
+
+  // A ruffle never calms anyone, and a stretch never upsets anyone.
+  claim every perch: Perch {
+    match result {
+      :ruffle => moods[perch] <= old moods[perch]
+      :stretch => moods[perch] >= old moods[perch]
+    }
+  }
+
+  for perch in 0..pen_size {
+    if perch != actor { moods[perch] = (moods[perch] + push).clamp(-1000, 1000) }
+  }
+
+  if push < 0 { :ruffle } else { :stretch }
+}
+
+// Everyone starts the week rested, so no hen carries a mood in from the pen that she has left.
+pub fn live_week(hens: [Genes; pen_size], seed: u64) -> PenWeek {
+  var rng = random.new(seed)
+  var inners = hens.map(genes => Inner(genes, edit rng))
+  var moods: [Mood; pen_size] = [0; pen_size]
+  var eggs = Eggs(), scenes = List<Scene>()
+  for day in 0..days_in_week {
+    var turns: [Perch; pen_size] = [0, 1, 2]
+    rng.shuffle(edit turns)
+    for actor in turns {
+      gesture = spread(edit moods, actor, inners[actor].push_on(day, moods[actor]))
+      if inners[actor].grow_egg(moods[actor]) { eggs.lay(actor) }
+      scenes.push(Scene { actor, gesture, moods, eggs })
+    }
+
+    // A night's sleep wears some of any mood away.
+    for edit mood in moods { mood = mood * 2 / 3 }
+  }
+
+  PenWeek { scenes }
+}
