@@ -1,0 +1,74 @@
+// A week in all four pens, and what a smallholder can write down about it.
+import random
+import ./genes { Genes }
+import ./pen { PenWeek, live_week }
+import ./seating { HenId, PenId, Perch, Seating, all_hens, flock_size, pen_count }
+
+pub data Week { seating: Seating, pens: [PenWeek; pen_count] }
+
+// One week in the notebook. It has no genes and no moods, so no estimate can peek at them.
+pub data Entry { seating: Seating, eggs: List<Size> } where eggs.size == flock_size
+
+pub fn run_week(genes: [Genes], seating: Seating, seed: u64) -> Week {
+  require genes.size == flock_size
+
+  Week {
+    seating,
+    pens: [
+      run_pen(genes, seating, seed, 0),
+      run_pen(genes, seating, seed, 1),
+      run_pen(genes, seating, seed, 2),
+      run_pen(genes, seating, seed, 3),
+    ],
+  }
+}
+
+// Each pen has its own run of luck, so that not even the dice join one pen to another.
+fn run_pen(genes: [Genes], seating: Seating, seed: u64, pen: PenId) -> PenWeek {
+  hens = [
+    genes[seating.hen_at(pen, 0)],
+    genes[seating.hen_at(pen, 1)],
+    genes[seating.hen_at(pen, 2)],
+  ]
+  var luck = random.stream(seed, pen)
+  live_week(hens, luck.next())
+}
+
+pub fn Week.eggs_of(self, hen: HenId) -> Size {
+  @pens[@seating.pen_of(hen)].ending().eggs.nests[@seating.perch_of(hen)]
+}
+
+pub fn Week.total(self) -> Int { @pens.sum(pen => pen.ending().eggs.total) }
+
+pub fn Week.entry(self) -> Entry {
+  claim result.seating == @seating
+  claim every hen: HenId { result.eggs[hen] == @eggs_of(hen) }
+
+  Entry { seating: @seating, eggs: all_hens().map(hen => @eggs_of(hen)) }
+}
+
+// Whoever is in the other pens, every gesture, mood and egg in this one stays the same.
+pub proof fn moods_stay_in_their_pen(
+  genes: [Genes],
+  seating: Seating,
+  other_genes: [Genes],
+  other_seating: Seating,
+  seed: u64,
+  pen: PenId,
+) {
+  require genes.size == flock_size and other_genes.size == flock_size
+  require every perch: Perch {
+    genes[seating.hen_at(pen, perch)] == other_genes[other_seating.hen_at(pen, perch)]
+  }
+
+  claim run_week(genes, seating, seed).pens[pen]
+    == run_week(other_genes, other_seating, seed).pens[pen]
+}
+
+// The tally on a gate is the sum of what the notebook has for the hens who lived behind it.
+pub proof fn pen_total_is_its_hens_eggs(week: Week, pen: PenId) {
+  claim week.pens[pen].ending().eggs.total
+    == week.entry().eggs[week.seating.hen_at(pen, 0)]
+      + week.entry().eggs[week.seating.hen_at(pen, 1)]
+      + week.entry().eggs[week.seating.hen_at(pen, 2)]
+}
