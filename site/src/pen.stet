@@ -10,8 +10,10 @@ pub const beats_in_week = days_in_week * pen_size
 
 pub type Beat = Int where 0 <= it < beats_in_week
 
+const deepest_mood = 3000
+
 // A restless hen is below 0, and a calm one is above.
-pub type Mood = Int where -1000 <= it <= 1000
+pub type Mood = Int where -deepest_mood <= it <= deepest_mood
 
 pub type Gesture = ruffle | stretch
 
@@ -72,7 +74,9 @@ fn spread(edit moods: [Mood; pen_size], actor: Perch, push: Int) -> Gesture {
   }
 
   for perch in 0..pen_size {
-    if perch != actor { moods[perch] = (moods[perch] + push).clamp(-1000, 1000) }
+    if perch != actor {
+      moods[perch] = (moods[perch] + push).clamp(-deepest_mood, deepest_mood)
+    }
   }
 
   if push < 0 { :ruffle } else { :stretch }

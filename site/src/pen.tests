@@ -34,9 +34,9 @@ test "no hen lays more than an egg a day" (hens: [Genes; 3], seed: u64) {
 }
 
 test "a gesture moves both companions by its strength" {
-  var moods: [Mood; 3] = [10, 20, -990]
+  var moods: [Mood; 3] = [10, 20, -2990]
   expect spread(edit moods, 1, -30) == :ruffle
-  expect moods == [-20, 20, -1000]
+  expect moods == [-20, 20, -3000]
   expect spread(edit moods, 0, 50) == :stretch
-  expect moods == [-20, 70, -950]
+  expect moods == [-20, 70, -2950]
 }

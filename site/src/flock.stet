@@ -1,0 +1,63 @@
+// One generation of hens, and how the next is bred from it.
+import random { Rng }
+import ./genes { Genes, founders, inherit }
+import ./seating { HenId, Seating, all_hens, flock_size }
+import ./week { Entry, Week, run_week }
+
+pub const family_count = 4
+pub const family_size = flock_size / family_count
+
+// The hens who found the next generation's families.
+pub type Mothers = List<HenId> where it.size == family_count and are_different(it)
+
+fn are_different(hens: [HenId]) -> Bool { hens.all(hen => hens.count(other => other == hen) == 1) }
+
+// The `mothers` are hens of the generation before, one for each family.
+pub data Flock { genes: List<Genes>, mothers: Mothers? = none, weeks: List<Week> = [] }
+  where genes.size == flock_size
+
+pub fn family_of(hen: HenId) -> Int { hen / family_size }
+
+pub fn Flock.founding(edit rng: Rng) -> Flock {
+  var genes: List<Genes> = founders
+  rng.shuffle(edit genes)
+  Flock { genes }
+}
+
+pub fn Flock.live_week(edit self, seating: Seating, seed: u64) {
+  @weeks.push(run_week(@genes, seating, seed))
+}
+
+pub fn Flock.entries(self) -> List<Entry> { @weeks.map(week => week.entry()) }
+
+pub fn Flock.egg_counts(self) -> List<Int> {
+  claim result.size == flock_size
+  claim every hen: HenId { result[hen] == @weeks.sum(week => week.eggs_of(hen)) }
+
+  all_hens().map(hen => @weeks.sum(week => week.eggs_of(hen)))
+}
+
+// Each mother is paired with a cockerel from the next one's family, who has that hen's genes.
+pub fn Flock.offspring(self, mothers: Mothers, edit rng: Rng) -> Flock {
+  genes = all_hens().map(chick => {
+    family = family_of(chick)
+    inherit(@genes[mothers[family]], @genes[mothers[(family + 1) % family_count]], edit rng)
+  })
+
+  Flock { genes, mothers }
+}
+
+// This is the neighbor's whole method. A tie goes to the hen who's first in his book.
+pub fn top_layers(egg_counts: [Int]) -> Mothers {
+  require egg_counts.size == flock_size
+  claim are_top_layers(result, egg_counts)
+
+  ranked = all_hens().sorted_by(hen => -egg_counts[hen])
+  ranked[..family_count]
+}
+
+pub spec fn are_top_layers(chosen: [HenId], egg_counts: [Int]) -> Bool {
+  every kept in chosen {
+    every other: HenId { chosen.has(other) or egg_counts[other] <= egg_counts[kept] }
+  }
+}

@@ -1,0 +1,71 @@
+// The whole contest: four seasons of watching and breeding, and then a week at the county fair.
+import json { Json }
+import random { Rng }
+import ./flock { Flock, Mothers, are_top_layers, top_layers }
+import ./seating { Seating }
+
+pub const season_count = 4
+pub const weeks_in_season = 4
+
+// One generation on each side of the hedge.
+pub data Season { mine: Flock, neighbor: Flock }
+
+pub type Phase = grouping | choosing | fair | over
+
+pub type Turn = week(Seating) | breed(Mothers)
+pub Turn is Json
+
+pub type Game { pub readonly past: List<Season>, pub readonly now: Season, rng: Rng }
+
+pub fn Game.new(seed: u32) -> Game {
+  claim result.now.mine == result.now.neighbor
+
+  var rng = random.new(seed)
+  flock = Flock.founding(edit rng)
+  Game { past: [], now: Season { mine: flock, neighbor: flock }, rng }
+}
+
+pub fn replay(seed: u32, turns: [Turn]) -> Game {
+  var game = Game(seed)
+  for turn in turns {
+    match turn {
+      :week(seating) => game.live_week(seating)
+      :breed(mothers) => game.breed(mothers)
+    }
+  }
+
+  game
+}
+
+pub fn Game.phase(self) -> Phase {
+  weeks = @now.mine.weeks.size
+  if @past.size >= season_count {
+    return if weeks == 0 { :fair } else { :over }
+  }
+
+  if weeks < weeks_in_season { :grouping } else { :choosing }
+}
+
+pub fn Game.seasons(self) -> List<Season> { @past + [@now] }
+
+// The neighbor pens his hens any old how. Out of turn, this does nothing.
+pub fn Game.live_week(edit self, seating: Seating) {
+  if @phase() is :choosing | :over { return }
+  @now.mine.live_week(seating, @rng.next())
+  @now.neighbor.live_week(Seating.shuffled(edit @rng), @rng.next())
+}
+
+// Out of turn, this does nothing.
+pub fn Game.breed(edit self, mothers: Mothers) {
+  claim if old @phase() == :choosing { @now.mine.mothers == some(mothers) }
+
+  // Whatever the player does, the neighbor never passes over a hen for one who laid less.
+  claim if old @phase() == :choosing {
+    @now.neighbor.mothers is some(kept) and are_top_layers(kept, old @now.neighbor.egg_counts())
+  }
+
+  if @phase() != :choosing { return }
+  mine = @now.mine.offspring(mothers, edit @rng)
+  neighbor = @now.neighbor.offspring(top_layers(@now.neighbor.egg_counts()), edit @rng)
+  @past.push(replace(edit @now, Season { mine, neighbor }))
+}

@@ -1,0 +1,55 @@
+import ./helpers { rotation, seated }
+import ./influence { read_flock }
+
+type Method = by_worth | by_eggs
+
+fn play(seed: u32, method: Method) -> Game {
+  var game = Game(seed)
+  for _ in 0..season_count {
+    for order in rotation { game.live_week(seated(order)) }
+    scores = match method {
+      :by_eggs => game.now.mine.egg_counts()
+      :by_worth => read_flock(game.now.mine.entries()).map(reading => {
+        :measured(measure) = reading else panic("a rotation parts everyone")
+        measure.worth()
+      })
+    }
+
+    game.breed(top_layers(scores))
+  }
+
+  game.live_week(Seating.by_family())
+  game
+}
+
+fn fair_totals(game: Game) -> (Int, Int) {
+  (game.now.mine.weeks[0].total(), game.now.neighbor.weeks[0].total())
+}
+
+// The founders lay about 46 eggs a week.
+test "breeding for worth to the pen improves the flock, and beats the neighbor" {
+  (mine, neighbors) = fair_totals(play(u32(each(0..12)), :by_worth))
+  expect mine >= 56 and mine >= neighbors + 10
+}
+
+test "on average, breeding for a hen's own eggs makes the flock worse" {
+  totals = List.filled_by(12, seed => fair_totals(play(u32(seed), :by_eggs)).0)
+  expect totals.sum() / 12 < 42
+}
+
+test "nothing that the player does reaches the neighbor's flock" {
+  seed = u32(each(0..3))
+  one = play(seed, :by_worth).seasons().map(it => it.neighbor)
+  expect one == play(seed, :by_eggs).seasons().map(it => it.neighbor)
+}
+
+test "a turn that comes at the wrong time is ignored" {
+  (week, breed) = (Turn.week(Seating.by_family()), Turn.breed([0, 1, 2, 3]))
+  expect replay(1, [week, breed]).seasons() == replay(1, [week]).seasons()
+  expect replay(1, [week, week, week, week, week]).now.mine.weeks.size == 4
+  expect replay(1, [week, week, week, week, breed, breed]).past.size == 1
+
+  var game = play(1, :by_eggs)
+  game.live_week(Seating.by_family())
+  expect game.phase() == :over and game.now.mine.weeks.size == 1
+}
