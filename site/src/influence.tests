@@ -1,4 +1,3 @@
-import random
 import ./helpers { rotation, seated, tidy_entry }
 import ./seating { Seating }
 

@@ -37,6 +37,8 @@ fn Eggs.lay(edit self, perch: Perch) {
 // How the pen stands just after one hen's gesture.
 pub data Scene { actor: Perch, gesture: Gesture, moods: [Mood; pen_size], eggs: Eggs }
 
+pub fn Scene.average_mood(self) -> Int { @moods.sum() / pen_size }
+
 pub data PenWeek { scenes: List<Scene> } where scenes.size == beats_in_week
 
 pub fn PenWeek.ending(self) -> Scene { @scenes[beats_in_week - 1] }

@@ -1,0 +1,16 @@
+// What everyone is called. Sisters' names have a theme, so that a family is easy to remember.
+import ./seating { HenId, PenId }
+
+const generations: List<Text> = [
+  "Basil Sage Thyme Clove Ginger Mace Opal Pearl Ruby Fig Plum Quince",
+  "Daisy Iris Poppy Cocoa Mocha Toffee Misty Rain Snow Barley Oat Rye",
+  "Hazel Rowan Willow Amber Coral Rust Luna Nova Vega Brie Edam Feta",
+  "Fern Ivy Moss Polka Rumba Tango Bay Brook Delta Bun Scone Waffle",
+  "Acorn Pecan Pip Ember Flame Spark Harp Piano Viola Hope Joy Merry",
+]
+
+const pens: List<Text> = ["Orchard", "Pond", "Bramble", "Meadow"]
+
+pub fn hen_name(generation: Int, hen: HenId) -> Text { generations[generation].words().list()[hen] }
+
+pub fn pen_name(pen: PenId) -> Text { pens[pen] }

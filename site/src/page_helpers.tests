@@ -1,0 +1,26 @@
+import json
+import test_tabs { BrowserTab, css, open_blank_tab }
+import ./game { Turn }
+import ./helpers { rotation, seated }
+import ./play { Save }
+import ./seating { Seating }
+
+pub const test_seed: u32 = 3
+
+// The first weeks of a season in which no two hens meet twice.
+pub fn rotated_weeks(count: Int) -> List<Turn> {
+  rotation[..count].map(order => Turn.week(seated(order)))
+}
+
+// Opens the page on a saved game that has had these turns.
+pub fn open_after(turns: List<Turn>) -> BrowserTab {
+  seating = if turns.last() is some(:week(last)) { last } else { Seating.by_family() }
+  tab = open_blank_tab()
+  tab.store(:local, "quail", json.encode(Save { seed: test_seed, turns, seating }))
+  tab.visit("/")
+  tab
+}
+
+pub fn names_in(tab: BrowserTab, pen: Int) -> List<Text> {
+  tab.texts(css(".hen.pen-{pen} .name-tag"))
+}

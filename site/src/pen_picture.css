@@ -1,0 +1,28 @@
+.pen { position: relative; container-type: inline-size; --straw: #f1dda4; }
+.air-frantic { --straw: #eea583; }
+.air-restless { --straw: #f4c596; }
+.air-calm { --straw: #d7e3b0; }
+.air-blissful { --straw: #b4dcc2; }
+
+svg { display: block; width: 100%; stroke-linecap: round; stroke-linejoin: round; }
+.straw { fill: var(--straw); transition: fill 0.9s; }
+.frame { fill: none; stroke: #8c6540; stroke-width: 4; }
+.hedge { fill: #93b27a; }
+.rail { stroke: #c7ad83; stroke-width: 6; stroke-linecap: butt; }
+.picket { fill: #efe3c6; stroke: #c7ad83; }
+.tuft { fill: #7ba162; }
+.stalk { stroke: #a9812f; stroke-width: 1.5; opacity: 0.35; }
+.hollow { fill: #87622f; }
+.rim { fill: #c99a4b; stroke: #87622f; stroke-width: 1.2; }
+.weave { fill: none; stroke: #87622f; }
+.egg { animation: lay 0.45s cubic-bezier(0.3, 1.7, 0.6, 1); }
+.eggshell { fill: #fffaec; stroke: #6b5233; }
+.speckles { stroke: #6b5233; stroke-width: 2.2; }
+
+.signs { position: absolute; inset: 3.6cqw 4cqw auto; display: flex; justify-content: space-between; align-items: start; }
+.signs > * { margin: 0; padding: 0 2.6cqw; border-radius: 1.8cqw; line-height: 6.8cqw; white-space: nowrap; box-shadow: 0 1px 2px #0004; }
+h3 { background: #6c4a2b; color: #fff6df; font-size: 4.4cqw; }
+h3 small { color: inherit; font-size: 3.9cqw; font-style: italic; font-weight: 400; line-height: 1; }
+.signs p { background: var(--paper); font-size: 3.6cqw; font-variant-numeric: tabular-nums; }
+
+@keyframes lay { from { transform: translateY(-18px) scale(0.2); } }
