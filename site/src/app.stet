@@ -1,11 +1,11 @@
-import ./play
+import ./prompt { Prompt }
 import ./yard { Yard }
 
 view Page() {
   <div class="page light">
     <main>
       <h1>"Breeding Good Neighbors"</h1>
-      <button class="primary" on.click={play.watch_week()}>"Watch the week"</button>
+      <Prompt/>
       <Yard/>
     </main>
   </div>

@@ -25,4 +25,15 @@ h3 { background: #6c4a2b; color: #fff6df; font-size: 4.4cqw; }
 h3 small { color: inherit; font-size: 3.9cqw; font-style: italic; font-weight: 400; line-height: 1; }
 .signs p { background: var(--paper); font-size: 3.6cqw; font-variant-numeric: tabular-nums; }
 
+.ripple { position: absolute; inset: 0; z-index: 1; pointer-events: none; clip-path: inset(3% 2% round 4cqw); }
+.of-ruffle { color: var(--restless); }
+.of-stretch { color: var(--calm); }
+.ring { fill: currentColor; fill-opacity: 0.1; stroke: currentColor; stroke-width: 4; opacity: 0; animation: widen 0.45s ease-out; }
+.of-ruffle .ring { stroke-dasharray: 3 13; stroke-width: 14; stroke-linecap: butt; }
+.mote { fill: currentColor; stroke: white; stroke-width: 1.5; translate: var(--reach) -36px; animation: cross 0.4s linear; }
+.mote path { animation: arc 0.2s ease-out 2 alternate; }
+
+@keyframes widen { from { scale: 0.25; opacity: 0.7; } }
+@keyframes cross { from { translate: 0 -36px; } }
+@keyframes arc { to { translate: 0 -30px; } }
 @keyframes lay { from { transform: translateY(-18px) scale(0.2); } }

@@ -1,13 +1,13 @@
 // One pen, without its hens: the fence, the straw, the nests and the sign.
 import ./names { pen_name }
-import ./pen { Scene }
+import ./pen { Beat, Scene }
 import ./quail { demeanor_of }
 import ./seating { PenId, pen_size }
 
 fn perch_x(perch: Int) -> Int { 68 + 112 * perch }
 
 // With no scene, these hens haven't yet spent a week here together.
-pub view PenPicture(pen: PenId, scene: Scene?) {
+pub view PenPicture(pen: PenId, scene: Scene?, beat: Beat?) {
   air = demeanor_of(scene?.average_mood() else 0)
 
   <div class="pen air-{air.name}" data-pen={pen}>
@@ -20,6 +20,7 @@ pub view PenPicture(pen: PenId, scene: Scene?) {
         <Nest x={perch_x(perch)} eggs={scene.map(it => it.eggs.nests[perch])}/>
       }
     </svg>
+    if scene is some(now) and beat is some(current) { <Ripple key={current} scene={now}/> }
     <div class="signs">
       <h3>
         {pen_name(pen)} if scene is not none { <small>" {air.name}"</small> }
@@ -32,6 +33,25 @@ pub view PenPicture(pen: PenId, scene: Scene?) {
       }
     </div>
   </div>
+}
+
+// A mood crosses from the hen who gestured to each of the others. This has an svg of its own, which
+// cuts it off at the walls of the pen.
+view Ripple(scene: Scene) {
+  <svg class="ripple of-{scene.gesture.name}" viewBox="0 0 360 236" aria-hidden="true">
+    <g transform="translate({perch_x(scene.actor)} 118)">
+      <circle class="ring" r="120"/>
+      for perch in 0..pen_size {
+        if perch == scene.actor { continue }
+        <g class="mote" style.--reach="{perch_x(perch) - perch_x(scene.actor)}px">
+          match scene.gesture {
+            :ruffle => <path d="M3-13-8 2H-1L-3 13 8-3H1Z"/>
+            :stretch => <path d="M0 10C-18-2-7-16 0-6 7-16 18-2 0 10Z"/>
+          }
+        </g>
+      }
+    </g>
+  </svg>
 }
 
 view Fence() {

@@ -3,7 +3,10 @@ import json { Json }
 import storage
 import ./game { Turn, replay }
 import ./names { hen_name }
+import ./pen { Beat, beats_in_week }
 import ./seating { HenId, Seating }
+
+const beat_time = 450ms
 
 // `seating` is how the pens are arranged for the coming week.
 pub data Save { seed: u32, turns: List<Turn> = [], seating: Seating }
@@ -14,16 +17,50 @@ fn new_save() -> Save {
 }
 
 var first_save = new_save()
-live save = storage.slot("quail", @first_save)
+live save = storage.slot("quail", @first_save, on.outside_change: skip_to_weekend())
 
+// How far the week that's being watched has got.
+pub var beat: Beat? = none
+pub live is_watching = @beat is not none
+
+live seed = @save.value.seed
+live turns = @save.value.turns
 pub live seating = @save.value.seating
-pub live game = replay(@save.value.seed, @save.value.turns)
+
+// A week is settled and saved as soon as it starts. The pens act it out from `latest`, while the
+// rest of the page goes by `game`, which doesn't have that week until it has been watched.
+pub live latest = replay(@seed, @turns)
+
+pub live game = if @is_watching {
+  replay(@seed, @turns[..max(@turns.size - 1, 0)])
+} else {
+  @latest
+}
+
 pub live phase = @game.phase()
 pub live generation = @game.past.size
+pub live is_between_weeks = not @is_watching and @phase is :grouping | :fair
 
 pub fn name_of(hen: HenId) -> Text { hen_name(@generation, hen) }
 
 pub fn watch_week() {
-  if @phase is :choosing | :over { return }
+  if not @is_between_weeks { return }
   @save.change(it => it.turns.push(:week(it.seating)))
+  act_out_week()
+}
+
+action act_out_week() {
+  restart if running
+
+  for next in 0..beats_in_week {
+    @beat = next
+    await sleep(beat_time)
+  }
+
+  @beat = none
+}
+
+pub fn skip_to_weekend() {
+  act_out_week.stop()
+  @beat = none
 }

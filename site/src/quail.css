@@ -30,5 +30,14 @@
 .is-blissful .topknot { rotate: 22deg; }
 .is-calm .cheek, .is-blissful .cheek { opacity: 0.7; }
 
+.wing { transform-origin: 4px -3px; }
+.ruffling .figure { animation: ruffle 0.45s infinite; }
+.ruffling .hackles { scale: 1.25; transition-duration: 0.1s; }
+.stretching .figure { animation: lean 0.45s ease-in-out infinite; }
+.stretching .wing { animation: reach 0.45s ease-in-out infinite; }
+
+@keyframes ruffle { 15%, 45%, 75% { transform: rotate(-7deg) scale(1.08); } 30%, 60% { transform: rotate(7deg) scale(1.08); } }
+@keyframes lean { 55% { transform: rotate(9deg) scale(1.07, 0.97); } }
+@keyframes reach { 55% { transform: rotate(42deg) scale(1.3, 1); } }
 @keyframes breathe { 50% { transform: scale(1.015, 1.035); } }
 @keyframes fidget { 10% { transform: rotate(-3deg); } 20% { transform: rotate(3deg); } 30% { transform: none; } }

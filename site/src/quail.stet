@@ -1,4 +1,5 @@
 // A quail, drawn about the origin. She's some 100 units wide, and stands on y = 44.
+import ./pen { Gesture }
 
 pub type Demeanor = frantic | restless | settled | calm | blissful
 
@@ -9,8 +10,12 @@ pub fn demeanor_of(mood: Int) -> Demeanor {
   if mood < 600 { :calm } else { :blissful }
 }
 
-pub view Quail(family: Int, demeanor: Demeanor = :settled) {
-  <g class="quail plumage-{family} is-{demeanor.name}">
+pub view Quail(family: Int, demeanor: Demeanor = :settled, gesture: Gesture? = none) {
+  <g
+    class="quail plumage-{family} is-{demeanor.name}"
+    class.ruffling={gesture is some(:ruffle)}
+    class.stretching={gesture is some(:stretch)}
+  >
     <ellipse class="shadow" cx="-2" cy="44" rx="32" ry="5"/>
     <path class="legs" d="M-9 30v13m-5 1 5-1 7 1M7 30v13m-5 1 5-1 7 1"/>
     <g class="figure">

@@ -1,7 +1,7 @@
 // A week in all four pens, and what a smallholder can write down about it.
 import random
 import ./genes { Genes }
-import ./pen { PenWeek, live_week }
+import ./pen { Beat, PenWeek, Scene, beats_in_week, live_week }
 import ./seating { HenId, PenId, Perch, Seating, all_hens, flock_size, pen_count }
 
 pub data Week { seating: Seating, pens: [PenWeek; pen_count] }
@@ -36,6 +36,11 @@ fn run_pen(genes: [Genes], seating: Seating, seed: u64, pen: PenId) -> PenWeek {
 
 pub fn Week.eggs_of(self, hen: HenId) -> Size {
   @pens[@seating.pen_of(hen)].ending().eggs.nests[@seating.perch_of(hen)]
+}
+
+// With no beat, this is how the week ended.
+pub fn Week.scene(self, pen: PenId, beat: Beat?) -> Scene {
+  @pens[pen].scenes[beat else (beats_in_week - 1)]
 }
 
 pub fn Week.total(self) -> Int { @pens.sum(pen => pen.ending().eggs.total) }

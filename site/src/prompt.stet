@@ -1,0 +1,48 @@
+// The bar above the pens, which says what to do next and has the buttons for it.
+import icons { Icon }
+import ./game { weeks_in_season }
+import ./pen { Beat }
+import ./play
+import ./seating { pen_size }
+
+const days = ["Mon", "Tue", "Wed", "Thu", "Fri", "Sat", "Sun"]
+
+live week_number = play.game.now.mine.weeks.size + 1
+
+pub view Prompt() {
+  <section class="prompt sheet" aria-label="What to do">
+    <div class="words">
+      <h2>"Week {@week_number} of {weeks_in_season}"</h2>
+      if play.beat is some(beat) { <Days beat={beat}/> }
+    </div>
+    <div class="buttons"><WeekButtons/></div>
+  </section>
+}
+
+// The main button stays where it is during the week, so it keeps the focus, and the second half of
+// a double click lands on nothing.
+view WeekButtons() {
+  if play.is_watching {
+    <button on.click={play.skip_to_weekend()}><Icon name={icons.fast_forward}/>"Skip"</button>
+  }
+  <button class="primary" aria-disabled={play.is_watching} on.click={play.watch_week()}>
+    <Icon name={icons.play}/>
+    "Watch the week"
+  </button>
+}
+
+view Days(beat: Beat) {
+  <div class="passing">
+    <ol class="days">
+      for day, name in days key day {
+        <li class.today={day == beat / pen_size}>{name}</li>
+      }
+    </ol>
+    <p>
+      <b class="ruffle">"A ruffle"</b>
+      " unsettles a hen’s companions. "
+      <b class="stretch">"A sleepy stretch"</b>
+      " calms them."
+    </p>
+  </div>
+}

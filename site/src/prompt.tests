@@ -1,0 +1,53 @@
+import test_tabs { css, open_tab, wait }
+import ./game { replay }
+import ./page_helpers { open_after, rotated_weeks, test_seed }
+
+with test_tabs
+
+test "a week plays out a day at a time, with one gesture in each pen" {
+  tab = open_after([])
+  tab.click("Watch the week")
+  wait(3s)
+  expect tab.texts(css(".today")) == ["Wed"]
+  week = replay(test_seed, rotated_weeks(1)).now.mine.weeks[0]
+  for pen in 0..4 {
+    scene = week.pens[pen].scenes[6]
+    doing = if scene.gesture == :ruffle { "ruffling" } else { "stretching" }
+    expect tab.count(css(".pen-{pen} .ruffling, .pen-{pen} .stretching")) == 1
+    expect tab.count(css(".pen-{pen}.perch-{scene.actor} .{doing}")) == 1
+    expect tab.count(css("[data-pen='{pen}'] .of-{scene.gesture.name} .mote")) == 2
+  }
+
+  wait(7s)
+  expect tab.is_visible("Week 2 of 4") and tab.count(css(".mote")) == 0
+}
+
+test "skipping, reloading and waiting all end the week with the same eggs" {
+  tab = open_after([])
+  tab.click("Watch the week")
+  match each("skip", "reload", "wait") {
+    "skip" => tab.click("Skip")
+    "reload" => tab.reload()
+    else => wait(10s)
+  }
+
+  expect tab.is_visible("Week 2 of 4")
+  expect tab.count(css(".yard .egg"))
+    == replay(test_seed, rotated_weeks(1)).now.mine.weeks[0].total()
+}
+
+test "a double click starts only one week" {
+  tab = open_tab("/")
+  tab.double_click("Watch the week")
+  wait(30s)
+  expect tab.is_visible("Week 2 of 4")
+}
+
+test "two tabs share one game, even if both start a week" {
+  (first, second) = (open_tab("/"), open_tab("/"))
+  first.click("Watch the week")
+  second.click("Watch the week")
+  wait(10s)
+  expect first.is_visible("Week 3 of 4") and second.is_visible("Week 3 of 4")
+  expect first.texts(css(".tally")) == second.texts(css(".tally"))
+}
