@@ -1,8 +1,9 @@
 import ./prompt { Prompt }
 import ./yard { Yard }
+import ./play
 
 view Page() {
-  <div class="page light">
+  <div class="page light" on.keydown.escape={play.put_down()}>
     <main>
       <h1>"Breeding Good Neighbors"</h1>
       <Prompt/>

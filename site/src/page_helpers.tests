@@ -24,3 +24,10 @@ pub fn open_after(turns: List<Turn>) -> BrowserTab {
 pub fn names_in(tab: BrowserTab, pen: Int) -> List<Text> {
   tab.texts(css(".hen.pen-{pen} .name-tag"))
 }
+
+pub fn hen_button(id: Int) -> Text { css("#hen-{id}") }
+
+pub fn pass_week(tab: BrowserTab) {
+  tab.click("Watch the week")
+  tab.click("Skip")
+}

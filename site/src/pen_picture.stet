@@ -6,8 +6,8 @@ import ./seating { PenId, pen_size }
 
 fn perch_x(perch: Int) -> Int { 68 + 112 * perch }
 
-// With no scene, these hens haven't yet spent a week here together.
-pub view PenPicture(pen: PenId, scene: Scene?, beat: Beat?) {
+// With no scene, these hens haven't yet spent a week here together, and the sign has the remark.
+pub view PenPicture(pen: PenId, scene: Scene?, beat: Beat?, remark: Str = "") {
   air = demeanor_of(scene?.average_mood() else 0)
 
   <div class="pen air-{air.name}" data-pen={pen}>
@@ -30,6 +30,8 @@ pub view PenPicture(pen: PenId, scene: Scene?, beat: Beat?) {
           "{now.eggs.nests[0]} + {now.eggs.nests[1]} + {now.eggs.nests[2]} = "
           <strong>{now.eggs.total.with_noun("egg", "eggs")}</strong>
         </p>
+      } else if not remark.is_empty() {
+        <p class="remark">{remark}</p>
       }
     </div>
   </div>

@@ -1,5 +1,6 @@
 // The game in hand. Only the player's turns are kept, and everything else is replayed from them.
 import json { Json }
+import random
 import storage
 import ./game { Turn, replay }
 import ./names { hen_name }
@@ -12,16 +13,19 @@ const beat_time = 450ms
 pub data Save { seed: u32, turns: List<Turn> = [], seating: Seating }
 pub Save is Json
 
-fn new_save() -> Save {
-  Save { seed: u32(Random.below(1_000_000_000)), seating: Seating.by_family() }
-}
+fn random_seed() -> u32 { u32(Random.below(1_000_000_000)) }
+
+fn new_save() -> Save { Save { seed: random_seed(), seating: Seating.by_family() } }
 
 var first_save = new_save()
-live save = storage.slot("quail", @first_save, on.outside_change: skip_to_weekend())
+live save = storage.slot("quail", @first_save, on.outside_change: stop_everything())
 
 // How far the week that's being watched has got.
 pub var beat: Beat? = none
 pub live is_watching = @beat is not none
+
+// The hen who has been picked up, and is waiting for another to trade places with.
+pub var held: HenId? = none
 
 live seed = @save.value.seed
 live turns = @save.value.turns
@@ -39,12 +43,34 @@ pub live game = if @is_watching {
 
 pub live phase = @game.phase()
 pub live generation = @game.past.size
+pub live entries = @game.now.mine.entries()
 pub live is_between_weeks = not @is_watching and @phase is :grouping | :fair
 
 pub fn name_of(hen: HenId) -> Text { hen_name(@generation, hen) }
 
+pub fn pick_up(hen: HenId) {
+  if not @is_between_weeks { return }
+  if @held is some(first) { swap(first, hen) } else { @held = hen }
+}
+
+pub fn put_down() { @held = none }
+
+pub fn swap(a: HenId, b: HenId) {
+  put_down()
+  if @is_between_weeks { @save.change(it => it.seating.swap(a, b)) }
+}
+
+pub fn shuffle() {
+  if not @is_between_weeks { return }
+  put_down()
+  var rng = random.new(random_seed())
+  shuffled = Seating.shuffled(edit rng)
+  @save.change(it => it.seating = shuffled)
+}
+
 pub fn watch_week() {
   if not @is_between_weeks { return }
+  put_down()
   @save.change(it => it.turns.push(:week(it.seating)))
   act_out_week()
 }
@@ -63,4 +89,9 @@ action act_out_week() {
 pub fn skip_to_weekend() {
   act_out_week.stop()
   @beat = none
+}
+
+fn stop_everything() {
+  skip_to_weekend()
+  put_down()
 }

@@ -24,6 +24,8 @@ pub view Prompt() {
 view WeekButtons() {
   if play.is_watching {
     <button on.click={play.skip_to_weekend()}><Icon name={icons.fast_forward}/>"Skip"</button>
+  } else {
+    <button on.click={play.shuffle()}><Icon name={icons.shuffle}/>"Shuffle"</button>
   }
   <button class="primary" aria-disabled={play.is_watching} on.click={play.watch_week()}>
     <Icon name={icons.play}/>

@@ -44,6 +44,10 @@ pub fn Seating.hen_at(self, pen: PenId, perch: Perch) -> HenId {
   @hens[pen * pen_size + perch]
 }
 
+pub fn Seating.hens_in(self, pen: PenId) -> [HenId; pen_size] {
+  [@hen_at(pen, 0), @hen_at(pen, 1), @hen_at(pen, 2)]
+}
+
 pub fn Seating.are_companions(self, a: HenId, b: HenId) -> Bool {
   a != b and @pen_of(a) == @pen_of(b)
 }

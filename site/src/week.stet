@@ -25,13 +25,9 @@ pub fn run_week(genes: [Genes], seating: Seating, seed: u64) -> Week {
 
 // Each pen has its own run of luck, so that not even the dice join one pen to another.
 fn run_pen(genes: [Genes], seating: Seating, seed: u64, pen: PenId) -> PenWeek {
-  hens = [
-    genes[seating.hen_at(pen, 0)],
-    genes[seating.hen_at(pen, 1)],
-    genes[seating.hen_at(pen, 2)],
-  ]
+  [first, second, third] = seating.hens_in(pen)
   var luck = random.stream(seed, pen)
-  live_week(hens, luck.next())
+  live_week([genes[first], genes[second], genes[third]], luck.next())
 }
 
 pub fn Week.eggs_of(self, hen: HenId) -> Size {

@@ -1,34 +1,121 @@
 // The player's four pens. The hens are laid over them, so that one can walk from pen to pen.
+import page
+import extra/sortable/dragging { Point }
+import ./evidence { have_met }
 import ./flock { family_of }
+import ./names { pen_name }
 import ./pen { Scene }
 import ./pen_picture { PenPicture }
 import ./play
 import ./quail { Quail, demeanor_of }
-import ./seating { HenId, all_hens, pen_count }
+import ./seating { HenId, PenId, all_hens, pen_count }
+
+// A hen who's being dragged. The points are measured from the yard's corner, in case it scrolls.
+data Carry { hen: HenId, from: Point, to: Point, over: HenId? = none }
 
 live last_week = play.latest.now.mine.weeks.last()
-live scenes = List.filled_by(pen_count, pen => @last_week?.scene(pen, play.beat))
+live scenes = List.filled_by(pen_count, pen => scene_in(pen))
+
+// Last week's eggs and moods are cleared away once a pen's hens change, since they aren't theirs.
+fn scene_in(pen: PenId) -> Scene? {
+  week = try @last_week
+  if week.seating.hens_in(pen) != play.seating.hens_in(pen) { return none }
+  week.scene(pen, play.beat)
+}
+
+fn who_has_met(pen: PenId) -> Text {
+  if play.entries.is_empty() { return "" }
+  [a, b, c] = play.seating.hens_in(pen)
+  pairs = [(a, b), (a, c), (b, c)].filter(pair => have_met(play.entries, pair.0, pair.1))
+  match pairs {
+    [] => "All new company"
+    [(one, other)] => "{play.name_of(one)} and {play.name_of(other)} have met"
+    [_, _] => "Two pairs have met"
+    else => "All three have met"
+  }
+}
+
+fn in_yard(pointer: Point) -> Point {
+  yard = page.rect(".yard") else return pointer
+  Point { x: pointer.x - yard.x, y: pointer.y - yard.y }
+}
+
+fn is_under(hen: HenId, pointer: Point) -> Bool {
+  box = page.rect("#hen-{hen}") else return false
+  box.x <= pointer.x <= box.x + box.width and box.y <= pointer.y <= box.y + box.height
+}
 
 pub view Yard() {
-  <section class="yard" aria-label="Your pens">
+  var carry: Carry? = none
+  var pressed_at = Point { x: 0.0, y: 0.0 }
+  live drag = dragging.drag<HenId>(
+    on.lift: @carry = Carry { hen: value, from: @pressed_at, to: @pressed_at },
+    on.follow: follow(),
+    on.drop: set_down(),
+    on.cancel: @carry = none,
+  )
+
+  fn press(hen: HenId, event: PointerEvent) {
+    if not play.is_between_weeks { return }
+    @pressed_at = in_yard(Point { x: event.client_x, y: event.client_y })
+    @drag.begin(hen, event.handle)
+  }
+
+  fn follow() {
+    pointer = @drag.pointer
+    if edit @carry is some(carry) {
+      carried = carry.hen
+      carry.to = in_yard(pointer)
+      carry.over = all_hens().first_where(hen => hen != carried and is_under(hen, pointer))
+    }
+  }
+
+  fn set_down() {
+    dropped = @carry.take() else return
+    if dropped.over is some(other) { play.swap(dropped.hen, other) }
+  }
+
+  <section
+    class="yard"
+    aria-label="Your pens"
+    on.touchmove={if @drag.is_lifted { event.prevent_default() }}
+  >
     for pen in 0..pen_count {
-      <PenPicture pen={pen} scene={@scenes[pen]} beat={play.beat}/>
+      <PenPicture pen={pen} scene={@scenes[pen]} beat={play.beat} remark={who_has_met(pen)}/>
     }
     for hen in all_hens() {
-      <Hen hen={hen} scene={@scenes[play.seating.pen_of(hen)]}/>
+      own_carry = if @carry?.hen == hen { @carry } else { none }
+      <Hen
+        hen={hen}
+        class.carried={own_carry is not none}
+        class.target={@carry?.over == hen}
+        style.--across-by="{own_carry.map(it => it.to.x - it.from.x) else 0.0}px"
+        style.--down-by="{own_carry.map(it => it.to.y - it.from.y) else 0.0}px"
+        on.pointerdown={press(hen, event)}
+      />
     }
   </section>
 }
 
-view Hen(hen: HenId, scene: Scene?) {
+view Hen(hen: HenId, ...button) {
   (pen, perch) = (play.seating.pen_of(hen), play.seating.perch_of(hen))
+  scene = @scenes[pen]
   demeanor = demeanor_of(scene.map(it => it.moods[perch]) else 0)
   gesture = if play.is_watching and scene?.actor == perch { scene?.gesture } else { none }
 
-  <div class="hen pen-{pen} perch-{perch}" style.--offbeat="{hen * -370}ms">
+  <button
+    id="hen-{hen}"
+    class="hen pen-{pen} perch-{perch}"
+    style.--offbeat="{hen * -370}ms"
+    aria-label="{play.name_of(hen)}, {demeanor.name}, in {pen_name(pen)}"
+    aria-pressed={play.held == hen}
+    aria-disabled={not play.is_between_weeks}
+    on.click={play.pick_up(hen)}
+    ...
+  >
     <svg viewBox="-60 -66 120 116" aria-hidden="true">
       <Quail family={family_of(hen)} demeanor={demeanor} gesture={gesture}/>
     </svg>
     <span class="name-tag">{play.name_of(hen)}</span>
-  </div>
+  </button>
 }

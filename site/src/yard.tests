@@ -1,6 +1,6 @@
-import test_tabs { css, open_tab }
+import test_tabs { css, open_tab, wait }
 import ./game { replay }
-import ./page_helpers { names_in, open_after, rotated_weeks, test_seed }
+import ./page_helpers { hen_button, names_in, open_after, pass_week, rotated_weeks, test_seed }
 
 with test_tabs
 
@@ -19,4 +19,68 @@ test "each gate adds up its hens' eggs, and that many are drawn" {
     expect tab.texts(css(".tally"))[pen] == "{eggs[a]} + {eggs[b]} + {eggs[c]} = {total} eggs"
     expect tab.count(css("[data-pen='{pen}'] .egg")) == total
   }
+}
+
+test "two clicks trade two hens, clear just their pens, and outlast a reload" {
+  tab = open_after(rotated_weeks(1))
+  tallies = tab.texts(css(".tally"))
+  tab.click(hen_button(0))
+  tab.click(hen_button(4))
+  tab.reload()
+  expect names_in(tab, 0) == ["Sage", "Thyme", "Ginger"]
+  expect names_in(tab, 1) == ["Basil", "Clove", "Mace"]
+  expect tab.texts(css(".tally")) == tallies[2..]
+  expect tab.texts(css(".remark")) == ["Sage and Thyme have met", "Clove and Mace have met"]
+
+  tab.press_in(hen_button(1), "enter")
+  tab.press_in(hen_button(11), "enter")
+  expect tab.texts(css(".remark"))[0] == "All new company"
+}
+
+test "a second click, Escape or the start of a week puts a hen down" {
+  tab = open_tab("/")
+  tab.click(hen_button(0))
+  expect tab.attribute(hen_button(0), "aria-pressed") == "true"
+  match each("click", "escape", "week") {
+    "click" => tab.click(hen_button(0))
+    "escape" => tab.press("escape")
+    else => pass_week(tab)
+  }
+
+  tab.click(hen_button(4))
+  expect names_in(tab, 0) == ["Basil", "Sage", "Thyme"]
+}
+
+test "a hen who's dragged onto another trades with her, and isn't left picked up" {
+  tab = open_tab("/")
+  tab.drag(hen_button(0), hen_button(4))
+  expect names_in(tab, 0) == ["Sage", "Thyme", "Ginger"]
+  expect tab.count(css(".hen[aria-pressed='true'], .carried")) == 0
+}
+
+test "a drag that misses, or is called off, moves nobody" {
+  tab = open_tab("/")
+  tab.point_at(hen_button(0), 40.0, 40.0)
+  tab.pointer_down()
+  tab.point_at(hen_button(4), 40.0, 40.0)
+  expect tab.count(css(".carried")) == 1
+  if each(true, false) { tab.press("escape") } else { tab.point_at(css("h1"), 5.0, 5.0) }
+  tab.pointer_up()
+  expect names_in(tab, 0) == ["Basil", "Sage", "Thyme"] and tab.count(css(".carried")) == 0
+}
+
+test "no hen can be moved in the middle of a week" {
+  tab = open_tab("/")
+  tab.click("Watch the week")
+  tab.drag(hen_button(0), hen_button(4))
+  tab.press_in(hen_button(1), "enter")
+  tab.press_in(hen_button(5), "enter")
+  expect names_in(tab, 0) == ["Basil", "Sage", "Thyme"]
+}
+
+test "a shuffle regroups the hens, three to a pen" {
+  tab = open_tab("/")
+  tab.click("Shuffle")
+  expect names_in(tab, 0) != ["Basil", "Sage", "Thyme"]
+  expect [0, 1, 2, 3].all(pen => names_in(tab, pen).size == 3)
 }
