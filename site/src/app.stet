@@ -1,3 +1,4 @@
+import ./notebook { Notebook }
 import ./prompt { Prompt }
 import ./yard { Yard }
 import ./play
@@ -7,7 +8,10 @@ view Page() {
     <main>
       <h1>"Breeding Good Neighbors"</h1>
       <Prompt/>
-      <Yard/>
+      <div class="farm">
+        <Yard/>
+        <section class="sheet"><Notebook/></section>
+      </div>
     </main>
   </div>
 }

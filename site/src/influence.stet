@@ -28,6 +28,10 @@ pub fn Measure.worth(self) -> Int { @own + (pen_size - 1) * @influence.tenths }
 // pair, their influence `together` is known, but not whose it is.
 pub type Reading = unwatched | tangled(others: List<HenId>, together: Estimate?) | measured(Measure)
 
+pub fn Reading.measure(self) -> Measure? {
+  if self is :measured(measure) { measure } else { none }
+}
+
 pub fn read_flock(entries: [Entry]) -> List<Reading> {
   claim result.size == flock_size
   claim every hen: HenId { is_honest(result[hen], entries, hen) }

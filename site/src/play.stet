@@ -3,6 +3,7 @@ import json { Json }
 import random
 import storage
 import ./game { Turn, replay }
+import ./influence { read_flock }
 import ./names { hen_name }
 import ./pen { Beat, beats_in_week }
 import ./seating { HenId, Seating }
@@ -44,9 +45,13 @@ pub live game = if @is_watching {
 pub live phase = @game.phase()
 pub live generation = @game.past.size
 pub live entries = @game.now.mine.entries()
+pub live egg_counts = @game.now.mine.egg_counts()
+pub live readings = read_flock(@entries)
 pub live is_between_weeks = not @is_watching and @phase is :grouping | :fair
 
 pub fn name_of(hen: HenId) -> Text { hen_name(@generation, hen) }
+
+pub fn names_of(hens: [HenId]) -> List<Text> { hens.map(hen => name_of(hen)) }
 
 pub fn pick_up(hen: HenId) {
   if not @is_between_weeks { return }

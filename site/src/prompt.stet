@@ -1,5 +1,6 @@
 // The bar above the pens, which says what to do next and has the buttons for it.
 import icons { Icon }
+import ./advice
 import ./game { weeks_in_season }
 import ./pen { Beat }
 import ./play
@@ -9,11 +10,21 @@ const days = ["Mon", "Tue", "Wed", "Thu", "Fri", "Sat", "Sun"]
 
 live week_number = play.game.now.mine.weeks.size + 1
 
+fn hint() -> Text {
+  if play.is_watching { return "" }
+  if play.held is some(hen) {
+    return "You’ve picked up {play.name_of(hen)}. Pick a hen in another pen, and they’ll trade places."
+  }
+
+  advice.before_week(play.generation, play.entries, play.readings)
+}
+
 pub view Prompt() {
   <section class="prompt sheet" aria-label="What to do">
     <div class="words">
       <h2>"Week {@week_number} of {weeks_in_season}"</h2>
       if play.beat is some(beat) { <Days beat={beat}/> }
+      <p role="status">{hint()}</p>
     </div>
     <div class="buttons"><WeekButtons/></div>
   </section>

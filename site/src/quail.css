@@ -36,6 +36,9 @@
 .stretching .figure { animation: lean 0.45s ease-in-out infinite; }
 .stretching .wing { animation: reach 0.45s ease-in-out infinite; }
 
+.portrait { flex: none; width: 1.8em; height: 1.8em; }
+.portrait .figure { animation: none; }
+
 @keyframes ruffle { 15%, 45%, 75% { transform: rotate(-7deg) scale(1.08); } 30%, 60% { transform: rotate(7deg) scale(1.08); } }
 @keyframes lean { 55% { transform: rotate(9deg) scale(1.07, 0.97); } }
 @keyframes reach { 55% { transform: rotate(42deg) scale(1.3, 1); } }

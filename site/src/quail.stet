@@ -42,6 +42,13 @@ pub view Quail(family: Int, demeanor: Demeanor = :settled, gesture: Gesture? = n
   </g>
 }
 
+// A quail who fits in a line of text.
+pub view Portrait(family: Int, demeanor: Demeanor = :settled) {
+  <svg class="portrait" viewBox="-56 -64 108 112" aria-hidden="true">
+    <Quail family={family} demeanor={demeanor}/>
+  </svg>
+}
+
 view Face(demeanor: Demeanor) {
   <path class="topknot" d="M20-40C16-52 22-63 31-61 38-59 35-50 29-52 24-53 22-47 22-40Z"/>
   <path class="belly" d="M14-27C15-37 33-38 36-27 38-19 33-12 26-13 18-13 13-19 14-27Z"/>

@@ -1,4 +1,5 @@
 // The player's four pens. The hens are laid over them, so that one can walk from pen to pen.
+import icons { Icon }
 import page
 import extra/sortable/dragging { Point }
 import ./evidence { have_met }
@@ -33,6 +34,12 @@ fn who_has_met(pen: PenId) -> Text {
     [_, _] => "Two pairs have met"
     else => "All three have met"
   }
+}
+
+// Whether she's penned with a hen from whom she has never been parted.
+fn is_still_tangled(hen: HenId) -> Bool {
+  :tangled(others, _) = play.readings[hen] else return false
+  others.any(other => play.seating.are_companions(hen, other))
 }
 
 fn in_yard(pointer: Point) -> Point {
@@ -116,6 +123,9 @@ view Hen(hen: HenId, ...button) {
     <svg viewBox="-60 -66 120 116" aria-hidden="true">
       <Quail family={family_of(hen)} demeanor={demeanor} gesture={gesture}/>
     </svg>
-    <span class="name-tag">{play.name_of(hen)}</span>
+    <span class="name-tag">
+      if is_still_tangled(hen) { <Icon name={icons.link} class="link-badge"/> }
+      {play.name_of(hen)}
+    </span>
   </button>
 }

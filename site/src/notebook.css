@@ -1,0 +1,26 @@
+.notebook { border: 0; border-radius: 0; background: none; --row-background: var(--paper); }
+.notebook :global(td), .notebook :global(th) { padding: 0 5px; height: 31px; background: none; border-color: #efe6d0; }
+.notebook :global(th button) { margin: 0; padding-inline: 2px; gap: 2px; }
+.note { margin: 8px 0 0; }
+
+.who { display: inline-flex; align-items: center; gap: 5px; font-weight: 600; vertical-align: middle; }
+.weekly { display: flex; gap: 2px; }
+.weekly span { width: 18px; height: 22px; line-height: 22px; text-align: center; font-size: 0.78rem; border: 1px dashed var(--rule); border-radius: 50% 50% 50% 50% / 60% 60% 40% 40%; }
+.weekly .laid { border: 1px solid #d5c194; background: #faefd2; }
+
+.influence { display: flex; align-items: center; justify-content: end; gap: 5px; font-size: 0.85rem; }
+.soothes { color: var(--calm); }
+.steals { color: var(--restless); }
+.unclear { color: var(--soft-ink); }
+.tangled { color: var(--tangle); font-size: 0.75rem; line-height: 1.1; white-space: normal; }
+.verdict { flex: none; width: 5.9em; text-align: start; }
+.soothes .verdict, .steals .verdict { font-weight: 600; }
+.interval { width: 120px; height: 18px; fill: currentColor; }
+.axis { stroke: #d5c8a8; }
+.doubt { stroke: currentColor; stroke-width: 9; opacity: 0.3; }
+
+@media (max-width: 560px) {
+  .notebook :global(tr > :nth-child(2)) { display: none; }
+  .influence:has(.interval) { flex-direction: column-reverse; align-items: end; gap: 0; }
+  .interval { width: 84px; height: 13px; }
+}

@@ -1,0 +1,106 @@
+// The table of every hen's eggs and influence.
+import fields
+import icons { Icon }
+import extra/data_table
+import ./flock { family_of }
+import ./game { weeks_in_season }
+import ./influence { Estimate, Reading }
+import ./play
+import ./quail { Portrait }
+import ./seating { HenId, all_hens }
+import ./wording { listed, plain_tenths, signed_tenths }
+
+pub data Row { hen: HenId, name: Text, eggs: Int, influence: Int?, worth: Int? }
+pub Row is fields.Fields
+
+live rows = all_hens().map(hen => row_of(hen))
+
+fn row_of(hen: HenId) -> Row {
+  measure = play.readings[hen].measure()
+  Row {
+    hen,
+    name: play.name_of(hen),
+    eggs: play.egg_counts[hen],
+    influence: measure.map(it => it.influence.tenths),
+    worth: measure?.worth(),
+  }
+}
+
+pub view Notebook() {
+  live columns = [
+    data_table.column("name", "Hen"),
+    data_table.column("weeks", "By week", has_data: false),
+    data_table.column("eggs", "Eggs"),
+    data_table.column("influence", "Influence"),
+    data_table.column("worth", "Worth"),
+  ]
+  live table = data_table.table(@rows, row => row.name, @columns)
+
+  <data_table.Table table={@table} label="Your hens" class="notebook" cards={false}>
+    view cell(row, field) { <Cell row={row} field={field}/> }
+  </data_table.Table>
+  <p class="note">
+    <b>"Influence"</b>
+    " is the eggs a week that she adds to each companion, next to an average hen. The bar is the doubt. "
+    <b>"Worth"</b>
+    " is her own laying above the average, plus her influence on two companions."
+  </p>
+}
+
+view Cell(row: Row, field: Str) {
+  match field {
+    "name" => <span class="who"><Portrait family={family_of(row.hen)}/>{row.name}</span>
+    "weeks" => <WeeklyEggs hen={row.hen}/>
+    "eggs" => <b class="egg-count">"{row.eggs}"</b>
+    "influence" => <Influence reading={play.readings[row.hen]}/>
+    else => <span class="worth">{row.worth.map(it => signed_tenths(it)) else "?"}</span>
+  }
+}
+
+view WeeklyEggs(hen: HenId) {
+  <span class="weekly">
+    for week in 0..weeks_in_season {
+      if play.entries.get(week) is some(entry) {
+        <span class="laid">"{entry.eggs[hen]}"</span>
+      } else {
+        <span></span>
+      }
+    }
+  </span>
+}
+
+view Influence(reading: Reading) {
+  match reading {
+    :unwatched => <span class="influence unclear">"Not watched yet"</span>
+    :tangled(others, _) => <span class="influence tangled">
+      <Icon name={icons.link}/>
+      "Can’t tell apart from {listed(play.names_of(others))}"
+    </span>
+    :measured(measure) => {
+      verdict = measure.influence.verdict()
+      <span class="influence {verdict.name}">
+        <Interval estimate={measure.influence}/>
+        <span class="verdict">"{signed_tenths(measure.influence.tenths)} {verdict.name}"</span>
+      </span>
+    }
+  }
+}
+
+fn interval_x(tenths: Int) -> Int { 2 * tenths.clamp(-27, 27) }
+
+view Interval(estimate: Estimate) {
+  <svg
+    class="interval"
+    viewBox="-60 -9 120 18"
+    role="img"
+    aria-label="Give or take {plain_tenths(estimate.margin)}"
+  >
+    <path class="axis" d="M-58 0H58M0-9V9"/>
+    <line
+      class="doubt"
+      x1={interval_x(estimate.tenths - estimate.margin)}
+      x2={interval_x(estimate.tenths + estimate.margin)}
+    />
+    <circle cx={interval_x(estimate.tenths)} r="4"/>
+  </svg>
+}

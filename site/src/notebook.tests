@@ -1,0 +1,61 @@
+import test_tabs { css, wait }
+import ./game { replay }
+import ./influence { read_flock }
+import ./page_helpers { hen_button, open_after, pass_week, rotated_weeks, test_seed }
+
+with test_tabs
+
+test "hens can't be told apart until they've spent a week apart" {
+  tab = open_after(rotated_weeks(1))
+  pass_week(tab)
+  expect tab.texts(css(".influence"))[0] == "Can’t tell apart from Sage and Thyme"
+  expect tab.texts(css(".worth")).all(it => it == "?")
+
+  tab.click(hen_button(0))
+  tab.click(hen_button(3))
+  expect tab.count(css(".influence.tangled")) == 12
+  pass_week(tab)
+  expect tab.texts(css(".influence"))[1..3]
+    == ["Can’t tell apart from Thyme", "Can’t tell apart from Sage"]
+  expect tab.count(css(".interval")) == 2 and tab.count(css(".hen .link-badge")) == 10
+}
+
+test "a hen's link comes off as soon as she's moved away from the hens that she's never left" {
+  tab = open_after(rotated_weeks(1))
+  expect tab.count(css(".link-badge")) == 12
+  tab.press_in(hen_button(0), "enter")
+  tab.press_in(hen_button(3), "enter")
+  expect tab.count(css(".link-badge")) == 10 and tab.count(css("#hen-0 .link-badge")) == 0
+}
+
+test "the notebook doesn't give away a week that's still being watched" {
+  tab = open_after([])
+  tab.click("Watch the week")
+  wait(5s)
+  expect tab.texts(css(".influence")) == List.filled(12, "Not watched yet")
+  expect tab.count(css(".laid")) == 0
+  wait(5s)
+  expect tab.count(css(".laid")) == 12
+}
+
+test "each row has its own hen's eggs, influence and worth" {
+  tab = open_after(rotated_weeks(3))
+  entries = replay(test_seed, rotated_weeks(3)).now.mine.entries()
+  for hen, reading in read_flock(entries) {
+    measure = reading.measure() else panic("a rotation parts everyone")
+    Estimate { tenths, margin } = measure.influence
+    expect tab.texts(css(".laid"))[3 * hen..3 * hen + 3] == entries.map(it => "{it.eggs[hen]}")
+    expect tab.texts(css(".egg-count"))[hen] == "{entries.sum(it => it.eggs[hen])}"
+    expect tab.texts(css(".verdict"))[hen]
+      == "{signed_tenths(tenths)} {measure.influence.verdict().name}"
+    expect tab.texts(css(".worth"))[hen] == signed_tenths(measure.own + 2 * tenths)
+    expect tab.attribute(css("tr:nth-child({hen + 1}) .doubt"), "x2") == "{2 * (tenths + margin)}"
+  }
+}
+
+test "the rows sort by a column" {
+  tab = open_after(rotated_weeks(3))
+  tab.click(css("th button", text: "Eggs"))
+  counts = tab.texts(css(".egg-count")).filter_map(it => it.to_int())
+  expect counts.size == 12 and counts == counts.sorted()
+}
