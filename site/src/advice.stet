@@ -25,7 +25,11 @@ pub fn before_week(generation: Int, entries: [Entry], readings: [Reading]) -> Te
   "{about_top_layer(generation, entries, readings)} Company that’s all new will narrow the doubt fastest."
 }
 
-pub fn about_top_layer(generation: Int, entries: [Entry], readings: [Reading]) -> Text {
+pub fn before_breeding(generation: Int, entries: [Entry], readings: [Reading]) -> Text {
+  "Pick the hens whose families will carry on. {about_top_layer(generation, entries, readings)}"
+}
+
+fn about_top_layer(generation: Int, entries: [Entry], readings: [Reading]) -> Text {
   best = all_hens().max_by(hen => entries.sum(it => it.eggs[hen])) else panic("a flock has hens")
   name = hen_name(generation, best)
   match readings[best].measure().map(it => it.influence.verdict()) {

@@ -1,3 +1,5 @@
+import widgets/toasts
+import ./hatching { Hatching }
 import ./notebook { Notebook }
 import ./prompt { Prompt }
 import ./yard { Yard }
@@ -13,5 +15,7 @@ view Page() {
         <section class="sheet"><Notebook/></section>
       </div>
     </main>
+    if play.is_hatching { <Hatching/> }
+    <toasts.ToastList/>
   </div>
 }

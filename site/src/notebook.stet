@@ -49,12 +49,27 @@ pub view Notebook() {
 
 view Cell(row: Row, field: Str) {
   match field {
-    "name" => <span class="who"><Portrait family={family_of(row.hen)}/>{row.name}</span>
+    "name" => <Name row={row}/>
     "weeks" => <WeeklyEggs hen={row.hen}/>
     "eggs" => <b class="egg-count">"{row.eggs}"</b>
     "influence" => <Influence reading={play.readings[row.hen]}/>
     else => <span class="worth">{row.worth.map(it => signed_tenths(it)) else "?"}</span>
   }
+}
+
+view Name(row: Row) {
+  <span class="who">
+    if play.phase == :choosing {
+      <input
+        type="checkbox"
+        aria-label="Breed from {row.name}"
+        checked={play.picks.has(row.hen)}
+        on.change={play.toggle_pick(row.hen)}
+      />
+    }
+    <Portrait family={family_of(row.hen)}/>
+    {row.name}
+  </span>
 }
 
 view WeeklyEggs(hen: HenId) {

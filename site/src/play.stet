@@ -2,6 +2,8 @@
 import json { Json }
 import random
 import storage
+import widgets/toasts
+import ./flock { Mothers, family_count }
 import ./game { Turn, replay }
 import ./influence { read_flock }
 import ./names { hen_name }
@@ -10,8 +12,8 @@ import ./seating { HenId, Seating }
 
 const beat_time = 450ms
 
-// `seating` is how the pens are arranged for the coming week.
-pub data Save { seed: u32, turns: List<Turn> = [], seating: Seating }
+// `seating` is how the pens are arranged for the coming week, and `picks` has the mothers so far.
+pub data Save { seed: u32, turns: List<Turn> = [], seating: Seating, picks: List<HenId> = [] }
 pub Save is Json
 
 fn random_seed() -> u32 { u32(Random.below(1_000_000_000)) }
@@ -28,8 +30,11 @@ pub live is_watching = @beat is not none
 // The hen who has been picked up, and is waiting for another to trade places with.
 pub var held: HenId? = none
 
+pub var is_hatching = false
+
 live seed = @save.value.seed
 live turns = @save.value.turns
+pub live picks = @save.value.picks
 pub live seating = @save.value.seating
 
 // A week is settled and saved as soon as it starts. The pens act it out from `latest`, while the
@@ -96,7 +101,32 @@ pub fn skip_to_weekend() {
   @beat = none
 }
 
+pub fn toggle_pick(hen: HenId) {
+  if @phase != :choosing { return }
+  if @picks.has(hen) {
+    @save.change(it => it.picks.retain(other => other != hen))
+  } else if @picks.size < family_count {
+    @save.change(it => it.picks.push_unique(hen))
+  } else {
+    toasts.show("There are only four nests. Take a rosette off another hen first.")
+  }
+}
+
+pub fn breed() {
+  mothers = Mothers.of(@picks) else return
+  @save.change(it => {
+    it.turns.push(:breed(mothers))
+    it.picks.clear()
+    it.seating = Seating.by_family()
+  })
+
+  @is_hatching = true
+}
+
+pub fn finish_hatching() { @is_hatching = false }
+
 fn stop_everything() {
+  finish_hatching()
   skip_to_weekend()
   put_down()
 }

@@ -1,7 +1,7 @@
 .prompt { display: flex; align-items: center; gap: 8px 24px; min-height: 92px; padding-block: 8px; position: sticky; top: 6px; z-index: 5; }
 .words { flex: 1; min-width: 0; display: grid; gap: 2px; }
 p { margin: 0; line-height: 1.4; font-size: 0.95rem; }
-.buttons { display: flex; gap: 8px; }
+.buttons { display: flex; align-items: center; gap: 8px; }
 .buttons button { min-height: 44px; padding-inline: 18px; font-size: 1rem; white-space: nowrap; }
 
 .passing { display: flex; flex-wrap: wrap; align-items: center; gap: 4px 18px; }

@@ -1,6 +1,7 @@
 // The bar above the pens, which says what to do next and has the buttons for it.
 import icons { Icon }
 import ./advice
+import ./flock { family_count }
 import ./game { weeks_in_season }
 import ./pen { Beat }
 import ./play
@@ -10,23 +11,37 @@ const days = ["Mon", "Tue", "Wed", "Thu", "Fri", "Sat", "Sun"]
 
 live week_number = play.game.now.mine.weeks.size + 1
 
+fn title() -> Text {
+  match play.phase {
+    :grouping => "Week {@week_number} of {weeks_in_season}"
+    :choosing => "Choose four mothers"
+    :fair | :over => "The county fair"
+  }
+}
+
 fn hint() -> Text {
   if play.is_watching { return "" }
   if play.held is some(hen) {
     return "You’ve picked up {play.name_of(hen)}. Pick a hen in another pen, and they’ll trade places."
   }
 
-  advice.before_week(play.generation, play.entries, play.readings)
+  match play.phase {
+    :grouping => advice.before_week(play.generation, play.entries, play.readings)
+    :choosing => advice.before_breeding(play.generation, play.entries, play.readings)
+    :fair | :over => "Four seasons of breeding come down to one week. The flock that lays the most eggs takes the ribbon."
+  }
 }
 
 pub view Prompt() {
   <section class="prompt sheet" aria-label="What to do">
     <div class="words">
-      <h2>"Week {@week_number} of {weeks_in_season}"</h2>
+      <h2>{title()}</h2>
       if play.beat is some(beat) { <Days beat={beat}/> }
       <p role="status">{hint()}</p>
     </div>
-    <div class="buttons"><WeekButtons/></div>
+    <div class="buttons">
+      if play.phase == :choosing { <BreedButton/> } else { <WeekButtons/> }
+    </div>
   </section>
 }
 
@@ -41,6 +56,14 @@ view WeekButtons() {
   <button class="primary" aria-disabled={play.is_watching} on.click={play.watch_week()}>
     <Icon name={icons.play}/>
     "Watch the week"
+  </button>
+}
+
+view BreedButton() {
+  <span class="chosen">"{play.picks.size} of {family_count} chosen"</span>
+  <button class="primary" disabled={play.picks.size != family_count} on.click={play.breed()}>
+    <Icon name={icons.egg}/>
+    "Hatch their chicks"
   </button>
 }
 

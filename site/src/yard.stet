@@ -9,6 +9,7 @@ import ./pen { Scene }
 import ./pen_picture { PenPicture }
 import ./play
 import ./quail { Quail, demeanor_of }
+import ./rosette { Rosette }
 import ./seating { HenId, PenId, all_hens, pen_count }
 
 // A hen who's being dragged. The points are measured from the yard's corner, in case it scrolls.
@@ -115,14 +116,15 @@ view Hen(hen: HenId, ...button) {
     class="hen pen-{pen} perch-{perch}"
     style.--offbeat="{hen * -370}ms"
     aria-label="{play.name_of(hen)}, {demeanor.name}, in {pen_name(pen)}"
-    aria-pressed={play.held == hen}
-    aria-disabled={not play.is_between_weeks}
-    on.click={play.pick_up(hen)}
+    aria-pressed={play.held == hen or play.picks.has(hen)}
+    aria-disabled={play.is_watching or play.phase == :over}
+    on.click={if play.phase == :choosing { play.toggle_pick(hen) } else { play.pick_up(hen) }}
     ...
   >
     <svg viewBox="-60 -66 120 116" aria-hidden="true">
       <Quail family={family_of(hen)} demeanor={demeanor} gesture={gesture}/>
     </svg>
+    if play.picks.has(hen) { <Rosette class="pinned"/> }
     <span class="name-tag">
       if is_still_tangled(hen) { <Icon name={icons.link} class="link-badge"/> }
       {play.name_of(hen)}

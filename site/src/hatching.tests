@@ -1,0 +1,38 @@
+import test_tabs { css }
+import ./game { Turn, replay }
+import ./page_helpers { hen_button, names_in, open_after, pass_week, rotated_weeks, test_seed }
+
+with test_tabs
+
+test "it takes exactly four mothers, who can be chosen in the pens or in the notebook" {
+  tab = open_after(rotated_weeks(4))
+  for hen in [0, 5, 7] { tab.click(hen_button(hen)) }
+  expect tab.is_disabled("Hatch their chicks") and tab.is_checked("Breed from Mace")
+  tab.click("Breed from Fig")
+  tab.click("Breed from Plum")
+  expect tab.is_visible("There are only four nests. Take a rosette off another hen first.")
+  expect not tab.is_checked("Breed from Plum") and tab.is_enabled("Hatch their chicks")
+
+  tab.click(hen_button(0))
+  tab.reload()
+  expect tab.is_visible("3 of 4 chosen") and tab.count(css(".pinned")) == 3
+}
+
+test "the chosen hens found the next families, who start with a clean notebook" {
+  tab = open_after(rotated_weeks(4))
+  for name in ["Fig", "Basil", "Mace", "Pearl"] { tab.click("Breed from {name}") }
+  tab.double_click("Hatch their chicks")
+  expect tab.texts(css("dialog h3"))
+    == ["Fig’s family", "Basil’s family", "Mace’s family", "Pearl’s family"]
+  expect tab.texts(css("dialog li p"))[1] == "Cocoa, Mocha and Toffee"
+  his = replay(test_seed, rotated_weeks(4)).now.neighbor.egg_counts().sorted()
+  expect tab.has_text(css("dialog"), "They laid {his[11]}, {his[10]}, {his[9]} and {his[8]} eggs.")
+
+  tab.click("Raise them")
+  expect tab.is_visible("Week 1 of 4") and names_in(tab, 0) == ["Daisy", "Iris", "Poppy"]
+  expect tab.count(css(".laid, .pinned, .yard .egg")) == 0
+
+  pass_week(tab)
+  game = replay(test_seed, rotated_weeks(4) + [Turn.breed([9, 0, 5, 7])] + rotated_weeks(1))
+  expect tab.texts(css(".laid")) == game.now.mine.egg_counts().map(it => "{it}")
+}
