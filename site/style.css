@@ -30,7 +30,14 @@ h2 { font-size: 1.35rem; }
   box-shadow: 0 2px 0 #0000000a;
 }
 
-.note { color: var(--soft-ink); font-size: 0.85rem; line-height: 1.45; }
+/* A pen's straw takes on the mood of its hens. */
+.air-frantic { --straw: #eea583; }
+.air-restless { --straw: #f4c596; }
+.air-settled { --straw: #f1dda4; }
+.air-calm { --straw: #d7e3b0; }
+.air-blissful { --straw: #b4dcc2; }
+
+.note { margin: 0; color: var(--soft-ink); font-size: 0.85rem; line-height: 1.45; }
 
 @media (max-width: 560px) {
   .page > main { padding-inline: 10px; }

@@ -1,4 +1,4 @@
-.farm { display: grid; grid-template-columns: minmax(0, 1fr) 570px; gap: 14px; align-items: start; }
+.farm { display: grid; grid-template-columns: minmax(0, 1fr) 570px; gap: 14px; }
 
 @media (max-width: 1150px) {
   .farm { grid-template-columns: minmax(0, 1fr); }

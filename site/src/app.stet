@@ -1,4 +1,6 @@
 import widgets/toasts
+import ./neighbor { Neighbor }
+import ./race { Race }
 import ./hatching { Hatching }
 import ./notebook { Notebook }
 import ./prompt { Prompt }
@@ -13,6 +15,8 @@ view Page() {
       <div class="farm">
         <Yard/>
         <section class="sheet"><Notebook/></section>
+        <Neighbor/>
+        <Race/>
       </div>
     </main>
     if play.is_hatching { <Hatching/> }

@@ -1,8 +1,4 @@
-.pen { position: relative; container-type: inline-size; --straw: #f1dda4; }
-.air-frantic { --straw: #eea583; }
-.air-restless { --straw: #f4c596; }
-.air-calm { --straw: #d7e3b0; }
-.air-blissful { --straw: #b4dcc2; }
+.pen { position: relative; container-type: inline-size; }
 
 svg { display: block; width: 100%; stroke-linecap: round; stroke-linejoin: round; }
 .straw { fill: var(--straw); transition: fill 0.9s; }

@@ -1,4 +1,4 @@
-.yard { --across: 2; --down: 2; position: relative; display: grid; grid-template-columns: repeat(var(--across), 1fr); }
+.yard { --across: 2; --down: 2; position: relative; align-self: start; display: grid; grid-template-columns: repeat(var(--across), 1fr); }
 
 .pen-0 { --column: 0; --row: 0; }
 .pen-1 { --column: 1; --row: 0; }

@@ -1,0 +1,13 @@
+svg { display: block; width: 100%; max-width: 700px; margin: 10px auto 0; }
+.note { display: flex; gap: 16px; }
+.mine { color: var(--calm); }
+.his { color: #5f6968; }
+.season { fill: #f8f0da; }
+.grid { stroke: var(--rule); }
+text { fill: var(--soft-ink); font-size: 13px; text-anchor: middle; }
+.waiting { font: italic 19px var(--font-heading); }
+.latest { fill: currentColor; font-size: 17px; font-weight: 700; }
+polyline { fill: none; stroke: currentColor; stroke-width: 2.5; stroke-linejoin: round; }
+circle { fill: currentColor; stroke: currentColor; stroke-width: 1.5; }
+.his polyline { stroke-width: 1.5; }
+.his circle { fill: var(--paper); }
