@@ -1,4 +1,5 @@
 import widgets/toasts
+import ./finale { Finale }
 import ./neighbor { Neighbor }
 import ./race { Race }
 import ./hatching { Hatching }
@@ -11,7 +12,7 @@ view Page() {
   <div class="page light" on.keydown.escape={play.put_down()}>
     <main>
       <h1>"Breeding Good Neighbors"</h1>
-      <Prompt/>
+      if play.phase == :over { <Finale/> } else { <Prompt/> }
       <div class="farm">
         <Yard/>
         <section class="sheet"><Notebook/></section>

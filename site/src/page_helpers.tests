@@ -12,6 +12,11 @@ pub fn rotated_weeks(count: Int) -> List<Turn> {
   rotation[..count].map(order => Turn.week(seated(order)))
 }
 
+pub fn up_to_the_fair() -> List<Turn> {
+  season = rotated_weeks(4) + [Turn.breed([1, 4, 8, 11])]
+  season + season + season + season
+}
+
 // Opens the page on a saved game that has had these turns.
 pub fn open_after(turns: List<Turn>) -> BrowserTab {
   seating = if turns.last() is some(:week(last)) { last } else { Seating.by_family() }

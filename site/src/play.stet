@@ -125,6 +125,11 @@ pub fn breed() {
 
 pub fn finish_hatching() { @is_hatching = false }
 
+pub fn start_over() {
+  stop_everything()
+  @save.set(new_save())
+}
+
 fn stop_everything() {
   finish_hatching()
   skip_to_weekend()

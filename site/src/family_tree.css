@@ -1,0 +1,17 @@
+.tree { width: 100%; }
+.descent { fill: none; stroke: #cdb98e; stroke-width: 1.2; }
+text { text-anchor: middle; }
+.name { font-size: 11.5px; fill: var(--soft-ink); stroke: var(--paper); stroke-width: 4; paint-order: stroke; }
+
+.tyrant { fill: var(--restless); color: white; }
+.bully { fill: #f0ab84; }
+.mild { fill: #eee4c9; }
+.gentle { fill: #9cd0b8; }
+.saint { fill: var(--calm); color: white; }
+.token circle { stroke: var(--ink); }
+.trim { fill: var(--ink); }
+.sign { fill: currentColor; font-size: 15px; font-weight: 700; letter-spacing: 1px; }
+
+.legend { display: flex; flex-wrap: wrap; justify-content: center; gap: 4px 20px; list-style: none; padding: 0; margin: 0; font-size: 0.85rem; }
+.legend li { display: flex; align-items: center; gap: 5px; margin: 0; }
+.legend svg { width: 28px; }

@@ -1,0 +1,79 @@
+// Every generation of a flock, with the influence that each hen really inherited.
+import ./flock { Flock, family_of }
+import ./names { hen_name }
+import ./seating { HenId, all_hens }
+
+table Nature | sign: Str | label: Str {
+  tyrant     | "−−"      | "Stole a lot"
+  bully      | "−"       | "Stole"
+  mild       | ""        | "Made little difference"
+  gentle     | "+"       | "Soothed"
+  saint      | "++"      | "Soothed a lot"
+}
+
+fn nature_of(sway: Int) -> Nature {
+  if sway <= -80 { return :tyrant }
+  if sway <= -25 { return :bully }
+  if sway < 25 { return :mild }
+  if sway < 80 { :gentle } else { :saint }
+}
+
+fn x_of(hen: HenId) -> Int { 26 + 45 * hen + 11 * family_of(hen) }
+
+fn y_of(generation: Int) -> Int { 22 + 82 * generation }
+
+pub view FamilyTree(flocks: [Flock], has_names: Bool) {
+  youngest = flocks.last() else return
+  soothers = youngest.genes.count(it => nature_of(it.sway) is :gentle | :saint)
+  thieves = youngest.genes.count(it => nature_of(it.sway) is :bully | :tyrant)
+
+  <svg class="tree" viewBox="0 0 580 386" role="img" aria-label="A family tree">
+    for generation, flock in flocks key generation {
+      if flock.mothers is some(mothers) {
+        for hen in all_hens() {
+          <Descent generation={generation} mother={mothers[family_of(hen)]} hen={hen}/>
+        }
+      }
+    }
+    for generation, flock in flocks key generation {
+      for hen in all_hens() {
+        <g transform="translate({x_of(hen)} {y_of(generation)})">
+          <Token nature={nature_of(flock.genes[hen].sway)}/>
+          if has_names {
+            <text class="name" y="28">{hen_name(generation, hen)}</text>
+          }
+        </g>
+      }
+    }
+  </svg>
+  <p class="note">
+    "The last flock has {soothers.with_noun("soother", "soothers")} and {thieves.with_noun("thief", "thieves")}."
+  </p>
+}
+
+view Descent(generation: Int, mother: HenId, hen: HenId) {
+  (top, bottom) = (y_of(generation - 1), y_of(generation) - 15)
+
+  <path
+    class="descent"
+    d="M{x_of(mother)} {top}v30C{x_of(mother)} {top + 58} {x_of(hen)} {bottom - 26} {x_of(hen)} {bottom}"
+  />
+}
+
+view Token(nature: Nature) {
+  <g class="token {nature.name}">
+    <path class="trim" d="M13-5 20 0 13 3ZM-1-14C-3-24 8-25 8-20 8-16 2-21 1-14Z"/>
+    <circle r="15"/>
+    <text class="sign" y="5">{nature.sign}</text>
+  </g>
+}
+
+pub view Legend() {
+  <ul class="legend">
+    for nature in Nature.all {
+      <li>
+        <svg viewBox="-20 -25 42 44" aria-hidden="true"><Token nature={nature}/></svg>{nature.label}
+      </li>
+    }
+  </ul>
+}

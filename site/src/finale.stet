@@ -1,0 +1,55 @@
+// The result at the county fair. This is the only place where the hens' genes are shown.
+import ./family_tree { FamilyTree, Legend }
+import ./flock { Flock }
+import ./play
+import ./rosette { Rosette }
+
+fn verdict(lead: Int) -> (Text, Text) {
+  if lead == 0 {
+    return ("A dead heat", "You and Mr. Tally will have to share the ribbon.")
+  }
+
+  margin = lead.abs().with_noun("egg", "eggs")
+  if lead > 0 {
+    return (
+      "You win by {margin}",
+      "Mr. Tally kept his best layers every season, and can’t think what went wrong.",
+    )
+  }
+
+  (
+    "Mr. Tally wins by {margin}",
+    "Next time, part every hen from her sisters, and breed from the ones who are worth the most to a pen.",
+  )
+}
+
+pub view Finale() {
+  my_eggs = play.game.now.mine.weeks.last()?.total() else return
+  his_eggs = play.game.now.neighbor.weeks.last()?.total() else return
+  (headline, remark) = verdict(my_eggs - his_eggs)
+  seasons = play.game.seasons()
+
+  <section class="sheet finale">
+    <h2 tabindex="-1" autofocus>{headline}</h2>
+    <p>"{remark} Now that it’s over, here’s what every hen was really like to live with."</p>
+    <div class="entrants">
+      <Entrant title="Your flock" eggs={my_eggs} has_won={my_eggs >= his_eggs}>
+        <FamilyTree flocks={seasons.map(it => it.mine)} has_names={true}/>
+      </Entrant>
+      <Entrant title="Mr. Tally’s" eggs={his_eggs} has_won={his_eggs >= my_eggs}>
+        <FamilyTree flocks={seasons.map(it => it.neighbor)} has_names={false}/>
+      </Entrant>
+    </div>
+    <Legend/>
+    <button class="primary" on.click={play.start_over()}>"Play again with a new flock"</button>
+  </section>
+}
+
+view Entrant(title: Str, eggs: Int, has_won: Bool, children: view()) {
+  <div class="entrant">
+    <h3>
+      if has_won { <Rosette class="ribbon"/> } "{title}: {eggs.with_noun("egg", "eggs")}"
+    </h3>
+    children()
+  </div>
+}

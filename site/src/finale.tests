@@ -1,0 +1,51 @@
+import test_tabs { css }
+import ./game { Turn, replay }
+import ./page_helpers { names_in, open_after, pass_week, rotated_weeks, test_seed, up_to_the_fair }
+
+test "the verdict names the winner, or calls a tie" {
+  expect [12, 0, -1].map(lead => verdict(lead).0)
+    == ["You win by 12 eggs", "A dead heat", "Mr. Tally wins by 1 egg"]
+}
+
+test "the fair is judged on its one week, and only then are the genes shown" with test_tabs {
+  tab = open_after(up_to_the_fair())
+  tab.click("Watch the week")
+  expect tab.is_visible("The county fair") and tab.count(css(".tree")) == 0
+  tab.click("Skip")
+
+  game = replay(test_seed, up_to_the_fair() + rotated_weeks(1))
+  (mine, his) = (game.now.mine.egg_counts().sum(), game.now.neighbor.egg_counts().sum())
+  expect tab.texts(css(".entrant h3")) == ["Your flock: {mine} eggs", "Mr. Tally’s: {his} eggs"]
+  expect tab.texts(css(".finale h2")) == [verdict(mine - his).0]
+  for side, flocks in [game.seasons().map(it => it.mine), game.seasons().map(it => it.neighbor)] {
+    entrant = ".entrant:nth-child({side + 1})"
+    expect tab.count(css("{entrant} .token")) == 60
+    expect tab.count(css("{entrant} .gentle, {entrant} .saint"))
+      == flocks.sum(flock => flock.genes.count(it => it.sway >= 25))
+  }
+
+  // Daisy's line comes down from her mother Sage, who's second in the top row.
+  first_line = tab.attribute(css(".entrant:first-child .descent:first-of-type"), "d")
+  expect first_line == "M71 22v30C71 80 26 63 26 89"
+}
+
+test "a whole game can be won by following the notebook, and then played again" with test_tabs {
+  set_time_limit(120s)
+  tab = open_after([])
+  for _ in 0..2 { tab.click(css("th button", text: "Worth")) }
+  for _ in 0..4 {
+    for _ in 0..4 {
+      tab.click("Shuffle")
+      pass_week(tab)
+    }
+
+    for row in 1..=4 { tab.click(css("tr:nth-child({row}) input")) }
+    tab.click("Hatch their chicks")
+    tab.click("Raise them")
+  }
+
+  pass_week(tab)
+  expect tab.has_text(css(".finale h2"), "You win by")
+  tab.click("Play again with a new flock")
+  expect tab.is_visible("Week 1 of 4") and names_in(tab, 0) == ["Basil", "Sage", "Thyme"]
+}
