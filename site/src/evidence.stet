@@ -71,3 +71,19 @@ pub spec fn always_together(entries: [Entry], a: HenId, b: HenId) -> Bool {
 pub fn have_met(entries: [Entry], a: HenId, b: HenId) -> Bool {
   entries.any(entry => entry.seating.are_companions(a, b))
 }
+
+// A companion's eggs in the weeks that she spent with a hen, and in her other weeks.
+pub data Testimony { witness: HenId, beside: List<Size> = [], apart: List<Size> = [] }
+
+pub fn testimonies(entries: [Entry], hen: HenId) -> List<Testimony> {
+  witnesses = all_hens().filter(other => have_met(entries, hen, other))
+  witnesses.map(witness => {
+    var testimony = Testimony { witness }
+    for stay in stays_of(entries, witness) {
+      edit eggs = if stay.companions.has(hen) { testimony.beside } else { testimony.apart }
+      eggs.push(stay.eggs)
+    }
+
+    testimony
+  })
+}

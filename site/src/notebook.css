@@ -4,6 +4,8 @@
 .note { margin: 8px 0 0; }
 
 .who { display: inline-flex; align-items: center; gap: 5px; font-weight: 600; vertical-align: middle; }
+.who button { display: flex; align-items: center; gap: 5px; text-decoration: underline dotted #b5a37c; text-underline-offset: 3px; }
+.who button:hover { color: var(--calm); }
 .weekly { display: flex; gap: 2px; }
 .weekly span { width: 18px; height: 22px; line-height: 22px; text-align: center; font-size: 0.78rem; border: 1px dashed var(--rule); border-radius: 50% 50% 50% 50% / 60% 60% 40% 40%; }
 .weekly .laid { border: 1px solid #d5c194; background: #faefd2; }

@@ -4,6 +4,7 @@ import icons { Icon }
 import extra/data_table
 import ./flock { family_of }
 import ./game { weeks_in_season }
+import ./hen_card { HenCard }
 import ./influence { Estimate, Reading }
 import ./play
 import ./quail { Portrait }
@@ -13,6 +14,7 @@ import ./wording { listed, plain_tenths, signed_tenths }
 pub data Row { hen: HenId, name: Text, eggs: Int, influence: Int?, worth: Int? }
 pub Row is fields.Fields
 
+var opened: HenId? = none
 live rows = all_hens().map(hen => row_of(hen))
 
 fn row_of(hen: HenId) -> Row {
@@ -43,8 +45,9 @@ pub view Notebook() {
     <b>"Influence"</b>
     " is the eggs a week that she adds to each companion, next to an average hen. The bar is the doubt. "
     <b>"Worth"</b>
-    " is her own laying above the average, plus her influence on two companions."
+    " is her own laying above the average, plus her influence on two companions. Pick a name to see the evidence."
   </p>
+  if @opened is some(hen) { <HenCard hen={hen} on.close={@opened = none}/> }
 }
 
 view Cell(row: Row, field: Str) {
@@ -67,8 +70,9 @@ view Name(row: Row) {
         on.change={play.toggle_pick(row.hen)}
       />
     }
-    <Portrait family={family_of(row.hen)}/>
-    {row.name}
+    <button class="plain" on.click={@opened = row.hen}>
+      <Portrait family={family_of(row.hen)}/>{row.name}
+    </button>
   </span>
 }
 

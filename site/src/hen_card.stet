@@ -1,0 +1,77 @@
+// One hen's page in the notebook, with the evidence behind her estimate.
+import widgets/dialog
+import ./evidence { Testimony, testimonies }
+import ./flock { family_of }
+import ./influence { Estimate, Reading }
+import ./names { hen_name }
+import ./pen { days_in_week }
+import ./play
+import ./quail { Portrait }
+import ./seating { HenId }
+import ./wording { listed, plain_tenths, signed_tenths }
+
+fn in_words(estimate: Estimate) -> Text {
+  "{signed_tenths(estimate.tenths)} eggs a week, give or take {plain_tenths(estimate.margin)}"
+}
+
+fn finding(reading: Reading) -> Text {
+  match reading {
+    :unwatched => "You haven’t watched her yet."
+    :measured(measure) => "Her influence on each companion is {in_words(measure.influence)}."
+    :tangled(others, together) => {
+      names = listed(play.names_of(others))
+      shared = together.map(it => " Between them, it comes to {in_words(it)}.") else ""
+      "She has never been parted from {names}, so their influence is impossible to tell apart.{shared}"
+    }
+  }
+}
+
+fn parentage(hen: HenId) -> Text {
+  mothers = play.game.now.mine.mothers else return "One of your first hens"
+  "Daughter of {hen_name(play.generation - 1, mothers[family_of(hen)])}"
+}
+
+pub view HenCard(hen: HenId, on.close) {
+  live witnesses = testimonies(play.entries, hen)
+
+  <dialog.Dialog class="hen-card" aria-label={play.name_of(hen)} on.close={on.close()}>
+    <div class="title">
+      <Portrait family={family_of(hen)}/>
+      <div>
+        <h2>{play.name_of(hen)}</h2>
+        <p class="note">
+          "{parentage(hen)} · {play.egg_counts[hen].with_noun("egg", "eggs")} so far"
+        </p>
+      </div>
+    </div>
+    <p class="finding">{finding(play.readings[hen])}</p>
+    if not @witnesses.is_empty() {
+      <h3>"Her companions’ eggs, in an average week"</h3>
+      <ul>
+        for testimony in @witnesses key testimony.witness { <Witness testimony={testimony}/> }
+      </ul>
+      <p class="note">"An estimate also allows for who else was in each pen."</p>
+    }
+    <button on.click={on.close()}>"Close"</button>
+  </dialog.Dialog>
+}
+
+view Witness(testimony: Testimony) {
+  <li>
+    <b><Portrait family={family_of(testimony.witness)}/>{play.name_of(testimony.witness)}</b>
+    <Average class="beside" eggs={testimony.beside} label="with her"/>
+    <Average eggs={testimony.apart} label="without"/>
+  </li>
+}
+
+view Average(eggs: [Size], label: Str, ...div) {
+  <div class="average" ...>
+    if eggs.is_empty() {
+      "no week {label} yet"
+    } else {
+      average = F64(eggs.sum()) / F64(eggs.size)
+      <span class="bar" style.width="{average * 65.0 / F64(days_in_week)}%"></span>
+      "{average.to_fixed(1)} {label}"
+    }
+  </div>
+}
