@@ -16,11 +16,14 @@
 }
 
 body { background: #f6eed9; }
-h1, h2, h3 { font-family: var(--font-heading); color: var(--ink); letter-spacing: 0; }
+h1, h2, h3 { font-family: var(--font-heading); color: var(--ink); letter-spacing: 0; margin: 0; }
 h2 { font-size: 1.35rem; }
 
 .page { color: var(--ink); background: #f6eed9; min-height: 100dvh; }
 .page > main { max-width: 1400px; margin: 0 auto; padding: 12px 20px 48px; display: grid; gap: 14px; grid-template-columns: minmax(0, 1fr); }
+
+dialog { background: var(--paper); color: var(--ink); }
+dialog > button, dialog > h2 + p { margin-top: 14px; }
 
 .sheet {
   background: var(--paper);

@@ -1,4 +1,6 @@
+import widgets/dialog
 import widgets/toasts
+import ./masthead { Masthead }
 import ./finale { Finale }
 import ./neighbor { Neighbor }
 import ./race { Race }
@@ -10,8 +12,8 @@ import ./play
 
 view Page() {
   <div class="page light" on.keydown.escape={play.put_down()}>
+    <Masthead/>
     <main>
-      <h1>"Breeding Good Neighbors"</h1>
       if play.phase == :over { <Finale/> } else { <Prompt/> }
       <div class="farm">
         <Yard/>
@@ -22,5 +24,6 @@ view Page() {
     </main>
     if play.is_hatching { <Hatching/> }
     <toasts.ToastList/>
+    <dialog.ConfirmDialog/>
   </div>
 }

@@ -1,4 +1,4 @@
-.hatching { width: min(780px, 94vw); max-width: none; background: var(--paper); text-align: center; }
+.hatching { width: min(780px, 94vw); max-width: none; text-align: center; }
 h2 { font-size: 1.8rem; }
 ul { display: grid; grid-template-columns: repeat(auto-fit, minmax(130px, 1fr)); gap: 14px; list-style: none; padding: 0; margin: 12px 0 20px; }
 li, li h3, li p { margin: 0; }

@@ -1,4 +1,3 @@
-.hen-card { background: var(--paper); }
 .title { display: flex; align-items: center; gap: 14px; font-size: 2.4rem; }
 h2 { font-size: 1.8rem; }
 h3 { font-size: 1.1rem; }

@@ -34,7 +34,7 @@ fn parentage(hen: HenId) -> Text {
 pub view HenCard(hen: HenId, on.close) {
   live witnesses = testimonies(play.entries, hen)
 
-  <dialog.Dialog class="hen-card" aria-label={play.name_of(hen)} on.close={on.close()}>
+  <dialog.Dialog aria-label={play.name_of(hen)} on.close={on.close()}>
     <div class="title">
       <Portrait family={family_of(hen)}/>
       <div>

@@ -23,6 +23,7 @@
 
 @media (max-width: 560px) {
   .notebook :global(tr > :nth-child(2)) { display: none; }
+  .notebook :global(td), .notebook :global(th) { padding-inline: 2px; height: 38px; }
   .influence:has(.interval) { flex-direction: column-reverse; align-items: end; gap: 0; }
   .interval { width: 84px; height: 13px; }
 }

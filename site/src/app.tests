@@ -1,0 +1,65 @@
+import test_tabs { css, open_blank_tab }
+import ./game { Turn }
+import ./page_helpers { names_in, open_after, pass_week, rotated_weeks, up_to_the_fair }
+
+with test_tabs
+
+test "the calendar shows the season and the weeks that are done" {
+  tab = open_after(up_to_the_fair()[..7])
+  expect tab.texts(css(".calendar [aria-current='true']")) == ["Season 2"]
+  expect tab.count(css(".pips .done")) == 6
+}
+
+test "the help opens and closes" {
+  tab = open_after([])
+  tab.click("How to play")
+  expect tab.count(css("dialog")) == 1
+  tab.click("Back to the pens")
+  expect tab.count(css("dialog")) == 0
+}
+
+test "starting over asks first, and works in the middle of a week" {
+  tab = open_after(rotated_weeks(2))
+  tab.click("Start over")
+  tab.click("Cancel")
+  expect tab.is_visible("Week 3 of 4")
+
+  tab.click("Watch the week")
+  tab.click("Start over")
+  tab.click("Get a new flock")
+  expect tab.is_visible("Week 1 of 4") and tab.is_visible("Shuffle")
+  expect tab.count(css(".laid, .yard .egg")) == 0
+}
+
+test "a save that puts one hen on every perch gives way to a new game" {
+  tab = open_blank_tab()
+  zeros = "[0,0,0,0,0,0,0,0,0,0,0,0]"
+  tab.store(:local, "quail", `{"seed":1,"seating":{"seats":` + zeros + `,"hens":` + zeros + `}}`)
+  tab.visit("/")
+  pass_week(tab)
+  expect names_in(tab, 0) == ["Basil", "Sage", "Thyme"] and tab.is_visible("Week 2 of 4")
+}
+
+test "the game can be played even if it can't be saved" {
+  tab = open_after(rotated_weeks(1))
+  tab.set_storage_full(true)
+  pass_week(tab)
+  pass_week(tab)
+  expect tab.is_visible("Week 4 of 4")
+}
+
+fn turns_so_far(count: Int) -> List<Turn> { (up_to_the_fair() + rotated_weeks(1))[..count] }
+
+test "every stage fits a phone" {
+  tab = open_after(turns_so_far(each(1, 4, 21)))
+  tab.resize(360, 740)
+  expect not tab.overflows_horizontally(css("html"))
+  expect not tab.overflows_horizontally(css(".notebook"))
+}
+
+test "no stage is upset by clicking at random" {
+  set_time_limit(120s)
+  tab = open_after(turns_so_far(each(0, 4, 20)))
+  tab.run_random_steps(40)
+  expect tab.count(css(".hen")) == 12
+}

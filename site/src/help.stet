@@ -1,0 +1,26 @@
+import widgets/dialog
+
+pub view Help(on.close) {
+  <dialog.Dialog aria-label="About the game" on.close={on.close()}>
+    <h2>"Your best layer may be your worst neighbor"</h2>
+    <p>
+      "Each hen inherits a knack for laying, and a hidden influence on the hens around her. Calm hens lay more, and restless ones lay less."
+    </p>
+    <ol>
+      <li><b>"Watch a week."</b> " Moods spread from hen to hen, but never out of their pen."</li>
+      <li>
+        <b>"Regroup."</b>
+        " When a hen lays differently in new company, you learn about who came and went. Hens who are never parted can’t be told apart."
+      </li>
+      <li><b>"Breed."</b> " After four weeks, choose four hens to found the next families."</li>
+      <li>
+        <b>"Go to the fair."</b>
+        " After four seasons, one week’s eggs decide between your flock and Mr. Tally’s."
+      </li>
+    </ol>
+    <p class="note">
+      "The idea comes from William Muir’s experiments on real quail. The numbers here are made up."
+    </p>
+    <button class="primary" on.click={on.close()}>"Back to the pens"</button>
+  </dialog.Dialog>
+}

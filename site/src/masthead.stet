@@ -1,0 +1,63 @@
+// The title, how far the game has got, and the buttons for help and for starting over.
+import widgets/dialog
+import ./game { season_count, weeks_in_season }
+import ./help { Help }
+import ./play
+import ./quail { Portrait }
+
+live weeks_done = play.generation * weeks_in_season + play.entries.size
+
+action ask_to_start_over() {
+  skip if running
+
+  detail = "This flock and its notebook will be gone for good."
+  if await dialog.confirm(
+    "Start over?",
+    detail: detail,
+    accept: "Get a new flock",
+    is_destructive: true,
+  ) {
+    play.start_over()
+  }
+}
+
+pub view Masthead() {
+  var shows_help = false
+
+  <header class="masthead">
+    <Hills/>
+    <div class="inner">
+      <h1><Portrait family={1} demeanor={:calm}/>"Breeding Good Neighbors"</h1>
+      <ol class="calendar">
+        for season in 0..season_count {
+          <Stage number={season} label="Season {season + 1}" weeks={weeks_in_season}/>
+        }
+        <Stage number={season_count} label="Fair" weeks={1}/>
+      </ol>
+      <div class="buttons">
+        <button class="ghost" on.click={@shows_help = true}>"How to play"</button>
+        <button class="ghost" on.click={ask_to_start_over()}>"Start over"</button>
+      </div>
+    </div>
+  </header>
+  if @shows_help { <Help on.close={@shows_help = false}/> }
+}
+
+view Stage(number: Int, label: Str, weeks: Int) {
+  <li aria-current={number == play.generation}>
+    {label}
+    <span class="pips">
+      for week in 0..weeks {
+        <i class.done={number * weeks_in_season + week < @weeks_done}></i>
+      }
+    </span>
+  </li>
+}
+
+view Hills() {
+  <svg class="hills" viewBox="0 0 1400 80" preserveAspectRatio="none" aria-hidden="true">
+    <path d="M0 56Q160 14 380 46T800 38 1150 30 1400 40V80H0Z" fill="#d3e4bd"/>
+    <path d="M0 62Q300 78 560 56T1040 58 1400 50V80H0Z" fill="#bcd5a0"/>
+    <path d="M0 74Q350 68 700 75T1400 72V81H0Z" fill="#f6eed9"/>
+  </svg>
+}
