@@ -5,3 +5,5 @@ p { margin: 0; max-width: 44rem; }
 h3 { display: flex; align-items: center; justify-content: center; gap: 10px; height: 52px; font-size: 1.35rem; }
 .ribbon { width: 34px; }
 button { min-height: 44px; padding-inline: 22px; }
+.judgment { display: flex; align-items: center; gap: 8px; font: italic 1.35rem var(--font-heading); }
+.medal { flex: none; width: 36px; height: 36px; }

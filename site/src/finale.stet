@@ -1,4 +1,6 @@
 // The result at the county fair. This is the only place where the hens' genes are shown.
+import icons { Icon }
+import ./medals { judgment, medal_for }
 import ./family_tree { FamilyTree, Legend }
 import ./flock { Flock }
 import ./play
@@ -31,6 +33,12 @@ pub view Finale() {
 
   <section class="sheet finale">
     <h2 tabindex="-1" autofocus>{headline}</h2>
+    <p class="judgment">
+      if medal_for(my_eggs) is some(medal) {
+        <Icon name={icons.medal} class="medal" style.color={medal.color}/>
+      }
+      {judgment(my_eggs)}
+    </p>
     <p>"{remark} Now that it’s over, here’s what every hen was really like to live with."</p>
     <div class="entrants">
       <Entrant title="Your flock" eggs={my_eggs} has_won={my_eggs >= his_eggs}>

@@ -17,6 +17,7 @@ test "the fair is judged on its one week, and only then are the genes shown" wit
   (mine, his) = (game.now.mine.egg_counts().sum(), game.now.neighbor.egg_counts().sum())
   expect tab.texts(css(".entrant h3")) == ["Your flock: {mine} eggs", "Mr. Tally’s: {his} eggs"]
   expect tab.texts(css(".finale h2")) == [verdict(mine - his).0]
+  expect tab.texts(css(".judgment")) == [judgment(mine)]
   for side, flocks in [game.seasons().map(it => it.mine), game.seasons().map(it => it.neighbor)] {
     entrant = ".entrant:nth-child({side + 1})"
     expect tab.count(css("{entrant} .token")) == 60

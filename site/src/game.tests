@@ -1,5 +1,6 @@
 import ./helpers { rotation, seated }
 import ./influence { read_flock }
+import ./medals { medal_for }
 
 type Method = by_worth | by_eggs
 
@@ -30,6 +31,12 @@ fn fair_totals(game: Game) -> (Int, Int) {
 test "breeding for worth to the pen improves the flock, and beats the neighbor" {
   (mine, neighbors) = fair_totals(play(u32(each(0..12)), :by_worth))
   expect mine >= 56 and mine >= neighbors + 10
+}
+
+test "careful play nearly always earns silver, and often gold" {
+  medals = List.filled_by(40, seed => medal_for(fair_totals(play(u32(seed), :by_worth)).0))
+  expect medals.count(it => it is some(:silver | :gold)) >= 34
+  expect 10 <= medals.count(it => it is some(:gold)) <= 30
 }
 
 test "on average, breeding for a hen's own eggs makes the flock worse" {

@@ -15,7 +15,7 @@ pub view Help(on.close) {
       <li><b>"Breed."</b> " After four weeks, choose four hens to found the next families."</li>
       <li>
         <b>"Go to the fair."</b>
-        " After four seasons, one week’s eggs decide between your flock and Mr. Tally’s."
+        " After four seasons, one week’s eggs decide between your flock and Mr. Tally’s. The chart shows what it takes to win a medal too."
       </li>
     </ol>
     <p class="note">

@@ -3,6 +3,7 @@ import icons { Icon }
 import ./advice
 import ./flock { family_count }
 import ./game { weeks_in_season }
+import ./medals { Medal }
 import ./pen { Beat }
 import ./play
 import ./seating { pen_size }
@@ -28,7 +29,7 @@ fn hint() -> Text {
   match play.phase {
     :grouping => advice.before_week(play.generation, play.entries, play.readings)
     :choosing => advice.before_breeding(play.generation, play.entries, play.readings)
-    :fair | :over => "Four seasons of breeding come down to one week. The flock that lays the most eggs takes the ribbon."
+    :fair | :over => "Four seasons of breeding come down to one week. Lay more than Mr. Tally’s flock for the ribbon, and {Medal.gold.eggs} eggs for a gold medal."
   }
 }
 

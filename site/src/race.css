@@ -11,3 +11,5 @@ polyline { fill: none; stroke: currentColor; stroke-width: 2.5; stroke-linejoin:
 circle { fill: currentColor; stroke: currentColor; stroke-width: 1.5; }
 .his polyline { stroke-width: 1.5; }
 .his circle { fill: var(--paper); }
+.standard path { stroke: currentColor; stroke-dasharray: 2 4; }
+.standard text { fill: currentColor; font-size: 11.5px; font-weight: 700; text-anchor: start; }

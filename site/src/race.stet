@@ -1,5 +1,6 @@
 // A chart of both flocks' eggs, week by week.
 import ./game { season_count, weeks_in_season }
+import ./medals { Medal }
 import ./pen { days_in_week }
 import ./play
 import ./seating { flock_size }
@@ -22,11 +23,12 @@ pub view Race() {
     <p class="note"><b class="mine">"● Your flock"</b> <b class="his">"○ Mr. Tally’s"</b></p>
     <svg viewBox="0 0 530 252" role="img" aria-label={summary()}>
       <Axes/>
+      <Standards/>
       if @mine.last() is some(my_eggs) and @his.last() is some(his_eggs) {
         <Line class="his" totals={@his} is_ahead={his_eggs > my_eggs}/>
         <Line class="mine" totals={@mine} is_ahead={my_eggs >= his_eggs}/>
       } else {
-        <text class="waiting" x="250" y="110">"Watch a week, and the race begins."</text>
+        <text class="waiting" x="250" y="158">"Watch a week, and the race begins."</text>
       }
     </svg>
   </section>
@@ -54,6 +56,15 @@ view Axes() {
   for eggs in 0..most_eggs by 20 {
     <path class="grid" d="M{left} {y_of(eggs)}H486"/>
     <text x="12" y={y_of(eggs) + 4.0}>"{eggs}"</text>
+  }
+}
+
+view Standards() {
+  for medal in Medal.all {
+    <g class="standard" style.color={medal.color}>
+      <path d="M{left} {y_of(medal.eggs)}H486"/>
+      <text x={left + 5} y={y_of(medal.eggs) - 4.0}>"{medal.label} {medal.eggs}"</text>
+    </g>
   }
 }
 
