@@ -53,7 +53,7 @@ pub fn top_layers(egg_counts: [Int]) -> Mothers {
   claim are_top_layers(result, egg_counts)
 
   ranked = all_hens().sorted_by(hen => -egg_counts[hen])
-  ranked[..family_count]
+  ranked[..family_count].sorted()
 }
 
 pub spec fn are_top_layers(chosen: [HenId], egg_counts: [Int]) -> Bool {

@@ -1,7 +1,7 @@
 import random
 
 test "the top layers are the four with the most eggs" {
-  expect top_layers([3, 9, 0, 12, 5, 5, 28, 1, 2, 5, 4, 4]) == [6, 3, 1, 4]
+  expect top_layers([3, 9, 0, 12, 5, 5, 28, 1, 2, 5, 4, 4]) == [1, 3, 4, 6]
   expect top_layers([0; 12]) == [0, 1, 2, 3]
 }
 

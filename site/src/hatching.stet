@@ -11,7 +11,8 @@ pub view Hatching() {
   parents = play.game.past.last() else return
   mothers = play.game.now.mine.mothers else return
   his_mothers = play.game.now.neighbor.mothers else return
-  his_counts = his_mothers.map(hen => "{parents.neighbor.egg_counts()[hen]}")
+  his_counts = his_mothers.map(hen => parents.neighbor.egg_counts()[hen]).sorted().reversed()
+  his_list = listed(his_counts.map(eggs => "{eggs}"))
 
   <dialog.AlertDialog class="hatching" aria-label="Hatching day" on.close={play.finish_hatching()}>
     <h2>"Hatching day"</h2>
@@ -21,9 +22,7 @@ pub view Hatching() {
       }
     </ul>
     <p>"Chicks take after their parents, but no two sisters are quite alike."</p>
-    <p class="note">
-      "Over the hedge, Mr. Tally kept his top layers. They laid {listed(his_counts)} eggs."
-    </p>
+    <p class="note">"Over the hedge, Mr. Tally kept his top layers. They laid {his_list} eggs."</p>
     <button class="primary" on.click={play.finish_hatching()}>"Raise them"</button>
   </dialog.AlertDialog>
 }

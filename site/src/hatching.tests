@@ -23,7 +23,7 @@ test "the chosen hens found the next families, who start with a clean notebook" 
   for name in ["Fig", "Basil", "Mace", "Pearl"] { tab.click("Breed from {name}") }
   tab.double_click("Hatch their chicks")
   expect tab.texts(css("dialog h3"))
-    == ["Fig’s family", "Basil’s family", "Mace’s family", "Pearl’s family"]
+    == ["Basil’s family", "Mace’s family", "Pearl’s family", "Fig’s family"]
   expect tab.texts(css("dialog li p"))[1] == "Cocoa, Mocha and Toffee"
   his = replay(test_seed, rotated_weeks(4)).now.neighbor.egg_counts().sorted()
   expect tab.has_text(css("dialog"), "They laid {his[11]}, {his[10]}, {his[9]} and {his[8]} eggs.")
@@ -33,6 +33,6 @@ test "the chosen hens found the next families, who start with a clean notebook" 
   expect tab.count(css(".laid, .pinned, .yard .egg")) == 0
 
   pass_week(tab)
-  game = replay(test_seed, rotated_weeks(4) + [Turn.breed([9, 0, 5, 7])] + rotated_weeks(1))
+  game = replay(test_seed, rotated_weeks(4) + [Turn.breed([0, 5, 7, 9])] + rotated_weeks(1))
   expect tab.texts(css(".laid")) == game.now.mine.egg_counts().map(it => "{it}")
 }

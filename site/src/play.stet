@@ -113,7 +113,8 @@ pub fn toggle_pick(hen: HenId) {
 }
 
 pub fn breed() {
-  mothers = Mothers.of(@picks) else return
+  // Sorting them means that the order of the clicks has no say in who is paired with whom.
+  mothers = Mothers.of(@picks.sorted()) else return
   @save.change(it => {
     it.turns.push(:breed(mothers))
     it.picks.clear()
