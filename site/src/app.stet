@@ -17,9 +17,14 @@ view Page() {
       if play.phase == :over { <Finale/> } else { <Prompt/> }
       <div class="farm">
         <Yard/>
-        <section class="sheet"><Notebook/></section>
-        <Neighbor/>
-        <Race/>
+        if play.phase == :over {
+          <Race/>
+          <div class="full-width"><Neighbor/></div>
+        } else {
+          <section class="sheet" aria-label="Notebook"><Notebook/></section>
+          <Neighbor/>
+          <Race/>
+        }
       </div>
     </main>
     if play.is_hatching { <Hatching/> }

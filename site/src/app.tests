@@ -54,7 +54,7 @@ test "every stage fits a phone" {
   tab = open_after(turns_so_far(each(1, 4, 21)))
   tab.resize(360, 740)
   expect not tab.overflows_horizontally(css("html"))
-  expect not tab.overflows_horizontally(css(".notebook"))
+  expect not tab.overflows_horizontally(css(".notebook, .finale"))
 }
 
 test "no stage is upset by clicking at random" {

@@ -11,7 +11,9 @@ test "the fair is judged on its one week, and only then are the genes shown" wit
   tab = open_after(up_to_the_fair())
   tab.click("Watch the week")
   expect tab.is_visible("The county fair") and tab.count(css(".tree")) == 0
+  expect tab.count(css(".notebook")) == 1
   tab.click("Skip")
+  expect tab.count(css(".notebook, .link-badge")) == 0
 
   game = replay(test_seed, up_to_the_fair() + rotated_weeks(1))
   (mine, his) = (game.now.mine.egg_counts().sum(), game.now.neighbor.egg_counts().sum())

@@ -1,4 +1,4 @@
-.hutches { display: grid; grid-template-columns: 1fr 1fr; gap: 8px; margin-top: 10px; }
+.hutches { display: grid; grid-template-columns: repeat(var(--hutches-across, 2), 1fr); gap: 8px; margin-top: 10px; }
 svg { width: 100%; }
 .floor { fill: var(--straw); stroke: #77807f; stroke-width: 4; transition: fill 0.9s; }
 .wire { stroke: #77807f; opacity: 0.22; }

@@ -77,8 +77,10 @@ view Name(row: Row) {
 }
 
 view WeeklyEggs(hen: HenId) {
+  weeks = if play.phase == :fair { 1 } else { weeks_in_season }
+
   <span class="weekly">
-    for week in 0..weeks_in_season {
+    for week in 0..weeks {
       if play.entries.get(week) is some(entry) {
         <span class="laid">"{entry.eggs[hen]}"</span>
       } else {

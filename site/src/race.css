@@ -1,4 +1,5 @@
-svg { display: block; width: 100%; max-width: 700px; margin: 10px auto 0; }
+.race { display: flex; flex-direction: column; }
+svg { width: 100%; max-width: 700px; margin: auto; }
 .note { display: flex; gap: 16px; }
 .mine { color: var(--calm); }
 .his { color: #5f6968; }

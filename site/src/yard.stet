@@ -126,7 +126,9 @@ view Hen(hen: HenId, ...button) {
     </svg>
     if play.picks.has(hen) { <Rosette class="pinned"/> }
     <span class="name-tag">
-      if is_still_tangled(hen) { <Icon name={icons.link} class="link-badge"/> }
+      if is_still_tangled(hen) and play.phase != :over {
+        <Icon name={icons.link} class="link-badge"/>
+      }
       {play.name_of(hen)}
     </span>
   </button>
