@@ -26,6 +26,13 @@ pub fn Comparison.arrival_of(self, hen: HenId) -> Int {
 }
 
 pub fn stays_of(entries: [Entry], hen: HenId) -> List<Stay> {
+  claim result.size == entries.size
+  claim every week in 0..entries.size {
+    result[week].eggs == entries[week].eggs[hen] and every other: HenId {
+      result[week].companions.has(other) == entries[week].seating.are_companions(hen, other)
+    }
+  }
+
   entries.map(entry => Stay { companions: entry.seating.companions_of(hen), eggs: entry.eggs[hen] })
 }
 
@@ -66,6 +73,12 @@ pub fn never_parted_from(entries: [Entry], hen: HenId) -> List<HenId> {
 
 pub spec fn always_together(entries: [Entry], a: HenId, b: HenId) -> Bool {
   every entry in entries { entry.seating.pen_of(a) == entry.seating.pen_of(b) }
+}
+
+// This is why such hens are impossible to tell apart, by any method that uses these comparisons.
+pub proof fn unparted_hens_leave_the_same_evidence(entries: [Entry], a: HenId, b: HenId) {
+  require always_together(entries, a, b)
+  claim every it in comparisons(entries) { it.arrival_of(a) == it.arrival_of(b) }
 }
 
 pub fn have_met(entries: [Entry], a: HenId, b: HenId) -> Bool {
