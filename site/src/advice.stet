@@ -6,7 +6,7 @@ import ./week { Entry }
 
 pub fn before_week(generation: Int, entries: [Entry], readings: [Reading]) -> Text {
   if entries.is_empty() and generation == 0 {
-    return "Some of these hens soothe their companions, and some fret the eggs right out of them. You have four weeks to find out which. Start by watching."
+    return "Some hens soothe their companions, and some fret the eggs right out of them. Find out which, and breed a flock that lays more than your neighbor’s. Start by watching."
   }
 
   if entries.is_empty() {

@@ -1,5 +1,7 @@
-.notebook { border: 0; border-radius: 0; background: none; --row-background: var(--paper); }
-.notebook :global(td), .notebook :global(th) { padding: 0 5px; height: 31px; background: none; border-color: #efe6d0; }
+.notebook { border: 0; border-radius: 0; background: none; }
+.notebook :global(tr) { --row-background: var(--paper); }
+.notebook :global(tbody tr:hover) { --row-background: #f8f0da; }
+.notebook :global(td), .notebook :global(th) { padding: 0 5px; height: 31px; background: var(--row-background); border-color: #efe6d0; }
 .notebook :global(th button) { margin: 0; padding-inline: 2px; gap: 2px; }
 .note { margin: 8px 0 0; }
 
