@@ -20,6 +20,8 @@ test "the fair is judged on its one week, and only then are the genes shown" wit
   expect tab.texts(css(".entrant h3")) == ["Your flock: {mine} eggs", "Mr. Tally’s: {his} eggs"]
   expect tab.texts(css(".finale h2")) == [verdict(mine - his).0]
   expect tab.texts(css(".judgment")) == [judgment(mine)]
+  expect mine > his
+  expect tab.texts(css("h3:has(.ribbon)")) == ["Your flock: {mine} eggs"]
   for side, flocks in [game.seasons().map(it => it.mine), game.seasons().map(it => it.neighbor)] {
     entrant = ".entrant:nth-child({side + 1})"
     expect tab.count(css("{entrant} .token")) == 60

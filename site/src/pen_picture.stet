@@ -17,7 +17,7 @@ pub view PenPicture(pen: PenId, scene: Scene?, beat: Beat?, remark: Str = "") {
       <Litter pen={pen}/>
       <rect class="frame" x="5" y="5" width="350" height="226" rx="16"/>
       for perch in 0..pen_size {
-        <Nest x={perch_x(perch)} eggs={scene.map(it => it.eggs.nests[perch])}/>
+        <Nest perch={perch} eggs={scene.map(it => it.eggs.nests[perch])}/>
       }
     </svg>
     if scene is some(now) and beat is some(current) { <Ripple key={current} scene={now}/> }
@@ -89,8 +89,8 @@ const egg_places = [
   (5, -15, -11), (6, -1, -13), (7, 13, -11), (3, -21, -3), (4, 21, -3), (1, -7, -2), (2, 7, -2),
 ]
 
-view Nest(x: Int, eggs: Size?) {
-  <g class="nest" transform="translate({x} 207)">
+view Nest(perch: Int, eggs: Size?) {
+  <g class="nest-{perch}" transform="translate({perch_x(perch)} 207)">
     <ellipse class="hollow" rx="33" ry="9"/>
     for (number, egg_x, egg_y) in egg_places key number {
       if number <= (eggs else 0) {

@@ -10,6 +10,8 @@ pub fn demeanor_of(mood: Int) -> Demeanor {
   if mood < 600 { :calm } else { :blissful }
 }
 
+expect [-600, -120, 0, 120, 600].map(mood => demeanor_of(mood)) == Demeanor.all
+
 pub view Quail(family: Int, demeanor: Demeanor = :settled, gesture: Gesture? = none) {
   <g
     class="quail plumage-{family} is-{demeanor.name}"

@@ -1,4 +1,4 @@
-import test_tabs { css, open_tab, wait }
+import test_tabs { css, open_blank_tab, open_tab, wait }
 import ./game { replay }
 import ./page_helpers { hen_button, names_in, open_after, pass_week, rotated_weeks, test_seed }
 
@@ -18,6 +18,17 @@ test "each gate adds up its hens' eggs, and that many are drawn" {
     total = eggs[a] + eggs[b] + eggs[c]
     expect tab.texts(css(".tally"))[pen] == "{eggs[a]} + {eggs[b]} + {eggs[c]} = {total} eggs"
     expect tab.count(css("[data-pen='{pen}'] .egg")) == total
+  }
+}
+
+test "each hen is drawn with her own mood, over her own eggs" {
+  tab = open_after(rotated_weeks(2))
+  week = replay(test_seed, rotated_weeks(2)).now.mine.weeks[1]
+  for seat, hen in [0, 3, 6, 1, 4, 9, 2, 7, 10, 5, 8, 11] {
+    (pen, perch) = (seat / 3, seat % 3)
+    demeanor = demeanor_of(week.pens[pen].ending().moods[perch])
+    expect tab.count(css("#hen-{hen}.pen-{pen}.perch-{perch} .is-{demeanor.name}")) == 1
+    expect tab.count(css("[data-pen='{pen}'] .nest-{perch} .egg")) == week.eggs_of(hen)
   }
 }
 
@@ -67,6 +78,15 @@ test "a drag that misses, or is called off, moves nobody" {
   if each(true, false) { tab.press("escape") } else { tab.point_at(css("h1"), 5.0, 5.0) }
   tab.pointer_up()
   expect names_in(tab, 0) == ["Basil", "Sage", "Thyme"] and tab.count(css(".carried")) == 0
+}
+
+test "two taps trade two hens on a touch screen" {
+  tab = open_blank_tab()
+  tab.add_touch_screen()
+  tab.visit("/")
+  tab.tap(hen_button(0))
+  tab.tap(hen_button(4))
+  expect names_in(tab, 0) == ["Sage", "Thyme", "Ginger"]
 }
 
 test "no hen can be moved in the middle of a week" {
