@@ -1,4 +1,4 @@
-.farm { display: grid; grid-template-columns: minmax(0, 1fr) clamp(520px, 41%, 570px); gap: 14px; }
+.farm { display: grid; grid-template-columns: minmax(0, 1fr) clamp(550px, 41%, 570px); gap: 14px; }
 .full-width { grid-column: 1 / -1; }
 
 @media (min-width: 1151px) {

@@ -57,6 +57,15 @@ test "every stage fits a phone" {
   expect not tab.overflows_horizontally(css(".notebook, .finale"))
 }
 
+test "no column of the notebook is cut off when it's at its fullest" {
+  tab = open_after(rotated_weeks(4))
+  tab.click(css("th button", text: "Worth"))
+  for width in [390, 621, 1151, 1280, 1600] {
+    tab.resize(width, 800)
+    expect not tab.overflows_horizontally(css(".notebook"))
+  }
+}
+
 test "no stage is upset by clicking at random" {
   set_time_limit(120s)
   tab = open_after(turns_so_far(each(0, 4, 20)))

@@ -19,11 +19,11 @@
 .tangled { color: var(--tangle); font-size: 0.75rem; line-height: 1.1; white-space: normal; }
 .verdict { flex: none; width: 5.9em; text-align: start; }
 .soothes .verdict, .steals .verdict { font-weight: 600; }
-.interval { width: 120px; height: 18px; fill: currentColor; }
+.interval { width: 92px; height: 18px; fill: currentColor; }
 .axis { stroke: #d5c8a8; }
 .doubt { stroke: currentColor; stroke-width: 9; opacity: 0.3; }
 
-@media (max-width: 560px) {
+@media (max-width: 620px) {
   .notebook :global(tr > :nth-child(2)) { display: none; }
   .notebook :global(td), .notebook :global(th) { padding-inline: 2px; height: 38px; }
   .influence:has(.interval) { flex-direction: column-reverse; align-items: end; gap: 0; }

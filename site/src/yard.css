@@ -30,6 +30,7 @@
 .name-tag { display: flex; align-items: center; gap: 3cqw; background: #fffcf3e0; border-radius: 1em; padding: 0 8cqw; font-size: 12.5cqw; font-weight: 600; line-height: 19cqw; }
 
 .hen > .pinned { position: absolute; top: 0; left: 4%; width: 30%; }
+.hen.perch-2 > .pinned { left: auto; right: 4%; }
 .link-badge { color: var(--tangle); width: 1em; height: 1em; stroke-width: 3; }
 
 .hen[aria-disabled="true"] { cursor: default; }
