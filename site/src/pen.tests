@@ -6,10 +6,16 @@ fn eggs_in_50_weeks(hens: [Genes; 3], perch: Perch) -> Int {
   List.filled_by(50, week => live_week(hens, u64(week)).ending().eggs.nests[perch]).sum()
 }
 
-test "a bully lays the most, and leaves her companions restless" (seed: u64) {
+test "nobody lays more than a bully, and her companions are left restless" (seed: u64) {
   ending = live_week([bully, plain, plain], seed).ending()
-  expect ending.eggs.nests[0] > max(ending.eggs.nests[1], ending.eggs.nests[2])
+  expect ending.eggs.nests[0] >= max(ending.eggs.nests[1], ending.eggs.nests[2])
   expect ending.moods[1] + ending.moods[2] < 0
+}
+
+test "a lucky companion can tie with a bully for a week, but is far behind over many" {
+  pen = [bully, plain, plain]
+  expect live_week(pen, 705).ending().eggs.nests == [4, 3, 4]
+  expect eggs_in_50_weeks(pen, 0) > eggs_in_50_weeks(pen, 2) + 100
 }
 
 test "the same hen lays more beside a soother, and less beside a bully" {
