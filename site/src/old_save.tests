@@ -1,0 +1,65 @@
+// A save is replayed, so a change to the dice or the simulation rewrites the games that people have
+// under way. old_save.json is a whole game as the first version saved it, and the figures here are
+// what that version made of it. If they change, mend the code, or save new games under a new key.
+import json
+import test_tabs { css, open_blank_tab }
+import ./game { Game, replay }
+import ./play { Save }
+
+const old_save: [u8] = embed "old_save.json"
+
+fn old_text() -> Text { old_save.utf8() else panic("the save is text") }
+
+fn old_game() -> Game {
+  save = json.decode<Save>(old_text())
+  replay(save.seed, save.turns)
+}
+
+test "an old save replays to the same total in every week" {
+  seasons = old_game().seasons()
+  expect seasons.flat_map(it => it.mine.weeks.map(week => week.total()))
+    == [46, 44, 47, 39, 44, 41, 42, 45, 48, 47, 52, 55, 54, 54, 48, 52, 54]
+  expect seasons.flat_map(it => it.neighbor.weeks.map(week => week.total()))
+    == [47, 46, 48, 48, 40, 36, 43, 41, 41, 39, 37, 38, 36, 35, 38, 36, 27]
+}
+
+test "an old save replays to the same eggs for every hen" {
+  seasons = old_game().seasons()
+  expect seasons.map(it => it.mine.egg_counts()) == [
+    [13, 17, 16, 12, 11, 15, 14, 22, 8, 11, 23, 14],
+    [9, 15, 13, 17, 12, 10, 19, 11, 14, 18, 18, 16],
+    [20, 14, 13, 17, 16, 13, 19, 21, 16, 16, 17, 20],
+    [19, 16, 21, 15, 18, 15, 17, 17, 18, 18, 18, 16],
+    [6, 4, 5, 4, 5, 3, 4, 5, 3, 6, 4, 5],
+  ]
+  expect seasons.map(it => it.neighbor.egg_counts()) == [
+    [17, 22, 19, 12, 9, 15, 16, 19, 13, 12, 21, 14],
+    [14, 14, 13, 10, 12, 14, 11, 12, 12, 16, 17, 15],
+    [17, 8, 16, 14, 16, 10, 10, 11, 18, 10, 12, 13],
+    [10, 11, 10, 12, 13, 14, 12, 9, 8, 16, 18, 12],
+    [3, 2, 2, 2, 3, 3, 2, 1, 2, 2, 3, 2],
+  ]
+}
+
+// The last chicks' genes depend on every hatching before theirs.
+test "an old save replays to the same chicks" {
+  last = old_game().now
+  expect last.mine.genes.map(it => Int(it.laying))
+    == [540, 456, 414, 383, 447, 360, 431, 537, 401, 515, 439, 605]
+  expect last.mine.genes.map(it => Int(it.sway))
+    == [23, 93, 44, 78, 68, 98, 43, 40, 35, -10, 48, -12]
+  expect last.neighbor.genes.map(it => Int(it.laying))
+    == [936, 869, 821, 816, 922, 836, 858, 777, 845, 949, 958, 858]
+  expect last.neighbor.genes.map(it => Int(it.sway))
+    == [-136, -125, -134, -67, -144, -134, -91, -92, -135, -180, -170, -111]
+}
+
+// The tests above run as native code, and this one runs the JavaScript that players get.
+test "the page finds an old save, and ends it the same way" with test_tabs {
+  tab = open_blank_tab()
+  tab.store(:local, "quail", old_text())
+  tab.visit("/")
+  expect tab.texts(css(".entrant h3")) == ["Your flock: 54 eggs", "Mr. Tally’s: 27 eggs"]
+  expect tab.texts(css(".tally"))
+    == ["6 + 5 + 3 = 14 eggs", "4 + 5 + 4 = 13 eggs", "6 + 5 + 4 = 15 eggs", "3 + 4 + 5 = 12 eggs"]
+}
