@@ -2,7 +2,7 @@
 import random { Rng }
 import ./genes { Genes, founders, inherit }
 import ./seating { HenId, Seating, all_hens, flock_size }
-import ./week { Entry, Week, run_week }
+import ./week { Entry, Week, is_lived_by, run_week }
 
 pub const family_count = 4
 pub const family_size = flock_size / family_count
@@ -13,8 +13,13 @@ pub type Mothers = List<HenId> where it.size == family_count and are_different(i
 fn are_different(hens: [HenId]) -> Bool { hens.all(hen => hens.count(other => other == hen) == 1) }
 
 // The `mothers` are hens of the generation before, one for each family.
-pub data Flock { genes: List<Genes>, mothers: Mothers? = none, weeks: List<Week> = [] }
-  where genes.size == flock_size
+pub type Flock {
+  pub readonly genes: List<Genes>,
+  pub readonly mothers: Mothers? = none,
+  pub readonly weeks: List<Week> = [],
+} where genes.size == flock_size
+  // Every week was lived by this flock's own hens, so its moods stayed in their pens.
+  claim every week in @weeks { is_lived_by(week, @genes) }
 
 pub fn family_of(hen: HenId) -> Int { hen / family_size }
 
@@ -25,10 +30,21 @@ pub fn Flock.founding(edit rng: Rng) -> Flock {
 }
 
 pub fn Flock.live_week(edit self, seating: Seating, seed: u64) {
+  claim @weeks == old @weeks + [run_week(@genes, seating, seed)]
+  claim @genes == old @genes and @mothers == old @mothers
+
   @weeks.push(run_week(@genes, seating, seed))
 }
 
-pub fn Flock.entries(self) -> List<Entry> { @weeks.map(week => week.entry()) }
+pub fn Flock.entries(self) -> List<Entry> {
+  claim result.size == @weeks.size
+  claim every at, week in @weeks {
+    result[at].seating == week.seating
+      and every hen: HenId { result[at].eggs[hen] == week.eggs_of(hen) }
+  }
+
+  @weeks.map(week => week.entry())
+}
 
 pub fn Flock.egg_counts(self) -> List<Int> {
   claim result.size == flock_size

@@ -4,6 +4,8 @@ import random { Rng }
 import ./flock { Flock, Mothers, are_top_layers, top_layers }
 import ./seating { Seating }
 
+part proofs/game
+
 pub const season_count = 4
 pub const weeks_in_season = 4
 
@@ -50,6 +52,15 @@ pub fn Game.seasons(self) -> List<Season> { @past + [@now] }
 
 // The neighbor pens his hens any old how. Out of turn, this does nothing.
 pub fn Game.live_week(edit self, seating: Seating) {
+  spec is_in_turn = old @phase() is :grouping | :fair
+  claim if not is_in_turn { identical(self, old self) }
+  claim @past == old @past
+  claim if is_in_turn {
+    gains_a_week(old @now.mine, @now.mine) and gains_a_week(old @now.neighbor, @now.neighbor)
+  }
+
+  claim if is_in_turn { @now.mine.weeks.last()?.seating == some(seating) }
+
   if @phase() is :choosing | :over { return }
   @now.mine.live_week(seating, @rng.next())
   @now.neighbor.live_week(Seating.shuffled(edit @rng), @rng.next())
@@ -68,4 +79,12 @@ pub fn Game.breed(edit self, mothers: Mothers) {
   mine = @now.mine.offspring(mothers, edit @rng)
   neighbor = @now.neighbor.offspring(top_layers(@now.neighbor.egg_counts()), edit @rng)
   @past.push(replace(edit @now, Season { mine, neighbor }))
+}
+
+// The hens and their earlier weeks stay as they were. That the new week is theirs is Flock's claim.
+spec fn gains_a_week(before: Flock, after: Flock) -> Bool {
+  after.genes == before.genes
+    and after.mothers == before.mothers
+    and after.weeks.size == before.weeks.size + 1
+    and after.weeks[..before.weeks.size] == before.weeks
 }

@@ -11,6 +11,7 @@ pub data Entry { seating: Seating, eggs: List<Size> } where eggs.size == flock_s
 
 pub fn run_week(genes: [Genes], seating: Seating, seed: u64) -> Week {
   require genes.size == flock_size
+  claim result.seating == seating
 
   Week {
     seating,
@@ -28,6 +29,13 @@ fn run_pen(genes: [Genes], seating: Seating, seed: u64, pen: PenId) -> PenWeek {
   [first, second, third] = seating.hens_in(pen)
   var luck = random.stream(seed, pen)
   live_week([genes[first], genes[second], genes[third]], luck.next())
+}
+
+// Whether hens with these genes could have lived this week, each pen by itself.
+pub spec fn is_lived_by(week: Week, genes: [Genes]) -> Bool {
+  genes.size == flock_size and any seed: u64 {
+    run_week(genes, week.seating, seed) returns _ and run_week(genes, week.seating, seed) == week
+  }
 }
 
 pub fn Week.eggs_of(self, hen: HenId) -> Size {

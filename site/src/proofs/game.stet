@@ -1,0 +1,33 @@
+// Rules that compare two ways in which a game could go.
+part of game
+
+import ../seating { PenId }
+import ../week { moods_stay_in_their_pen, run_week }
+
+fn Game.after_week(take self, seating: Seating) -> Game {
+  @live_week(seating)
+  self
+}
+
+fn Game.next_seed(take self) -> u64 { @rng.next() }
+
+// However the player groups the other nine hens, these three have the very same week.
+pub proof fn regrouping_leaves_other_pens_alone(
+  game: Game,
+  one: Seating,
+  other: Seating,
+  pen: PenId,
+) {
+  require game.phase() is :grouping | :fair
+  require one.hens_in(pen) == other.hens_in(pen)
+
+  spec week = game.now.mine.weeks.size
+  claim game.after_week(one).now.mine.weeks[week].pens[pen]
+    == game.after_week(other).now.mine.weeks[week].pens[pen]
+
+  spec genes = game.now.mine.genes
+  spec seed = game.next_seed()
+  prove game.after_week(one).now.mine.weeks[week] == run_week(genes, one, seed)
+  prove game.after_week(other).now.mine.weeks[week] == run_week(genes, other, seed)
+  moods_stay_in_their_pen(genes, one, genes, other, seed, pen)
+}
