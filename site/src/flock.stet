@@ -1,6 +1,6 @@
 // One generation of hens, and how the next is bred from it.
 import random { Rng }
-import ./genes { Genes, founders, inherit }
+import ./genes { Genes, founders, inherit, takes_after }
 import ./seating { HenId, Seating, all_hens, flock_size }
 import ./week { Entry, Week, is_lived_by, run_week }
 
@@ -55,12 +55,26 @@ pub fn Flock.egg_counts(self) -> List<Int> {
 
 // Each mother is paired with a cockerel from the next one's family, who has that hen's genes.
 pub fn Flock.offspring(self, mothers: Mothers, edit rng: Rng) -> Flock {
+  claim result.mothers == some(mothers) and result.weeks.is_empty()
+  claim descends_from(result, self)
+
   genes = all_hens().map(chick => {
     family = family_of(chick)
     inherit(@genes[mothers[family]], @genes[mothers[(family + 1) % family_count]], edit rng)
   })
 
   Flock { genes, mothers }
+}
+
+// Each brood of three takes after its mother and the next one. The first comes after the last.
+pub spec fn descends_from(chicks: Flock, parents: Flock) -> Bool {
+  chicks.mothers is some(mothers) and every chick: HenId {
+    takes_after(
+      chicks.genes[chick],
+      parents.genes[mothers[chick / 3]],
+      parents.genes[mothers[(chick / 3 + 1) % 4]],
+    )
+  }
 }
 
 // This is the neighbor's whole method. A tie goes to the hen who's first in his book.

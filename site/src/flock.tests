@@ -16,3 +16,28 @@ test "chicks take after the chosen hens, and nobody else" (seed: u32) {
   chicks = Flock { genes }.offspring([1, 4, 7, 10], edit rng)
   expect chicks.genes.all(it => it.sway >= 40) and chicks.weeks.is_empty()
 }
+
+// With the dice held still, a hen who's 100 better makes each chick of hers just 50 better.
+test "a mother passes half her genes to her own family, and half to the one before" (seed: u32) {
+  mothers: Mothers = [2, 9, 4, 7]
+  (hen, families) = each((2, [0, 3]), (9, [1, 0]), (4, [2, 1]), (7, [3, 2]))
+  var genes = List.filled(flock_size, Genes { laying: 500, sway: 0 })
+  usual = chicks_of(genes, mothers, seed)
+  genes[hen] = Genes { laying: 600, sway: 100 }
+  for chick, better in chicks_of(genes, mothers, seed) {
+    gain = if families.has(chick / 3) { 50 } else { 0 }
+    expect better.laying - usual[chick].laying == gain and better.sway - usual[chick].sway == gain
+  }
+}
+
+test "a hen who isn't chosen leaves no trace" (seed: u32, hen: HenId, other: Genes) {
+  var genes: List<Genes> = founders
+  mothers: Mothers = [1, 2, 5, 11].map(step => (hen + step) % flock_size)
+  genes[hen] = other
+  expect chicks_of(genes, mothers, seed) == chicks_of(founders, mothers, seed)
+}
+
+fn chicks_of(genes: List<Genes>, mothers: Mothers, seed: u32) -> List<Genes> {
+  var rng = random.new(seed)
+  Flock { genes }.offspring(mothers, edit rng).genes
+}

@@ -1,7 +1,7 @@
 // The whole contest: four seasons of watching and breeding, and then a week at the county fair.
 import json { Json }
 import random { Rng }
-import ./flock { Flock, Mothers, are_top_layers, top_layers }
+import ./flock { Flock, Mothers, are_top_layers, descends_from, top_layers }
 import ./seating { Seating }
 
 part proofs/game
@@ -18,6 +18,13 @@ pub type Turn = week(Seating) | breed(Mothers)
 pub Turn is Json
 
 pub type Game { pub readonly past: List<Season>, pub readonly now: Season, rng: Rng }
+  // On each side of the hedge, every generation comes from that side's own chosen hens.
+  claim every at in 1..@past.size { follows(@past[at], @past[at - 1]) }
+  claim if @past.last() is some(previous) { follows(@now, previous) }
+
+spec fn follows(season: Season, previous: Season) -> Bool {
+  descends_from(season.mine, previous.mine) and descends_from(season.neighbor, previous.neighbor)
+}
 
 pub fn Game.new(seed: u32) -> Game {
   claim result.now.mine == result.now.neighbor
@@ -73,6 +80,12 @@ pub fn Game.breed(edit self, mothers: Mothers) {
   // Whatever the player does, the neighbor never passes over a hen for one who laid less.
   claim if old @phase() == :choosing {
     @now.neighbor.mothers is some(kept) and are_top_layers(kept, old @now.neighbor.egg_counts())
+  }
+
+  claim if old @phase() == :choosing {
+    @past == old @past + [old @now]
+  } else {
+    identical(self, old self)
   }
 
   if @phase() != :choosing { return }

@@ -29,10 +29,18 @@ pub const founders: [Genes; 12] = [
 // A daughter starts halfway between her parents, and then varies. What she gains in pushiness
 // helps her own laying and harms her companions.
 pub fn inherit(mother: Genes, father: Genes, edit rng: Rng) -> Genes {
+  claim takes_after(result, mother, father)
+
   pushiness = wobble(edit rng, 40)
   laying = (mother.laying + father.laying) / 2 + 3 * pushiness + wobble(edit rng, 50)
   sway = (mother.sway + father.sway) / 2 - 3 * pushiness / 2 + wobble(edit rng, 50)
   Genes { laying: laying.clamp(0, 1200), sway: sway.clamp(-250, 250) }
+}
+
+// The limits are the furthest that the dice can take a daughter from halfway between her parents.
+pub spec fn takes_after(daughter: Genes, mother: Genes, father: Genes) -> Bool {
+  (daughter.laying - (mother.laying + father.laying) / 2).abs() <= 170
+    and (daughter.sway - (mother.sway + father.sway) / 2).abs() <= 110
 }
 
 // A number from -reach to reach, which is more often near 0.
