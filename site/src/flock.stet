@@ -1,6 +1,6 @@
 // One generation of hens, and how the next is bred from it.
 import random { Rng }
-import ./genes { Genes, founders, inherit, takes_after }
+import ./genes { Genes, Variation, founders, inherit, takes_after }
 import ./seating { HenId, Seating, all_hens, flock_size }
 import ./week { Entry, Week, is_lived_by, run_week }
 
@@ -58,13 +58,22 @@ pub fn Flock.offspring(self, mothers: Mothers, edit rng: Rng) -> Flock {
   claim result.mothers == some(mothers) and result.weeks.is_empty()
   claim descends_from(result, self)
 
+  variations = draw_variations(edit rng)
   genes = all_hens().map(chick => {
     family = family_of(chick)
-    inherit(@genes[mothers[family]], @genes[mothers[(family + 1) % family_count]], edit rng)
+    inherit(
+      @genes[mothers[family]],
+      @genes[mothers[(family + 1) % family_count]],
+      variations[chick],
+    )
   })
 
   Flock { genes, mothers }
 }
+
+// This isn't told who the parents are, so choosing them can't shift the dice that the neighbor
+// gets.
+fn draw_variations(edit rng: Rng) -> List<Variation> { all_hens().map(_ => Variation(edit rng)) }
 
 // Each brood of three takes after its mother and the next one. The first comes after the last.
 pub spec fn descends_from(chicks: Flock, parents: Flock) -> Bool {
@@ -80,9 +89,16 @@ pub spec fn descends_from(chicks: Flock, parents: Flock) -> Bool {
 // This is the neighbor's whole method. A tie goes to the hen who's first in his book.
 pub fn top_layers(egg_counts: [Int]) -> Mothers {
   require egg_counts.size == flock_size
+
+  // Mothers are four different hens, so this says that he always finds four.
+  claim never panics
   claim are_top_layers(result, egg_counts)
 
-  ranked = all_hens().sorted_by(hen => -egg_counts[hen])
+  // As an i128, even the lowest Int can be negated.
+  ranked = all_hens().sorted_by(hen => -i128(egg_counts[hen]))
+  prove ranked.all_distinct(hen => hen)
+  prove ranked[..family_count].all_distinct(hen => hen)
+  prove ranked[..family_count].sorted().all_distinct(hen => hen)
   ranked[..family_count].sorted()
 }
 

@@ -26,14 +26,22 @@ pub const founders: [Genes; 12] = [
   Genes { laying: 390, sway: 25 },
 ]
 
-// A daughter starts halfway between her parents, and then varies. What she gains in pushiness
-// helps her own laying and harms her companions.
-pub fn inherit(mother: Genes, father: Genes, edit rng: Rng) -> Genes {
+// How far a daughter is from halfway between her parents.
+pub type Variation { laying: Int, sway: Int } where laying.abs() <= 170 and sway.abs() <= 110
+
+// What she gains in pushiness helps her own laying and harms her companions.
+pub fn Variation.new(edit rng: Rng) -> Variation {
+  pushiness = wobble(edit rng, 40)
+  laying = 3 * pushiness + wobble(edit rng, 50)
+  sway = wobble(edit rng, 50) - 3 * pushiness / 2
+  Variation { laying, sway }
+}
+
+pub fn inherit(mother: Genes, father: Genes, variation: Variation) -> Genes {
   claim takes_after(result, mother, father)
 
-  pushiness = wobble(edit rng, 40)
-  laying = (mother.laying + father.laying) / 2 + 3 * pushiness + wobble(edit rng, 50)
-  sway = (mother.sway + father.sway) / 2 - 3 * pushiness / 2 + wobble(edit rng, 50)
+  laying = (mother.laying + father.laying) / 2 + variation.laying
+  sway = (mother.sway + father.sway) / 2 + variation.sway
   Genes { laying: laying.clamp(0, 1200), sway: sway.clamp(-250, 250) }
 }
 

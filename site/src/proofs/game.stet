@@ -31,3 +31,28 @@ pub proof fn regrouping_leaves_other_pens_alone(
   prove game.after_week(other).now.mine.weeks[week] == run_week(genes, other, seed)
   moods_stay_in_their_pen(genes, one, genes, other, seed, pen)
 }
+
+fn Game.after_breeding(take self, mothers: Mothers) -> Game {
+  @breed(mothers)
+  self
+}
+
+// Two games have got equally far, with the same dice and the same neighbor. The player's flocks may
+// have nothing in common.
+spec fn are_alike_over_the_hedge(a: Game, b: Game) -> Bool {
+  a.now.neighbor == b.now.neighbor
+    and identical(a.rng, b.rng)
+    and a.past.size == b.past.size
+    and a.now.mine.weeks.size == b.now.mine.weeks.size
+}
+
+// Such games stay alike after every turn, so nothing that the player does reaches the neighbor.
+pub proof fn no_seating_reaches_the_neighbor(a: Game, b: Game, one: Seating, other: Seating) {
+  require are_alike_over_the_hedge(a, b)
+  claim are_alike_over_the_hedge(a.after_week(one), b.after_week(other))
+}
+
+pub proof fn no_choice_reaches_the_neighbor(a: Game, b: Game, one: Mothers, other: Mothers) {
+  require are_alike_over_the_hedge(a, b)
+  claim are_alike_over_the_hedge(a.after_breeding(one), b.after_breeding(other))
+}
