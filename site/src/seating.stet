@@ -2,6 +2,8 @@
 import json { Json }
 import random { Rng }
 
+part proofs/seating
+
 pub const pen_count = 4
 pub const pen_size = 3
 pub const flock_size = pen_count * pen_size

@@ -2,7 +2,9 @@
 import random
 import ./genes { Genes }
 import ./pen { Beat, PenWeek, Scene, beats_in_week, live_week }
-import ./seating { HenId, PenId, Perch, Seating, all_hens, flock_size, pen_count }
+import ./seating {
+  HenId, PenId, Perch, Seating, all_hens, flock_size, pen_count, pens_add_up_to_the_flock,
+}
 
 pub data Week { seating: Seating, pens: [PenWeek; pen_count] }
 
@@ -80,4 +82,18 @@ pub proof fn pen_total_is_its_hens_eggs(week: Week, pen: PenId) {
     == week.entry().eggs[week.seating.hen_at(pen, 0)]
       + week.entry().eggs[week.seating.hen_at(pen, 1)]
       + week.entry().eggs[week.seating.hen_at(pen, 2)]
+}
+
+// The flock's total, which decides the fair, is the sum of what the notebook has for its hens.
+pub proof fn flock_total_is_its_hens_eggs(week: Week) {
+  claim week.total() == week.entry().eggs.sum()
+
+  spec eggs = week.entry().eggs
+  prove every pen: PenId {
+    week.pens[pen].ending().eggs.total == week.seating.sum_in(pen, eggs)
+  } by {
+    pen_total_is_its_hens_eggs(week, pen)
+  }
+
+  pens_add_up_to_the_flock(week.seating, eggs)
 }
