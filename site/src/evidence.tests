@@ -16,9 +16,16 @@ test "a new perch or a new pen isn't new company" {
 
 test "one swap makes witnesses of the six hens in those two pens" {
   found = comparisons([tidy_entry(rotation[0]), tidy_entry(one_swap)])
-  expect found.map(it => it.witness) == [0, 1, 2, 3, 4, 5]
-  expect found[1].change() == 2
+  expect found.map(it => it.pair.witness) == [0, 1, 2, 3, 4, 5]
+  expect found[1].change == 2
   expect [found[1].arrival_of(0), found[1].arrival_of(2), found[1].arrival_of(3)] == [-1, 0, 1]
+}
+
+test "a week is compared with every earlier one in other company, and not just the last" {
+  entries = [rotation[0], one_swap, one_swap, rotation[0]].map(order => tidy_entry(order))
+  found = comparisons(entries).filter(it => it.pair.witness == 1)
+  expect found.map(it => (Int(it.pair.earlier), Int(it.pair.later), it.change))
+    == [(0, 1, 2), (0, 2, 2), (1, 3, -2), (2, 3, -2)]
 }
 
 test "one week apart is enough to part two hens for good" {

@@ -24,7 +24,7 @@ pub fn Fit.new(comparisons: [Comparison], weeks: Size) -> Fit {
   for comparison in comparisons {
     arrivals = all_hens().map(hen => F64(comparison.arrival_of(hen)))
     for hen, arrival in arrivals {
-      pull[hen] += weight * arrival * F64(comparison.change())
+      pull[hen] += weight * arrival * F64(comparison.change)
       add_scaled(edit precision[hen], arrivals, weight * arrival)
     }
   }
