@@ -2,6 +2,8 @@
 import ./seating { HenId, Seating, all_hens, flock_size }
 import ./week { Entry }
 
+part proofs/evidence
+
 // One hen's week.
 pub data Stay { companions: List<HenId>, eggs: Size }
 
@@ -54,6 +56,9 @@ pub fn comparisons(entries: [Entry]) -> List<Comparison> {
     result.map(it => it.pair).count_of(pair)
       == if has_new_company(pair, seatings_of(entries)) { 1 } else { 0 }
   }
+
+  // This restates the code, so that proofs/evidence.stet can see that only seatings set the order.
+  claim result == pairs_to_compare(seatings_of(entries)).map(pair => compare(entries, pair))
 
   pairs_to_compare(seatings_of(entries)).map(pair => compare(entries, pair))
 }

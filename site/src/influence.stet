@@ -4,6 +4,8 @@ import ./fit { Fit }
 import ./seating { HenId, all_hens, flock_size, pen_size }
 import ./week { Entry }
 
+part proofs/influence
+
 // Both are in tenths of an egg a week, for each companion.
 pub data Estimate { tenths: Int, margin: Int }
 
@@ -32,9 +34,21 @@ pub fn Reading.measure(self) -> Measure? {
   if self is :measured(measure) { measure } else { none }
 }
 
+// What the notebook gives as the influence of a hen, or of the pair that she's in.
+pub spec fn Reading.figure(self) -> Estimate? {
+  match self {
+    :unwatched => none
+    :tangled(_, together) => together
+    :measured(measure) => measure.influence
+  }
+}
+
 pub fn read_flock(entries: [Entry]) -> List<Reading> {
   claim result.size == flock_size
   claim every hen: HenId { is_honest(result[hen], entries, hen) }
+  claim every hen: HenId {
+    is_fitted(result[hen], Fit(comparisons(entries), entries.size), hen)
+  }
 
   fit = Fit(comparisons(entries), entries.size)
   all_hens().map(hen => read_hen(entries, fit, hen))
@@ -51,8 +65,22 @@ spec fn is_honest(reading: Reading, entries: [Entry], hen: HenId) -> Bool {
   }
 }
 
+// A parted hen's figure is the fit's for her alone, and a pair's is for the two. A whole pen has
+// none.
+spec fn is_fitted(reading: Reading, fit: Fit, hen: HenId) -> Bool {
+  match reading {
+    :unwatched => true
+    :measured(measure) => measure.influence == estimate(fit, [hen])
+    :tangled(others, together) => if others.size == 1 {
+      together == some(estimate(fit, [others[0], hen]))
+    } else {
+      together is none
+    }
+  }
+}
+
 fn read_hen(entries: [Entry], fit: Fit, hen: HenId) -> Reading {
-  claim is_honest(result, entries, hen)
+  claim is_honest(result, entries, hen) and is_fitted(result, fit, hen)
 
   if entries.is_empty() { return :unwatched }
   others = never_parted_from(entries, hen)
