@@ -24,6 +24,15 @@ test "a pair that's never parted shares one figure" {
   expect readings[6] == :tangled([7, 8], none)
 }
 
+// Worked by hand. Hens 0 and 3 each trade one pair for the other, and lay 2 more beside hens 4 and
+// 5. With a weight of 1 / 1.1, each of those two gets (4 / 1.1) / (2 + 8 / 1.1) = 0.39 eggs. The
+// variance of their sum is 1 / (2 + 8 / 1.1) + 1 / 2 - 1 / 6 = 0.44, which gives a margin of 1.09.
+test "a pair's figure and margin are for the two hens together" {
+  readings = read_flock([tidy_entry(rotation[0]), tidy_entry(one_swap)])
+  expect readings[4] == :tangled([5], Estimate { tenths: 8, margin: 11 })
+  expect readings[1] == :tangled([2], Estimate { tenths: -8, margin: 11 })
+}
+
 test "one swap shows which hen is the better company, but not whether she soothes or the other steals" {
   readings = read_flock([tidy_entry(rotation[0]), tidy_entry(one_swap)])
   (worse, better) = (measure(readings, 0).influence, measure(readings, 3).influence)
