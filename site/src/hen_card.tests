@@ -1,5 +1,7 @@
 import test_tabs { css }
 import ./game { Turn, replay }
+import ./helpers { seated }
+import ./influence { read_flock }
 import ./page_helpers { open_after, rotated_weeks, test_seed }
 
 with test_tabs
@@ -24,4 +26,48 @@ test "a hen who has never left her sisters has no figure" {
     "She has never been parted from Rain and Snow, so their influence is impossible to tell apart.",
   ]
   expect tab.texts(css(".average"))[1] == "no week without yet"
+}
+
+test "a hen's page has the same figure and margin as her row" {
+  (name, figure, eggs, family) = each(("Thyme", "−1.3", 19, 0), ("Quince", "+1.0", 12, 3))
+  tab = open_after(rotated_weeks(4))
+  expect tab.has_text(css("tbody tr", showing: name), figure)
+  tab.click(name)
+  expect tab.texts(css("dialog h2")) == [name] and tab.count(css(".title .plumage-{family}")) == 1
+  expect tab.texts(css(".title .note")) == ["One of your first hens · {eggs} eggs so far"]
+  expect tab.texts(css(".finding"))
+    == ["Her influence on each companion is {figure} eggs a week, give or take 0.4."]
+}
+
+test "both hens of a pair show the figure that they share" {
+  turns = rotated_weeks(1) + [Turn.week(seated([0, 5, 2, 3, 4, 1, 6, 7, 8, 9, 10, 11]))]
+  :tangled(_, some(shared)) =
+    read_flock(replay(test_seed, turns).now.mine.entries())[4] else panic("hens 3 and 4 are a pair")
+  expect shared.tenths != 0 and shared.margin == 11
+
+  (name, other) = each(("Clove", "Ginger"), ("Ginger", "Clove"))
+  tab = open_after(turns)
+  tab.click(name)
+  expect tab.texts(css(".finding")) == [
+    "She has never been parted from {other}, so their influence is impossible to tell apart. Between them, it comes to {signed_tenths(shared.tenths)} eggs a week, give or take 1.1.",
+  ]
+}
+
+// Opal laid 4, 4, 5 and 1, and was with Basil in the second week. Ruby laid 5, 5, 4 and 4, and was
+// with her in the last.
+test "a companion's weeks are averaged, and drawn to scale" {
+  tab = open_after(rotated_weeks(4))
+  tab.click("Basil")
+  expect tab.texts(css("dialog li b"))
+    == ["Sage", "Thyme", "Clove", "Ginger", "Opal", "Pearl", "Ruby", "Fig"]
+  expect tab.texts(css("dialog li:nth-child(5) .average")) == ["4.0 with her", "3.3 without"]
+  expect tab.texts(css("dialog li:nth-child(7) .average")) == ["4.0 with her", "4.7 without"]
+  expect tab.count(css("dialog li:nth-child(5) .plumage-2")) == 1
+
+  // Seven eggs would fill 65% of the row.
+  for (kind, eggs) in [(".beside", 4.0), (":not(.beside)", 10.0 / 3.0)] {
+    row = "dialog li:nth-child(5) .average{kind}"
+    share = tab.bounding_box(css("{row} .bar")).width / tab.bounding_box(css(row)).width
+    expect (7.0 * share / 0.65 - eggs).abs() < 0.01
+  }
 }

@@ -1,7 +1,7 @@
 import test_tabs { css, wait }
 import ./game { replay }
 import ./influence { read_flock }
-import ./page_helpers { hen_button, open_after, pass_week, rotated_weeks, test_seed }
+import ./page_helpers { hen_button, number_at, open_after, pass_week, rotated_weeks, test_seed }
 
 with test_tabs
 
@@ -49,8 +49,32 @@ test "each row has its own hen's eggs, influence and worth" {
     expect tab.texts(css(".verdict"))[hen]
       == "{signed_tenths(tenths)} {measure.influence.verdict().name}"
     expect tab.texts(css(".worth"))[hen] == signed_tenths(measure.own + 2 * tenths)
-    expect tab.attribute(css("tr:nth-child({hen + 1}) .doubt"), "x2") == "{2 * (tenths + margin)}"
+    row = "tr:nth-child({hen + 1})"
+    expect tab.attribute(css("{row} .doubt"), "x1") == "{2 * (tenths - margin)}"
+    expect tab.attribute(css("{row} .doubt"), "x2") == "{2 * (tenths + margin)}"
+    expect tab.attribute(css("{row} .interval circle"), "cx") == "{2 * tenths}"
+    expect tab.attribute(css("{row} .interval"), "aria-label") == "Give or take 0.{margin}"
+    expect tab.count(css("{row} .who .plumage-{hen / 3}")) == 1
   }
+}
+
+test "a thief's bar is left of the zero line, a soother's is right, and any other touches it" {
+  tab = open_after(rotated_weeks(4))
+  for hen, words in tab.texts(css(".verdict")) {
+    row = "tr:nth-child({hen + 1})"
+    expect tab.attribute(css("{row} .axis"), "d") == "M-58 0H58M0-9V9"
+    (from, to) = (number_at(tab, "{row} .doubt", "x1"), number_at(tab, "{row} .doubt", "x2"))
+    expect from < number_at(tab, "{row} .interval circle", "cx") < to
+    side = if to < 0.0 { "steals" } else if from > 0.0 { "soothes" } else { "unclear" }
+    expect words.ends_with(side) and tab.count(css("{row} .influence.{side}")) == 1
+  }
+
+  expect [".steals", ".soothes", ".unclear"].map(it => tab.count(css(".influence{it}")))
+    == [4, 3, 5]
+}
+
+test "a figure that's off the scale is drawn at its own end" {
+  expect [-40, -27, 27, 40].map(tenths => interval_x(tenths)) == [-54, -54, 54, 54]
 }
 
 test "the rows sort by a column" {

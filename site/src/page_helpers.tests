@@ -36,3 +36,7 @@ pub fn pass_week(tab: BrowserTab) {
   tab.click("Watch the week")
   tab.click("Skip")
 }
+
+pub fn number_at(tab: BrowserTab, selector: Str, attribute: Str) -> F64 {
+  tab.attribute(css(selector), attribute)?.to_float() else panic("{selector} has no {attribute}")
+}
