@@ -20,7 +20,7 @@ test "the fair is judged on its one week, and only then are the genes shown" wit
   expect tab.texts(css(".entrant h3")) == ["Your flock: {mine} eggs", "Mr. Tally’s: {his} eggs"]
   expect tab.texts(css(".finale h2")) == [verdict(mine - his).0]
   expect tab.texts(css(".judgment")) == [judgment(mine)]
-  expect mine > his
+  expect mine > his and tab.count(css(".judgment .medal")) == 1
   expect tab.texts(css("h3:has(.ribbon)")) == ["Your flock: {mine} eggs"]
   for side, flocks in [game.seasons().map(it => it.mine), game.seasons().map(it => it.neighbor)] {
     entrant = ".entrant:nth-child({side + 1})"
@@ -32,6 +32,21 @@ test "the fair is judged on its one week, and only then are the genes shown" wit
   // Daisy's line comes down from her mother Sage, who's second in the top row.
   first_line = tab.attribute(css(".entrant:first-child .descent:first-of-type"), "d")
   expect first_line == "M71 22v30C71 80 26 63 26 89"
+}
+
+// These mothers are the worst thieves of each season.
+test "a player who breeds from thieves loses the ribbon, and gets no medal" with test_tabs {
+  choices = [
+    Turn.breed([2, 5, 9, 10]),
+    Turn.breed([0, 1, 10, 11]),
+    Turn.breed([1, 2, 3, 4]),
+    Turn.breed([0, 1, 10, 11]),
+  ]
+  tab = open_after(choices.flat_map(choice => rotated_weeks(4) + [choice]) + rotated_weeks(1))
+  expect tab.texts(css(".finale h2")) == ["Mr. Tally wins by 18 eggs"]
+  expect tab.texts(css("h3:has(.ribbon)")) == ["Mr. Tally’s: 40 eggs"]
+  expect tab.texts(css(".judgment")) == ["There’s no medal this time. Bronze was 32 eggs away."]
+  expect tab.count(css(".judgment .medal")) == 0
 }
 
 test "a whole game can be won by following the notebook, and then played again" with test_tabs {

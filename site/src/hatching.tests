@@ -18,6 +18,26 @@ test "it takes exactly four mothers, who can be chosen in the pens or in the not
   expect tab.is_visible("3 of 4 chosen") and tab.count(css(".pinned")) == 3
 }
 
+// Three of these mothers wear another color than the family that they found.
+test "on hatching day, each mother wears her own family's color, above her own daughters" {
+  tab = open_after(rotated_weeks(4))
+  for name in ["Mace", "Opal", "Fig", "Quince"] { tab.click("Breed from {name}") }
+  tab.click("Hatch their chicks")
+  for at, plumage in [1, 2, 3, 3] {
+    expect tab.count(css("dialog li:nth-child({at + 1}) .plumage-{plumage}")) == 1
+    expect tab.count(css("dialog li:nth-child({at + 1}) .chick")) == 3
+  }
+
+  expect tab.texts(css("dialog h3"))
+    == ["Mace’s family", "Opal’s family", "Fig’s family", "Quince’s family"]
+  expect tab.texts(css("dialog li p")) == [
+    "Daisy, Iris and Poppy",
+    "Cocoa, Mocha and Toffee",
+    "Misty, Rain and Snow",
+    "Barley, Oat and Rye",
+  ]
+}
+
 test "the chosen hens found the next families, who start with a clean notebook" {
   tab = open_after(rotated_weeks(4))
   for name in ["Fig", "Basil", "Mace", "Pearl"] { tab.click("Breed from {name}") }

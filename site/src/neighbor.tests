@@ -11,3 +11,16 @@ test "the neighbor's pens show his own hens' eggs, and add up" with test_tabs {
     expect tab.texts(css(".pen-eggs"))[pen] == "{eggs.sum()} eggs"
   }
 }
+
+test "the neighbor's hens have their own colors and moods" with test_tabs {
+  tab = open_after(rotated_weeks(2))
+  week = replay(test_seed, rotated_weeks(2)).now.neighbor.weeks[1]
+  for pen in 0..4 {
+    moods = week.pens[pen].ending().moods
+    expect tab.texts(css(".hutches .air"))[pen] == demeanor_of(moods.sum() / 3).name
+    for perch, hen in week.seating.hens_in(pen) {
+      place = ".hutches svg:nth-child({pen + 1}) > g:nth-of-type({perch + 1})"
+      expect tab.count(css("{place} .plumage-{hen / 3}.is-{demeanor_of(moods[perch]).name}")) == 1
+    }
+  }
+}

@@ -28,6 +28,7 @@ test "each hen is drawn with her own mood, over her own eggs" {
     (pen, perch) = (seat / 3, seat % 3)
     demeanor = demeanor_of(week.pens[pen].ending().moods[perch])
     expect tab.count(css("#hen-{hen}.pen-{pen}.perch-{perch} .is-{demeanor.name}")) == 1
+    expect tab.count(css("#hen-{hen} .plumage-{hen / 3}")) == 1
     expect tab.count(css("[data-pen='{pen}'] .nest-{perch} .egg")) == week.eggs_of(hen)
   }
 }
@@ -103,4 +104,13 @@ test "a shuffle regroups the hens, three to a pen" {
   tab.click("Shuffle")
   expect names_in(tab, 0) != ["Basil", "Sage", "Thyme"]
   expect [0, 1, 2, 3].all(pen => names_in(tab, pen).size == 3)
+}
+
+test "each pen's sign has the average mood of its own hens" {
+  tab = open_after(rotated_weeks(4))
+  week = replay(test_seed, rotated_weeks(4)).now.mine.weeks[3]
+  airs = week.pens.map(pen => demeanor_of(pen.ending().moods.sum() / 3).name)
+  expect tab.texts(css(".signs h3"))
+    == ["Orchard {airs[0]}", "Pond {airs[1]}", "Bramble {airs[2]}", "Meadow {airs[3]}"]
+  expect airs[0] != airs[1]
 }
