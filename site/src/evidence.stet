@@ -93,9 +93,11 @@ fn pairs_to_compare(seatings: [Seating]) -> List<WeekPair> {
 
   var found = List<WeekPair>()
   for witness in 0..flock_size {
+    // The earlier hens are done.
     invariant is_complete_before(found, seatings, witness, 0, 0)
 
     for later, after in seatings {
+      // So are this hen's weeks before this one.
       invariant is_complete_before(found, seatings, witness, later, 0)
 
       for earlier, before in seatings[..later] {
@@ -112,6 +114,7 @@ fn pairs_to_compare(seatings: [Seating]) -> List<WeekPair> {
   found
 }
 
+// Whether each pair that the loops have passed was found once if it should be, and no other was.
 spec fn is_complete_before(
   found: [WeekPair],
   seatings: [Seating],

@@ -96,8 +96,6 @@ pub fn top_layers(egg_counts: [Int]) -> Mothers {
 
   // As an i128, even the lowest Int can be negated.
   ranked = all_hens().sorted_by(hen => -i128(egg_counts[hen]))
-  prove ranked.all_distinct(hen => hen)
-  prove ranked[..family_count].all_distinct(hen => hen)
   prove ranked[..family_count].sorted().all_distinct(hen => hen)
   ranked[..family_count].sorted()
 }

@@ -91,8 +91,6 @@ pub proof fn flock_total_is_its_hens_eggs(week: Week) {
   spec eggs = week.entry().eggs
   prove every pen: PenId {
     week.pens[pen].ending().eggs.total == week.seating.sum_in(pen, eggs)
-  } by {
-    pen_total_is_its_hens_eggs(week, pen)
   }
 
   pens_add_up_to_the_flock(week.seating, eggs)

@@ -18,25 +18,11 @@ pub proof fn same_changes_give_the_same_comparisons(a: [Entry], b: [Entry]) {
   require have_same_changes(a, b)
   require comparisons(a) returns _ and comparisons(b) returns _
   claim comparisons(a) == comparisons(b)
-
-  spec pairs = pairs_to_compare(seatings_of(a))
-  prove pairs == pairs_to_compare(seatings_of(b))
-  prove every pair in pairs { has_new_company(pair, seatings_of(a)) }
-  prove every pair in pairs { compare(a, pair) == compare(b, pair) }
-  prove comparisons(a).size == pairs.size and comparisons(b).size == pairs.size
-  prove every at, pair in pairs { comparisons(a)[at] == compare(a, pair) }
-  prove every at, pair in pairs { comparisons(b)[at] == compare(b, pair) }
 }
 
 pub proof fn same_seatings_part_the_same_hens(a: [Entry], b: [Entry], hen: HenId) {
   require seatings_of(a) == seatings_of(b)
   claim never_parted_from(a, hen) == never_parted_from(b, hen)
-
-  prove a.size == b.size and every week in 0..a.size { a[week].seating == b[week].seating }
-  prove every other: HenId {
-    a.all(it => it.seating.are_companions(hen, other))
-      == b.all(it => it.seating.are_companions(hen, other))
-  }
 
   filter_same(
     all_hens(),

@@ -1,3 +1,4 @@
+// A sum over the pens counts every hen once.
 part of seating
 
 // The sum of one count for each hen, over the hens in a pen.
