@@ -21,14 +21,19 @@ The game is saved in the browser as you go.
 
 | Rule | Proved | Only tested |
 |-|-|-|
-| Influence is estimated only from weeks with different companions. | Each comparison is two recorded weeks of one hen, in which her companions differed. | That none is missed, and the regression, which is given just those comparisons and the number of weeks. |
-| Hens who are never parted can't be told apart. | Once a week has been watched, a hen has a figure of her own exactly when she has been parted from every other. Otherwise her reading names exactly the hens that she has never left. Such hens leave identical evidence. | The figure that a pair shares. |
-| Moods pass only within a pen. | Whoever is in the other pens, every gesture, mood and egg in a pen's week is the same. In the step that passes a mood on, a ruffle never calms and a stretch never upsets. | That moods do spread, and change the laying. |
-| A pen's total is the sum of its hens' eggs. | It holds after every gesture, and for the counts that go in the notebook. Every hen has exactly one perch. | The flock's total. |
-| The neighbor selects on each hen's own eggs alone. | He starts with the same hens as you, and never passes over a hen for one who laid less. | That he keeps four different hens, which is also checked on every call, and that nothing you do reaches his flock. |
-| Nobody is accused on thin evidence. | A hen "soothes" or "steals" exactly when her margin leaves out zero. | The margins. For the first flock after four weeks, about nine in ten hold the long-run figure. Later flocks aren't measured. |
+| Influence is estimated only from weeks with different companions. | Two weeks of a hen are compared just once if her companions differed, and otherwise never. Each comparison has the change in eggs and company that the notebook recorded. Every influence and margin comes from those comparisons and the number of weeks, so two notebooks with the same seatings give the same ones whenever those changes agree. | The regression's arithmetic, and a hen's own laying and worth, which use all her eggs. They're checked against a second, plain regression on generated notebooks. |
+| Hens who are never parted can't be told apart. | Once a week has been watched, a hen has a figure of her own exactly when she has been parted from every other. Otherwise her reading names exactly the hens that she has never left. Such hens leave identical evidence. A pair gets the regression's figure for the two together, and a whole pen gets none. | The value of a pair's figure and margin, by hand and against the plain regression. |
+| Moods pass only within a pen. | Whoever is in the other pens, every gesture, mood and egg in a pen's week is the same. Every week of a game, on either side of the hedge, is such a week of that flock's own hens. Yours is in the seating that you gave, and how you group the other nine hens doesn't even change a pen's luck. In the step that passes a mood on, a ruffle never calms and a stretch never upsets. | That moods do spread, and change the laying, and that a hen lays at most an egg a day. |
+| A pen's total is the sum of its hens' eggs. | It holds after every gesture, and for the counts that go in the notebook. Every hen has exactly one perch, and the flock's total is the sum of its twelve hens' eggs. | |
+| Chosen families are bred onward. | In every generation of both flocks, each chick is near halfway between her own mother and the next hen who was chosen from that flock. Near is within 170 of 1,200 for laying, and 110 of 500 for influence, which is as far as the dice reach. Your mothers are the hens that you gave. | That each parent gives exactly half, that other hens give nothing, and that the dice lean neither way. |
+| The neighbor selects on each hen's own eggs alone. | He starts with the same hens as you, always keeps four different ones, and never passes over a hen for one who laid less. No seating or choice of mothers that you make changes his flock or his dice. | Who wins a tie. |
+| Nobody is accused on thin evidence. | A hen "soothes" or "steals" exactly when her margin leaves out zero. | The margins, as described below. |
 
-Inheritance, the game's balance, saving and everything that's drawn are only tested.
+The proofs are about the rules' files, and about calls that return. That the page hands your clicks to those rules, and shows their answers, is only tested. So are saving, the medals and the game's balance. That a week has all its gestures, and that an estimate is a finite number, is checked on every call.
+
+**The margins** are measured in all four seasons, after two, three and four weeks, for two ways of breeding and three of regrouping. The truth comes from 400 more weeks of the same hens. Over 200 games of each kind, a hen's margin held it 86% to 90% of the time in the first flock, and 88% to 99% in later ones. A pair's held it about 96% of the time, and about one verdict in a hundred had the wrong sign. The test plays 50 games of each kind, and asks for 83% for a hen, 90% for a pair, and at most two wrong signs in a hundred.
+
+**The figures and drawings** are read back from the page: the pens' tallies, eggs and moods, the hens' colors, the notebook's figures, dots and bars, a hen's page, the chart's dots and lines, hatching day, the fair, and every hen and line in the family trees. A color is checked by its class, and no test judges how the pictures or the animations look.
 
 ## Choices where the brief is silent
 
@@ -39,8 +44,8 @@ Inheritance, the game's balance, saving and everything that's drawn are only tes
 
 ## The code
 
-It's all in site/src. The rules have no vars or views, and read best in this order: seating, genes, pen, week, evidence, fit, influence, flock, game and medals. play.stet has the state, and the rest are words and views.
+It's all in site/src. The rules have no vars or views, and read best in this order: seating, genes, pen, week, evidence, fit, influence, flock, game and medals. play.stet has the state, and the rest are words and views. The longer proofs are in site/src/proofs.
 
-A save is a seed and the player's turns, which are replayed. So a change to the simulation changes the games that are under way.
+A save is a seed and the player's turns, which are replayed. So a change to the simulation, or to the order in which it rolls its dice, changes the games that are under way. old_save.tests fails if that happens to one whole game that the first version saved.
 
 It uses Stet's look, data table, dialogs, toasts and icons, and the drag gesture from extra/sortable. It leaves that package's board, which inserts a row into a list, because a pen always has three hens and a move has to be a swap. It leaves tabs and tooltips, since everything fits on one page with its explanation in sight, and shortcuts, since the only one is Escape.
