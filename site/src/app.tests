@@ -1,6 +1,7 @@
 import test_tabs { css, open_blank_tab }
-import ./game { Turn }
-import ./page_helpers { names_in, open_after, pass_week, rotated_weeks, up_to_the_fair }
+import ./page_helpers {
+  names_in, open_after, pass_week, rotated_weeks, turns_so_far, up_to_the_fair,
+}
 
 with test_tabs
 
@@ -47,8 +48,6 @@ test "the game can be played even if it can't be saved" {
   pass_week(tab)
   expect tab.is_visible("Week 4 of 4")
 }
-
-fn turns_so_far(count: Int) -> List<Turn> { (up_to_the_fair() + rotated_weeks(1))[..count] }
 
 test "every stage fits a phone" {
   tab = open_after(turns_so_far(each(1, 4, 21)))

@@ -17,11 +17,18 @@ pub fn up_to_the_fair() -> List<Turn> {
   season + season + season + season
 }
 
+// The first turns of a whole game. It takes 20 to reach the fair, and one more to end it.
+pub fn turns_so_far(count: Int) -> List<Turn> { (up_to_the_fair() + rotated_weeks(1))[..count] }
+
+pub fn save_after(turns: List<Turn>, seed: u32 = test_seed) -> Text {
+  seating = if turns.last() is some(:week(last)) { last } else { Seating.by_family() }
+  json.encode(Save { seed, turns, seating })
+}
+
 // Opens the page on a saved game that has had these turns.
 pub fn open_after(turns: List<Turn>) -> BrowserTab {
-  seating = if turns.last() is some(:week(last)) { last } else { Seating.by_family() }
   tab = open_blank_tab()
-  tab.store(:local, "quail", json.encode(Save { seed: test_seed, turns, seating }))
+  tab.store(:local, "quail", save_after(turns))
   tab.visit("/")
   tab
 }
