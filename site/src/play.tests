@@ -1,5 +1,5 @@
-import test_tabs { css }
-import ./page_helpers { open_after, save_after, turns_so_far }
+import test_tabs { BrowserTab, css, open_tab, wait }
+import ./page_helpers { hen_button, open_after, save_after, test_seed, turns_so_far }
 
 with test_tabs
 
@@ -19,4 +19,60 @@ test "mothers who were chosen in a tab that slept don't stand in for a later sea
   tab.store(:local, "quail", newer, is_heard: false)
   tab.click("Hatch their chicks")
   expect tab.stored(:local, "quail") == newer and tab.count(css("dialog")) == 0
+}
+
+// Each way of changing the game, and how many turns come before it.
+table Move   | turns: Int {
+  swap       | 1
+  shuffle    | 2
+  watch      | 3
+  pick       | 4
+  unpick     | 4
+  hatch      | 4
+  start_over | 7
+  play_again | 21
+}
+
+// Does all of the move but the last press, and returns what to press.
+fn lead_up_to(move: Move, tab: BrowserTab) -> Text {
+  presses: List<Text> = match move {
+    :swap => [hen_button(0), hen_button(4)]
+    :shuffle => ["Shuffle"]
+    :watch => ["Watch the week"]
+    :pick => ["Breed from Fig"]
+    :unpick => [hen_button(9), hen_button(9)]
+    :hatch => [0, 1, 2, 3].map(hen => hen_button(hen)) + ["Hatch their chicks"]
+    :start_over => ["Start over", "Get a new flock"]
+    :play_again => ["Play again with a new flock"]
+  }
+
+  for target in presses[..presses.size - 1] { tab.press_in(target, "space") }
+  presses[presses.size - 1]
+}
+
+test "a move changes only the game that the player was looking at" {
+  move = each(Move.all)
+  tab = open_after(turns_so_far(move.turns))
+  last_press = lead_up_to(move, tab)
+
+  // Meanwhile the same game has gone on, or another has got just as far.
+  (count, other_seed) = each((5, test_seed), (9, test_seed), (move.turns, 9))
+  newer = save_after(turns_so_far(count), seed: u32(other_seed))
+  tab.store(:local, "quail", newer, is_heard: false)
+  tab.press_in(last_press, "space")
+  expect tab.stored(:local, "quail") == newer
+
+  // The tab catches up, and has no week or hatching day to show for the move.
+  expect tab.count(css(".days, dialog")) == 0
+  wait(6s)
+  expect tab.screen() == open_tab("/").screen()
+}
+
+test "in a tab that's up to date, every move is saved" {
+  move = each(Move.all)
+  tab = open_after(turns_so_far(move.turns))
+  last_press = lead_up_to(move, tab)
+  before = tab.stored(:local, "quail")
+  tab.press_in(last_press, "space")
+  expect tab.stored(:local, "quail") != before
 }
