@@ -15,7 +15,7 @@ It's HTML and SVG, written in Stet. Stet's pages are experimental, and this one 
 3. **Breed.** After four weeks, choose four hens. Each founds a family of three daughters. Your neighbor, Mr. Tally, keeps his four top layers.
 4. **Go to the fair.** After four seasons, one week's eggs decide the ribbon and the medals. Then the family trees show what every hen was really like.
 
-The game is saved in the browser as you go.
+The game is saved in the browser as you go, and all your tabs share it. If a tab has slept through moves in another, it drops your next move, says so, and catches up.
 
 ## The rules that it keeps
 

@@ -10,6 +10,9 @@ import ./prompt { Prompt }
 import ./yard { Yard }
 import ./play
 
+// Nothing is saved without the check that this tab has seen the newest game.
+claim never uses Storage.set except [play.save_move]
+
 view Page() {
   <div class="page light" on.keydown.escape={play.put_down()}>
     <Masthead/>

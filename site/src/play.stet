@@ -58,6 +58,25 @@ pub fn name_of(hen: HenId) -> Text { hen_name(@generation, hen) }
 
 pub fn names_of(hens: [HenId]) -> List<Text> { hens.map(hen => name_of(hen)) }
 
+// A tab that's frozen, or in the back/forward cache, misses what other tabs save. A move that's
+// made there was meant for a game that has gone, so it's dropped, and this returns false.
+fn save_move(make_move: fn(edit Save)) -> ignorable Bool {
+  seen = copy @save.value
+  var next = copy seen
+  make_move(edit next)
+  was_current = @save.change(newest => {
+    is_current = newest == seen
+    if is_current { newest = copy next }
+    is_current
+  })
+
+  if not was_current {
+    toasts.show("The game had moved on in another tab. Here’s how it stands.")
+  }
+
+  was_current
+}
+
 pub fn pick_up(hen: HenId) {
   if not @is_between_weeks { return }
   if @held is some(first) { swap(first, hen) } else { @held = hen }
@@ -67,7 +86,7 @@ pub fn put_down() { @held = none }
 
 pub fn swap(a: HenId, b: HenId) {
   put_down()
-  if @is_between_weeks { @save.change(it => it.seating.swap(a, b)) }
+  if @is_between_weeks { save_move(it => it.seating.swap(a, b)) }
 }
 
 pub fn shuffle() {
@@ -75,14 +94,13 @@ pub fn shuffle() {
   put_down()
   var rng = random.new(random_seed())
   shuffled = Seating.shuffled(edit rng)
-  @save.change(it => it.seating = shuffled)
+  save_move(it => it.seating = shuffled)
 }
 
 pub fn watch_week() {
   if not @is_between_weeks { return }
   put_down()
-  @save.change(it => it.turns.push(:week(it.seating)))
-  act_out_week()
+  if save_move(it => it.turns.push(:week(it.seating))) { act_out_week() }
 }
 
 action act_out_week() {
@@ -104,9 +122,9 @@ pub fn skip_to_weekend() {
 pub fn toggle_pick(hen: HenId) {
   if @phase != :choosing { return }
   if @picks.has(hen) {
-    @save.change(it => it.picks.retain(other => other != hen))
+    save_move(it => it.picks.retain(other => other != hen))
   } else if @picks.size < family_count {
-    @save.change(it => it.picks.push_unique(hen))
+    save_move(it => it.picks.push_unique(hen))
   } else {
     toasts.show("There are only four nests. Take a rosette off another hen first.")
   }
@@ -115,20 +133,18 @@ pub fn toggle_pick(hen: HenId) {
 pub fn breed() {
   // Sorting them means that the order of the clicks has no say in who is paired with whom.
   mothers = Mothers.of(@picks.sorted()) else return
-  @save.change(it => {
+  @is_hatching = save_move(it => {
     it.turns.push(:breed(mothers))
     it.picks.clear()
     it.seating = Seating.by_family()
   })
-
-  @is_hatching = true
 }
 
 pub fn finish_hatching() { @is_hatching = false }
 
 pub fn start_over() {
   stop_everything()
-  @save.set(new_save())
+  save_move(it => it = new_save())
 }
 
 fn stop_everything() {

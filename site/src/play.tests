@@ -51,6 +51,7 @@ fn lead_up_to(move: Move, tab: BrowserTab) -> Text {
 }
 
 test "a move changes only the game that the player was looking at" {
+  set_time_limit(120s)
   move = each(Move.all)
   tab = open_after(turns_so_far(move.turns))
   last_press = lead_up_to(move, tab)
@@ -64,6 +65,7 @@ test "a move changes only the game that the player was looking at" {
 
   // The tab catches up, and has no week or hatching day to show for the move.
   expect tab.count(css(".days, dialog")) == 0
+  expect tab.is_visible("The game had moved on in another tab. Here’s how it stands.")
   wait(6s)
   expect tab.screen() == open_tab("/").screen()
 }
