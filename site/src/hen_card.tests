@@ -1,8 +1,8 @@
-import test_tabs { css }
+import test_tabs { css, wait }
 import ./game { Turn, replay }
 import ./helpers { seated }
 import ./influence { read_flock }
-import ./page_helpers { open_after, rotated_weeks, test_seed }
+import ./page_helpers { open_after, rotated_weeks, test_seed, up_to_the_fair }
 
 with test_tabs
 
@@ -70,4 +70,14 @@ test "a companion's weeks are averaged, and drawn to scale" {
     share = tab.bounding_box(css("{row} .bar")).width / tab.bounding_box(css(row)).width
     expect (7.0 * share / 0.65 - eggs).abs() < 0.01
   }
+}
+
+test "a hen's page that's open when the fair ends doesn't come back in the next game" {
+  tab = open_after(up_to_the_fair())
+  tab.click("Watch the week")
+  tab.click("Acorn")
+  expect tab.texts(css("dialog h2")) == ["Acorn"]
+  wait(10s)
+  tab.click("Play again with a new flock")
+  expect tab.count(css("dialog")) == 0
 }
