@@ -78,3 +78,30 @@ test "in a tab that's up to date, every move is saved" {
   tab.press_in(last_press, "space")
   expect tab.stored(:local, "quail") != before
 }
+
+// Whatever a player can be in the middle of.
+type Pastime = holding_a_hen | watching_a_week | reading_a_page | seeing_the_chicks
+
+fn open_in_the_middle_of(pastime: Pastime) -> BrowserTab {
+  tab = open_after(turns_so_far(if pastime == :seeing_the_chicks { 4 } else { 2 }))
+  last_press = match pastime {
+    :holding_a_hen => hen_button(0)
+    :watching_a_week => "Watch the week"
+    :reading_a_page => "Basil"
+    :seeing_the_chicks => lead_up_to(:hatch, tab)
+  }
+
+  tab.press_in(last_press, "space")
+  tab
+}
+
+test "nothing that was begun with one flock carries over to another" {
+  tab = open_in_the_middle_of(each(Pastime.all))
+  expect tab.screen() != open_tab("/").screen()
+
+  // Another tab goes on to a later flock, starts over, or plays to the end.
+  count = each(11, 0, 21)
+  tab.store(:local, "quail", save_after(turns_so_far(count)))
+  if count == 21 { tab.click("Play again with a new flock") }
+  expect tab.screen() == open_tab("/").screen()
+}
