@@ -14,7 +14,6 @@ import ./wording { listed, plain_tenths, signed_tenths }
 pub data Row { hen: HenId, name: Text, eggs: Int, influence: Int?, worth: Int? }
 pub Row is fields.Fields
 
-var opened: HenId? = none
 live rows = all_hens().map(hen => row_of(hen))
 
 fn row_of(hen: HenId) -> Row {
@@ -47,7 +46,7 @@ pub view Notebook() {
     <b>"Worth"</b>
     " is her own laying above the average, plus her influence on two companions. Pick a name to see the evidence."
   </p>
-  if @opened is some(hen) { <HenCard hen={hen} on.close={@opened = none}/> }
+  if play.opened is some(hen) { <HenCard hen={hen} on.close={play.close_page()}/> }
 }
 
 view Cell(row: Row, field: Str) {
@@ -70,7 +69,7 @@ view Name(row: Row) {
         on.change={play.toggle_pick(row.hen)}
       />
     }
-    <button class="plain" on.click={@opened = row.hen}>
+    <button class="plain" on.click={play.open_page(row.hen)}>
       <Portrait family={family_of(row.hen)}/>{row.name}
     </button>
   </span>

@@ -30,6 +30,9 @@ pub live is_watching = @beat is not none
 // The hen who has been picked up, and is waiting for another to trade places with.
 pub var held: HenId? = none
 
+// The hen whose page of the notebook is open.
+pub var opened: HenId? = none
+
 pub var is_hatching = false
 
 live seed = @save.value.seed
@@ -119,6 +122,10 @@ pub fn skip_to_weekend() {
   @beat = none
 }
 
+pub fn open_page(hen: HenId) { @opened = hen }
+
+pub fn close_page() { @opened = none }
+
 pub fn toggle_pick(hen: HenId) {
   if @phase != :choosing { return }
   if @picks.has(hen) {
@@ -151,4 +158,5 @@ fn stop_everything() {
   finish_hatching()
   skip_to_weekend()
   put_down()
+  close_page()
 }
