@@ -1,6 +1,6 @@
 import test_tabs { css, open_tab, wait }
 import ./game { replay }
-import ./page_helpers { open_after, rotated_weeks, test_seed }
+import ./page_helpers { names_in, open_after, rotated_weeks, test_seed }
 
 with test_tabs
 
@@ -50,4 +50,16 @@ test "two tabs share one game, even if both start a week" {
   wait(10s)
   expect first.is_visible("Week 3 of 4") and second.is_visible("Week 3 of 4")
   expect first.texts(css(".tally")) == second.texts(css(".tally"))
+}
+
+test "a press on Skip that comes just too late doesn't shuffle the pens" {
+  tab = open_after(rotated_weeks(1))
+  tab.click("Watch the week")
+  wait(9300ms)
+  tab.point_at("Skip", 10.0, 10.0)
+  wait(300ms)
+  expect tab.is_visible("Week 3 of 4")
+  tab.pointer_down()
+  tab.pointer_up()
+  expect names_in(tab, 0) == ["Basil", "Sage", "Thyme"]
 }
