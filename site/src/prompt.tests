@@ -1,6 +1,6 @@
-import test_tabs { css, open_tab, wait }
+import test_tabs { becomes_true, css, open_tab, wait }
 import ./game { replay }
-import ./page_helpers { names_in, open_after, rotated_weeks, test_seed }
+import ./page_helpers { names_in, open_after, rotated_weeks, test_seed, turns_so_far }
 
 with test_tabs
 
@@ -62,4 +62,27 @@ test "a press on Skip that comes just too late doesn't shuffle the pens" {
   tab.pointer_down()
   tab.pointer_up()
   expect names_in(tab, 0) == ["Basil", "Sage", "Thyme"]
+}
+
+// The week is followed by another, by the choosing of mothers, or by the results.
+test "whatever takes Skip's place when a week ends, a late press there changes nothing" {
+  set_time_limit(120s)
+  tab = open_after(turns_so_far(each(1, 3, 20)))
+  tab.resize(each(360, 1280), 800)
+  tab.click("Watch the week")
+  saved = tab.stored(:local, "quail")
+  tab.point_at("Skip", 10.0, 10.0)
+  expect becomes_true(10s, () => not tab.is_visible("Skip"))
+  wait(300ms)
+  tab.pointer_down()
+  tab.pointer_up()
+  expect tab.stored(:local, "quail") == saved
+}
+
+test "Shuffle works once the player has had time to see it" {
+  tab = open_after(rotated_weeks(1))
+  tab.click("Watch the week")
+  if each(true, false) { tab.click("Skip") } else { wait(10s) }
+  tab.click("Shuffle")
+  expect names_in(tab, 0) != ["Basil", "Sage", "Thyme"]
 }
