@@ -11,6 +11,7 @@ import ./pen { Beat, beats_in_week }
 import ./seating { HenId, Seating }
 
 const beat_time = 450ms
+const reaction_time = 500ms
 
 // `seating` is how the pens are arranged for the coming week, and `picks` has the mothers so far.
 pub data Save { seed: u32, turns: List<Turn> = [], seating: Seating, picks: List<HenId> = [] }
@@ -93,7 +94,7 @@ pub fn swap(a: HenId, b: HenId) {
 }
 
 pub fn shuffle() {
-  if not @is_between_weeks { return }
+  if not @is_between_weeks or act_out_week.running { return }
   put_down()
   var rng = random.new(random_seed())
   shuffled = Seating.shuffled(edit rng)
@@ -115,6 +116,9 @@ action act_out_week() {
   }
 
   @beat = none
+
+  // Shuffle has just taken Skip's place, so until this is over, a press there was meant for Skip.
+  await sleep(reaction_time)
 }
 
 pub fn skip_to_weekend() {
