@@ -1,6 +1,6 @@
 import test_tabs { css, open_blank_tab }
 import ./page_helpers {
-  names_in, open_after, pass_week, rotated_weeks, turns_so_far, up_to_the_fair,
+  hen_button, names_in, open_after, pass_week, rotated_weeks, turns_so_far, up_to_the_fair,
 }
 
 with test_tabs
@@ -63,6 +63,22 @@ test "no column of the notebook is cut off when it's at its fullest" {
     tab.resize(width, 800)
     expect not tab.overflows_horizontally(css(".notebook"))
   }
+}
+
+test "a hen who's reached by the keyboard isn't hidden behind the prompt" {
+  tab = open_after(rotated_weeks(4))
+  tab.focus(hen_button(1))
+  tab.scroll_by(css(".yard"), 0.0, 1000.0)
+  tab.press("shift+tab")
+  expect tab.is_focused(hen_button(0))
+  expect not tab.bounding_box(hen_button(0)).overlaps(tab.bounding_box(css(".prompt")))
+}
+
+test "on a phone, the notice about a fifth mother doesn't cover the button that hatches four" {
+  tab = open_after(rotated_weeks(4))
+  tab.resize(360, 740)
+  for name in ["Basil", "Sage", "Fig", "Plum", "Opal"] { tab.click("Breed from {name}") }
+  expect not tab.bounding_box("Dismiss").overlaps(tab.bounding_box("Hatch their chicks"))
 }
 
 test "no stage is upset by clicking at random" {
