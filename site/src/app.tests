@@ -81,6 +81,34 @@ test "on a phone, the notice about a fifth mother doesn't cover the button that 
   expect not tab.bounding_box("Dismiss").overlaps(tab.bounding_box("Hatch their chicks"))
 }
 
+test "the keyboard never stops on a control that the prompt covers" {
+  set_time_limit(120s)
+  tab = open_after(rotated_weeks(4))
+
+  // On a phone only the buttons stay in view. At 761 the prompt is at its tallest.
+  (width, bar) = each((360, ".prompt .buttons"), (761, ".prompt"), (1280, ".prompt"))
+  tab.resize(width, 500)
+  tab.focus(hen_button(0))
+  stops = tab.count(css(".farm button, .farm input")) - 1
+  for key in List.filled(stops, "tab") + List.filled(stops, "shift+tab") {
+    tab.press(key)
+    expect not tab.bounding_box(css(":focus")).overlaps(tab.bounding_box(css(bar)))
+  }
+}
+
+test "no notice covers the prompt's buttons" {
+  tab = open_after(rotated_weeks(4))
+  tab.resize(each(360, 760, 761), 740)
+  for name in ["Basil", "Sage", "Fig"] { tab.click("Breed from {name}") }
+  match each("a fifth mother", "full storage") {
+    "a fifth mother" => tab.click("Breed from Opal")
+    else => tab.set_storage_full(true)
+  }
+
+  tab.click("Breed from Plum")
+  expect not tab.bounding_box("Dismiss").overlaps(tab.bounding_box(css(".prompt .buttons")))
+}
+
 test "no stage is upset by clicking at random" {
   set_time_limit(120s)
   tab = open_after(turns_so_far(each(0, 4, 20)))
