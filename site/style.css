@@ -22,6 +22,9 @@ h2 { font-size: 1.35rem; }
 .page { color: var(--ink); background: #f6eed9; min-height: 100dvh; }
 .page > main { max-width: 1400px; margin: 0 auto; padding: 12px 20px 48px; display: grid; gap: 14px; grid-template-columns: minmax(0, 1fr); }
 
+/* Whatever takes the focus in the farm is scrolled clear of the prompt, which stays in view. */
+html:has(.farm :focus) { scroll-padding-block: 150px 72px; }
+
 dialog { background: var(--paper); color: var(--ink); }
 dialog > button, dialog > h2 + p { margin-top: 14px; }
 

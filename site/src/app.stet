@@ -1,3 +1,4 @@
+import notices { Notices }
 import widgets/dialog
 import widgets/toasts
 import ./masthead { Masthead }
@@ -31,6 +32,7 @@ view Page() {
       </div>
     </main>
     if play.is_hatching { <Hatching/> }
+    <Notices status class="sheet notices"/>
     <toasts.ToastList/>
     <dialog.ConfirmDialog/>
   </div>

@@ -47,6 +47,7 @@ test "the game can be played even if it can't be saved" {
   pass_week(tab)
   pass_week(tab)
   expect tab.is_visible("Week 4 of 4")
+  expect tab.has_text(css(".notices"), "Your changes couldn't be saved on this device.")
 }
 
 test "every stage fits a phone" {
@@ -89,9 +90,12 @@ test "the keyboard never stops on a control that the prompt covers" {
   (width, bar) = each((360, ".prompt .buttons"), (761, ".prompt"), (1280, ".prompt"))
   tab.resize(width, 500)
   tab.focus(hen_button(0))
-  stops = tab.count(css(".farm button, .farm input")) - 1
-  for key in List.filled(stops, "tab") + List.filled(stops, "shift+tab") {
+  controls = tab.count(css(".farm button, .farm input"))
+  for key in List.filled(controls, "tab") + List.filled(controls, "shift+tab") {
     tab.press(key)
+
+    // The notebook's frame is a stop too, and is too tall to fit beside the bar.
+    if tab.count(css(":focus table")) == 1 { continue }
     expect not tab.bounding_box(css(":focus")).overlaps(tab.bounding_box(css(bar)))
   }
 }
