@@ -52,4 +52,4 @@ pub spec fn takes_after(daughter: Genes, mother: Genes, father: Genes) -> Bool {
 }
 
 // A number from -reach to reach, which is more often near 0.
-pub fn wobble(edit rng: Rng, reach: u16) -> Int { rng.between(0, reach) - rng.between(0, reach) }
+pub fn wobble(edit rng: Rng, reach: Size) -> Int { rng.below(reach + 1) - rng.below(reach + 1) }

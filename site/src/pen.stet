@@ -49,7 +49,7 @@ type Inner { genes: Genes, whims: [Int; days_in_week], luck: Int, egg_so_far: In
 fn Inner.new(genes: Genes, edit rng: Rng) -> Inner {
   var order = whims
   rng.shuffle(edit order)
-  Inner { genes, whims: order, luck: wobble(edit rng, 90), egg_so_far: rng.between(300, 700) }
+  Inner { genes, whims: order, luck: wobble(edit rng, 90), egg_so_far: 300 + rng.below(401) }
 }
 
 // She passes on a little of whatever mood she has caught.
