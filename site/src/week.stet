@@ -41,6 +41,13 @@ pub spec fn is_lived_by(week: Week, genes: [Genes]) -> Bool {
 }
 
 pub fn Week.eggs_of(self, hen: HenId) -> Size {
+  // She's credited with what's in the nest under her own perch, after the week's last gesture.
+  claim every pen: PenId {
+    every perch: Perch {
+      @seating.hen_at(pen, perch) != hen or @pens[pen].scenes.last()?.eggs.nests[perch] == result
+    }
+  }
+
   @pens[@seating.pen_of(hen)].ending().eggs.nests[@seating.perch_of(hen)]
 }
 
