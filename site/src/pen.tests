@@ -46,3 +46,29 @@ test "a gesture moves both companions by its strength" {
   expect spread(edit moods, 0, 50) == :stretch
   expect moods == [-20, 70, -2950]
 }
+
+test "each scene follows from the last, by the gesture of the hen that it names" (
+  hens: [Genes; 3],
+  seed: u64,
+) {
+  var moods: [Mood; 3] = [0; 3], eggs = Eggs()
+  for day in live_week(hens, seed).scenes.chunks(3) {
+    expect day.map(it => it.actor).sorted() == [0, 1, 2]
+    for scene in day {
+      for perch in 0..3 {
+        (calmed, laid) =
+          (scene.moods[perch] - moods[perch], scene.eggs.nests[perch] - eggs.nests[perch])
+        if perch == scene.actor {
+          expect calmed == 0 and 0 <= laid <= 1
+        } else {
+          expect laid == 0 and if scene.gesture == :ruffle { calmed <= 0 } else { calmed >= 0 }
+        }
+      }
+
+      (moods, eggs) = (copy scene.moods, scene.eggs)
+    }
+
+    // A third of any mood wears off overnight.
+    for edit mood in moods { mood = mood * 2 / 3 }
+  }
+}
