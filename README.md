@@ -8,6 +8,12 @@ A game about breeding quail for the effect that they have on their companions. Y
 
 It's HTML and SVG, written in Stet. Stet's pages are experimental, and this one has only been tried in Chromium.
 
+## Open questions
+
+- **Should ruffles give a hen away?** The page says that you can't tell who's behind a pen's mood until the hens are parted. That's true of the eggs and the notebook, but a player can count ruffles. In the first week, one hen ruffles most in two pens out of three, and 97% of the time she's that pen's worst influence. Hiding that would change the simulation, and so the saved games.
+- **Should an unreadable save be announced?** A new game takes its place without a word. The old text is kept in the browser, under "quail.unread".
+- **Should saves outlast a crash?** A browser that's killed can lose the last minute of play. Stet has a storage area that doesn't, but the saved games would have to be moved there.
+
 ## How to play
 
 1. **Watch a week.** Twelve hens live in four pens. Ruffles and sleepy stretches pass moods around each pen, and calm hens lay more.
@@ -22,30 +28,31 @@ The game is saved in the browser as you go, and all your tabs share it. If a tab
 | Rule | Proved | Only tested |
 |-|-|-|
 | Influence is estimated only from weeks with different companions. | Two weeks of a hen are compared just once if her companions differed, and otherwise never. Each comparison has the change in eggs and company that the notebook recorded. Every influence and margin comes from those comparisons and the number of weeks, so two notebooks with the same seatings give the same ones whenever those changes agree. | The regression's arithmetic, and a hen's own laying and worth, which use all her eggs. They're checked against a second, plain regression on generated notebooks. |
-| Hens who are never parted can't be told apart. | Once a week has been watched, a hen has a figure of her own exactly when she has been parted from every other. Otherwise her reading names exactly the hens that she has never left. Such hens leave identical evidence. A pair gets the regression's figure for the two together, and a whole pen gets none. | The value of a pair's figure and margin, by hand and against the plain regression. |
-| Moods pass only within a pen. | Whoever is in the other pens, every gesture, mood and egg in a pen's week is the same. Every week of a game, on either side of the hedge, is such a week of that flock's own hens. Yours is in the seating that you gave, and how you group the other nine hens doesn't even change a pen's luck. In the step that passes a mood on, a ruffle never calms and a stretch never upsets. | That moods do spread, and change the laying, and that a hen lays at most an egg a day. |
-| A pen's total is the sum of its hens' eggs. | It holds after every gesture, and for the counts that go in the notebook. Every hen has exactly one perch, and the flock's total is the sum of its twelve hens' eggs. | |
+| Hens who are never parted can't be told apart. | Once a week has been watched, a hen has a figure of her own exactly when she has been parted from every other. Otherwise her reading names exactly the hens that she has never left. Such hens leave identical evidence. A pair gets a figure, and a whole pen gets none. | That a pair's figure and margin are for the two together, by hand and against the plain regression. |
+| Moods pass only within a pen. | Whoever is in the other pens, every gesture, mood and egg in a pen's week is the same. Every week of a game, on either side of the hedge, is such a week of that flock's own hens. Yours is in the seating that you gave, and how you group the other nine hens doesn't even change a pen's luck. In the step that passes a mood on, a ruffle never calms and a stretch never upsets. | That moods do spread, and change the laying, and that a hen lays at most an egg a day. That each hen acts on her own genes, and gets the credit for her own gestures and eggs. |
+| A pen's total is the sum of its hens' eggs. | It holds after every gesture, and for the counts that go in the notebook. Every hen has exactly one perch, her count is what's in its nest when the week ends, and the flock's total is the sum of its twelve hens' eggs. | |
 | Chosen families are bred onward. | In every generation of both flocks, each chick is near halfway between her own mother and the next hen who was chosen from that flock. Near is within 170 of 1,200 for laying, and 110 of 500 for influence, which is as far as the dice reach. Your mothers are the hens that you gave. | That each parent gives exactly half, that other hens give nothing, and that the dice lean neither way. |
 | The neighbor selects on each hen's own eggs alone. | He starts with the same hens as you, always keeps four different ones, and never passes over a hen for one who laid less. No seating or choice of mothers that you make changes his flock or his dice. | Who wins a tie. |
 | Nobody is accused on thin evidence. | A hen "soothes" or "steals" exactly when her margin leaves out zero. | The margins, as described below. |
 
-The proofs are about the rules' files, and about calls that return. That the page hands your clicks to those rules, and shows their answers, is only tested. So are saving, the medals and the game's balance. That a week has all its gestures, and that an estimate is a finite number, is checked on every call.
+The proofs are about the rules' files, and about calls that return. That the page hands your clicks to those rules, and shows their answers, is only tested. So are saving, the calendar, the medals and the game's balance. The compiler checks that every save goes through the one function that turns away a tab that slept, and what that function does is tested. That a week has all its gestures, and that an estimate is a finite number, is checked on every call.
 
-**The margins** are measured in all four seasons, after two, three and four weeks, for two ways of breeding and three of regrouping. The truth comes from 400 more weeks of the same hens. Over 200 games of each kind, a hen's margin held it 86% to 90% of the time in the first flock, and 88% to 99% in later ones. A pair's held it about 96% of the time, and about one verdict in a hundred had the wrong sign. The test plays 50 games of each kind, and asks for 83% for a hen, 90% for a pair, and at most two wrong signs in a hundred.
+**The margins** are measured in all four seasons, after two, three and four weeks, for two ways of breeding and three of regrouping. The truth comes from 400 more weeks of the same hens. Over 200 games of each kind, a hen's margin held it 86% to 90% of the time in the first flock, and 88% to 99% in later ones. A pair's held it about 96% of the time, and about one verdict in a hundred had the wrong sign. The test plays 50 games of each kind, and asks for 83% for a hen, 90% for a pair, and at most two wrong signs in a hundred. Other play can do worse, since the margins assume that a flock is about as varied as the first. With the two best and two worst hens as mothers, and one swap a season, they held 77% to 81% of the time in the fourth flock.
 
 **The figures and drawings** are read back from the page: the pens' tallies, eggs and moods, the hens' colors, the notebook's figures, dots and bars, a hen's page, the chart's dots and lines, hatching day, the fair, and every hen and line in the family trees. A color is checked by its class, and no test judges how the pictures or the animations look.
 
 ## Choices where the brief is silent
 
-- A family is chosen by its mother. Her mate has the genes of the next hen who was chosen.
+- A family is chosen by its mother. Her mate has the genes of the next chosen hen in the flock's order, whatever order you picked them in, and the last is paired with the first.
 - Every hen starts a week rested, so a hen who's moved carries no mood out of her pen.
 - The notebook measures influence against the average hen of that flock, since regrouping can show no more. The family trees use one scale for all generations.
+- Shuffle takes Skip's place when a week ends, so it ignores presses for half a second, unless you skipped.
 - A hen lays at most one egg a day. The other numbers are made up.
 
 ## The code
 
 It's all in site/src. The rules have no vars or views, and read best in this order: seating, genes, pen, week, evidence, fit, influence, flock, game and medals. play.stet has the state, and the rest are words and views. The longer proofs are in site/src/proofs.
 
-A save is a seed and the player's turns, which are replayed. So a change to the simulation, or to the order in which it rolls its dice, changes the games that are under way. old_save.tests fails if that happens to one whole game that the first version saved.
+A save is a seed and the player's turns, which are replayed. So a change to the simulation, or to the order in which it rolls its dice, changes the games that are under way. old_save.tests fails if that happens to one whole game that the first version saved, and package.stet rules out the dice that a later Stet may roll differently.
 
-It uses Stet's look, data table, dialogs, toasts and icons, and the drag gesture from extra/sortable. It leaves that package's board, which inserts a row into a list, because a pen always has three hens and a move has to be a swap. It leaves tabs and tooltips, since everything fits on one page with its explanation in sight, and shortcuts, since the only one is Escape.
+It uses Stet's look, data table, dialogs, toasts, notices and icons, and the drag gesture from extra/sortable. It leaves that package's board, which inserts a row into a list, because a pen always has three hens and a move has to be a swap. It leaves tabs and tooltips, since everything fits on one page with its explanation in sight, and shortcuts, since the only one is Escape.

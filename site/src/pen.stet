@@ -18,7 +18,7 @@ pub type Mood = Int where -deepest_mood <= it <= deepest_mood
 pub type Gesture = ruffle | stretch
 
 // Every hen goes through these once a week, in any order. So a bully has her sleepy days and a
-// soother her cross ones, and watching alone won't tell which is which.
+// soother her cross ones, though over a week the bully still ruffles more.
 const whims = [-150, -100, -50, 0, 50, 100, 150]
 
 const whole_egg = 1000
