@@ -3,6 +3,7 @@
 // what that version made of it. If they change, mend the code, or save new games under a new key.
 import json
 import test_tabs { css, open_blank_tab }
+import ./flock { Flock }
 import ./game { Game, replay }
 import ./play { Save }
 
@@ -39,6 +40,22 @@ test "an old save replays to the same eggs for every hen" {
     [10, 11, 10, 12, 13, 14, 12, 9, 8, 16, 18, 12],
     [3, 2, 2, 2, 3, 3, 2, 1, 2, 2, 3, 2],
   ]
+}
+
+fn moods_on_the_signs(flock: Flock) -> List<Int> {
+  flock.weeks.flat_map(week => [0, 1, 2, 3].map(pen => Int(week.scene(pen, none).average_mood())))
+}
+
+test "an old save replays to the same mood on every sign" {
+  seasons = old_game().seasons()
+  expect seasons.map(it => moods_on_the_signs(it.mine)) == [
+    [-189, 206, -125, -133, -176, 1, 188, 231, -470, 111, 156, 117, 94, -3, 275, -18],
+    [-90, 339, -2, -907, -117, 363, -658, -245, 34, -660, -23, 47, -270, 228, -61, -553],
+    [268, 376, 402, 411, 411, 210, 373, 500, 262, 244, 227, 419, 297, 208, 107, 473],
+    [316, 134, 502, 272, 279, 253, 133, 632, 441, 361, 345, 450, 367, 355, 326, 186],
+    [506, 400, 255, 373],
+  ]
+  expect moods_on_the_signs(seasons[4].neighbor) == [-1146, -932, -1564, -971]
 }
 
 // The last chicks' genes depend on every hatching before theirs.

@@ -36,6 +36,24 @@ test "skipping, reloading and waiting all end the week with the same eggs" {
     == replay(test_seed, rotated_weeks(1)).now.mine.weeks[0].total()
 }
 
+test "skipping, reloading and waiting all end the week with the same signs and faces" {
+  tab = open_after([])
+  tab.click("Watch the week")
+  match each("skip", "reload", "wait") {
+    "skip" => tab.click("Skip")
+    "reload" => tab.reload()
+    else => wait(10s)
+  }
+
+  expect tab.texts(css(".signs h3"))
+    == ["Orchard settled", "Pond calm", "Bramble calm", "Meadow settled"]
+  expect tab.texts(css(".tally"))
+    == ["3 + 2 + 5 = 10 eggs", "3 + 2 + 6 = 11 eggs", "4 + 5 + 5 = 14 eggs", "5 + 4 + 2 = 11 eggs"]
+
+  // The hens' spoken labels are part of a screen.
+  expect tab.screen() == open_after(rotated_weeks(1)).screen()
+}
+
 test "a double click starts only one week" {
   tab = open_tab("/")
   tab.double_click("Watch the week")
