@@ -10,13 +10,12 @@ It's HTML and SVG, written in Stet. Stet's pages are experimental, and this one 
 
 ## Open questions
 
-- **Should ruffles give a hen away?** The page says that you can't tell who's behind a pen's mood until the hens are parted. That's true of the eggs and the notebook, but a player can count ruffles. In the first week, one hen ruffles most in two pens out of three, and 97% of the time she's that pen's worst influence. Hiding that would change the simulation, and so the saved games.
 - **Should an unreadable save be announced?** A new game takes its place without a word. The old text is kept in the browser, under "quail.unread".
 - **Should saves outlast a crash?** A browser that's killed can lose the last minute of play. Stet has a storage area that doesn't, but the saved games would have to be moved there.
 
 ## How to play
 
-1. **Watch a week.** Twelve hens live in four pens. Ruffles and sleepy stretches pass moods around each pen, and calm hens lay more.
+1. **Watch a week.** Twelve hens live in four pens. Ruffles and sleepy stretches pass moods around each pen, and calm hens lay more. Any hen in a restless pen may ruffle, and any in a calm one may stretch, so a ruffle tells you about the pen, and not about the hen.
 2. **Regroup.** Drag one hen onto another, pick two by click or keyboard, or shuffle. The notebook estimates who soothes and who steals, and a hen's name opens the evidence.
 3. **Breed.** After four weeks, choose four hens. Each founds a family of three daughters. Your neighbor, Mr. Tally, keeps his four top layers.
 4. **Go to the fair.** After four seasons, one week's eggs decide the ribbon and the medals. Then the family trees show what every hen was really like.
@@ -29,7 +28,8 @@ The game is saved in the browser as you go, and all your tabs share it. If a tab
 |-|-|-|
 | Influence is estimated only from weeks with different companions. | Two weeks of a hen are compared just once if her companions differed, and otherwise never. Each comparison has the change in eggs and company that the notebook recorded. Every influence and margin comes from those comparisons and the number of weeks, so two notebooks with the same seatings give the same ones whenever those changes agree. | The regression's arithmetic, and a hen's own laying and worth, which use all her eggs. They're checked against a second, plain regression on generated notebooks. |
 | Hens who are never parted can't be told apart. | Once a week has been watched, a hen has a figure of her own exactly when she has been parted from every other. Otherwise her reading names exactly the hens that she has never left. Such hens leave identical evidence. A pair gets a figure, and a whole pen gets none. | That a pair's figure and margin are for the two together, by hand and against the plain regression. |
-| Moods pass only within a pen. | Whoever is in the other pens, every gesture, mood and egg in a pen's week is the same. Every week of a game, on either side of the hedge, is such a week of that flock's own hens. Yours is in the seating that you gave, and how you group the other nine hens doesn't even change a pen's luck. In the step that passes a mood on, a ruffle never calms and a stretch never upsets. | That moods do spread, and change the laying, and that a hen lays at most an egg a day. That each hen acts on her own genes, and gets the credit for her own gestures and eggs. |
+| Apart from her egg count, watching tells you nothing about a hen. | What's kept of a pen's week is the same whoever really made each gesture, felt each mood or laid on each day, so long as the pen as a whole felt the same and the egg counts and the dice agree. The scenes are made from that alone. They have the pen's real ruffles and stretches, its real mood on the sign, and the real egg counts at the end. | That the dice favor no hen. On both sides of the hedge, no gesture, face or timing of an egg picks the worse of two hens who laid alike more often than a coin would. That one hen gestures at a time, and that her companions' faces follow. |
+| Moods pass only within a pen. | Whoever is in the other pens, every gesture, mood and egg in a pen's week is the same, and so is what's shown of it. Every week of a game, on either side of the hedge, is such a week of that flock's own hens. Yours is in the seating that you gave, and how you group the other nine hens doesn't even change a pen's luck. In the step that passes a mood on, a ruffle never calms and a stretch never upsets. | That moods do spread, and change the laying, and that a hen lays at most an egg a day. That each hen acts on her own genes, and lays in her own nest. |
 | A pen's total is the sum of its hens' eggs. | It holds after every gesture, and for the counts that go in the notebook. Every hen has exactly one perch, her count is what's in its nest when the week ends, and the flock's total is the sum of its twelve hens' eggs. | |
 | Chosen families are bred onward. | In every generation of both flocks, each chick is near halfway between her own mother and the next hen who was chosen from that flock. Near is within 170 of 1,200 for laying, and 110 of 500 for influence, which is as far as the dice reach. Your mothers are the hens that you gave. | That each parent gives exactly half, that other hens give nothing, and that the dice lean neither way. |
 | The neighbor selects on each hen's own eggs alone. | He starts with the same hens as you, always keeps four different ones, and never passes over a hen for one who laid less. No seating or choice of mothers that you make changes his flock or his dice. | Who wins a tie. |
@@ -44,6 +44,8 @@ The proofs are about the rules' files, and about calls that return. That the pag
 ## Choices where the brief is silent
 
 - A family is chosen by its mother. Her mate has the genes of the next chosen hen in the flock's order, whatever order you picked them in, and the last is paired with the first.
+- A week is acted out from its outline. Dice choose who's seen to make each of the pen's gestures, and the faces follow from that. A hen's eggs appear at an even pace, since even the days on which she really laid hint at her influence.
+- The family trees show every hen's real influence, parted or not, since by then there's no choice left to make.
 - Every hen starts a week rested, so a hen who's moved carries no mood out of her pen.
 - The notebook measures influence against the average hen of that flock, since regrouping can show no more. The family trees use one scale for all generations.
 - Shuffle takes Skip's place when a week ends, so it ignores presses for half a second, unless you skipped.
@@ -51,7 +53,7 @@ The proofs are about the rules' files, and about calls that return. That the pag
 
 ## The code
 
-It's all in site/src. The rules have no vars or views, and read best in this order: seating, genes, pen, week, evidence, fit, influence, flock, game and medals. play.stet has the state, and the rest are words and views. The longer proofs are in site/src/proofs.
+It's all in site/src. The rules have no vars or views, and read best in this order: seating, genes, pen, scenes, week, evidence, fit, influence, flock, game and medals. play.stet has the state, and the rest are words and views. Who really did what in a pen is private to pen.stet, so a view can't show it. The longer proofs are in site/src/proofs.
 
 A save is a seed and the player's turns, which are replayed. So a change to the simulation, or to the order in which it rolls its dice, changes the games that are under way. old_save.tests fails if that happens to one whole game that the first version saved, and package.stet rules out the dice that a later Stet may roll differently.
 

@@ -15,6 +15,7 @@ test "the help opens and closes" {
   tab = open_after([])
   tab.click("How to play")
   expect tab.count(css("dialog")) == 1
+  expect tab.has_text(css("dialog"), "a ruffle tells you about the pen, and not about the hen")
   tab.click("Back to the pens")
   expect tab.count(css("dialog")) == 0
 }

@@ -7,7 +7,10 @@ pub view Help(on.close) {
       "Each hen inherits a knack for laying, and a hidden influence on the hens around her. Calm hens lay more, and restless ones lay less."
     </p>
     <ol>
-      <li><b>"Watch a week."</b> " Moods spread from hen to hen, but never out of their pen."</li>
+      <li>
+        <b>"Watch a week."</b>
+        " Moods spread from hen to hen, but never out of their pen. Any hen in a restless pen may ruffle, and any in a calm one may stretch, so a ruffle tells you about the pen, and not about the hen."
+      </li>
       <li>
         <b>"Regroup."</b>
         " When a hen lays differently in new company, you learn about who came and went. Hens who are never parted can’t be told apart."

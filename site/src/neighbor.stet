@@ -1,8 +1,8 @@
 // Mr. Tally's pens, which live the same weeks as the player's.
 import ./flock { family_of }
-import ./pen { Scene }
 import ./play
 import ./quail { Quail, demeanor_of }
+import ./scenes { Scene }
 import ./seating { HenId, Seating, pen_count }
 
 pub view Neighbor() {
@@ -23,7 +23,7 @@ pub view Neighbor() {
 }
 
 view Hutch(hens: [HenId], scene: Scene?) {
-  air = demeanor_of(scene?.average_mood() else 0)
+  air = demeanor_of(scene?.pen_mood else 0)
   total = (scene.map(it => it.eggs.total) else 0).with_noun("egg", "eggs")
 
   <svg

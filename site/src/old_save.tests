@@ -43,7 +43,7 @@ test "an old save replays to the same eggs for every hen" {
 }
 
 fn moods_on_the_signs(flock: Flock) -> List<Int> {
-  flock.weeks.flat_map(week => [0, 1, 2, 3].map(pen => Int(week.scene(pen, none).average_mood())))
+  flock.weeks.flat_map(week => [0, 1, 2, 3].map(pen => week.scene(pen, none).pen_mood))
 }
 
 test "an old save replays to the same mood on every sign" {

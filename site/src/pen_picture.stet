@@ -1,14 +1,15 @@
 // One pen, without its hens: the fence, the straw, the nests and the sign.
 import ./names { pen_name }
-import ./pen { Beat, Scene }
+import ./pen { Beat }
 import ./quail { demeanor_of }
+import ./scenes { Scene }
 import ./seating { PenId, pen_size }
 
 fn perch_x(perch: Int) -> Int { 68 + 112 * perch }
 
 // With no scene, these hens haven't yet spent a week here together, and the sign has the remark.
 pub view PenPicture(pen: PenId, scene: Scene?, beat: Beat?, remark: Str = "") {
-  air = demeanor_of(scene?.average_mood() else 0)
+  air = demeanor_of(scene?.pen_mood else 0)
 
   <div class="pen air-{air.name}" data-pen={pen}>
     <svg viewBox="0 0 360 236" aria-hidden="true">

@@ -11,7 +11,7 @@ test "a week plays out a day at a time, with one gesture in each pen" {
   expect tab.texts(css(".today")) == ["Wed"]
   week = replay(test_seed, rotated_weeks(1)).now.mine.weeks[0]
   for pen in 0..4 {
-    scene = week.pens[pen].scenes[6]
+    scene = week.scene(pen, 6)
     doing = if scene.gesture == :ruffle { "ruffling" } else { "stretching" }
     expect tab.count(css(".pen-{pen} .ruffling, .pen-{pen} .stretching")) == 1
     expect tab.count(css(".pen-{pen}.perch-{scene.actor} .{doing}")) == 1

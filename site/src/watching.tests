@@ -2,8 +2,9 @@
 import ./flock { Flock, top_layers }
 import ./game { Game, season_count, weeks_in_season }
 import ./medals { Medal }
-import ./pen { Gesture, Scene, beats_in_week }
+import ./pen { Gesture, beats_in_week }
 import ./quail { Demeanor, demeanor_of }
+import ./scenes { Scene }
 import ./seating { Perch, Seating, all_hens, pen_count }
 
 // All that the page shows of one pen's week, and the hidden influence of the hen on each perch.
@@ -168,7 +169,7 @@ test "restless pens show more ruffles than stretches, and calm pens more stretch
     ([Demeanor.calm, :blissful], Gesture.stretch),
   )
   scenes = pens
-    .filter(pen => airs.has(demeanor_of(pen.scenes[beats_in_week - 1].average_mood())))
+    .filter(pen => airs.has(demeanor_of(pen.scenes[beats_in_week - 1].pen_mood)))
     .flat_map(pen => pen.scenes)
   expect 2 * scenes.count(it => it.gesture == usual) > scenes.size
 }

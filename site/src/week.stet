@@ -1,7 +1,8 @@
 // A week in all four pens, and what a smallholder can write down about it.
 import random
 import ./genes { Genes }
-import ./pen { Beat, PenWeek, Scene, beats_in_week, live_week }
+import ./pen { Beat, PenWeek, beats_in_week, live_week }
+import ./scenes { Scene, stage }
 import ./seating {
   HenId, PenId, Perch, Seating, all_hens, flock_size, pen_count, pens_add_up_to_the_flock,
 }
@@ -44,19 +45,21 @@ pub fn Week.eggs_of(self, hen: HenId) -> Size {
   // She's credited with what's in the nest under her own perch, after the week's last gesture.
   claim every pen: PenId {
     every perch: Perch {
-      @seating.hen_at(pen, perch) != hen or @pens[pen].scenes.last()?.eggs.nests[perch] == result
+      @seating.hen_at(pen, perch) != hen or @pens[pen].eggs.nests[perch] == result
     }
   }
 
-  @pens[@seating.pen_of(hen)].ending().eggs.nests[@seating.perch_of(hen)]
+  @pens[@seating.pen_of(hen)].eggs.nests[@seating.perch_of(hen)]
 }
 
 // With no beat, this is how the week ended.
 pub fn Week.scene(self, pen: PenId, beat: Beat?) -> Scene {
-  @pens[pen].scenes[beat else (beats_in_week - 1)]
+  claim if beat is none { result.eggs == @pens[pen].eggs }
+
+  stage(@pens[pen])[beat else (beats_in_week - 1)]
 }
 
-pub fn Week.total(self) -> Int { @pens.sum(pen => pen.ending().eggs.total) }
+pub fn Week.total(self) -> Int { @pens.sum(pen => pen.eggs.total) }
 
 pub fn Week.entry(self) -> Entry {
   claim result.seating == @seating
@@ -83,9 +86,17 @@ pub proof fn moods_stay_in_their_pen(
     == run_week(other_genes, other_seating, seed).pens[pen]
 }
 
+// So does all that's shown of it.
+pub proof fn scenes_stay_in_their_pen(one: Week, other: Week, pen: PenId, beat: Beat?) {
+  require one.pens[pen] == other.pens[pen]
+  claim if one.scene(pen, beat) returns seen and other.scene(pen, beat) returns also_seen {
+    seen == also_seen
+  }
+}
+
 // The tally on a gate is the sum of what the notebook has for the hens who lived behind it.
 pub proof fn pen_total_is_its_hens_eggs(week: Week, pen: PenId) {
-  claim week.pens[pen].ending().eggs.total
+  claim week.pens[pen].eggs.total
     == week.entry().eggs[week.seating.hen_at(pen, 0)]
       + week.entry().eggs[week.seating.hen_at(pen, 1)]
       + week.entry().eggs[week.seating.hen_at(pen, 2)]
@@ -96,9 +107,7 @@ pub proof fn flock_total_is_its_hens_eggs(week: Week) {
   claim week.total() == week.entry().eggs.sum()
 
   spec eggs = week.entry().eggs
-  prove every pen: PenId {
-    week.pens[pen].ending().eggs.total == week.seating.sum_in(pen, eggs)
-  }
+  prove every pen: PenId { week.pens[pen].eggs.total == week.seating.sum_in(pen, eggs) }
 
   pens_add_up_to_the_flock(week.seating, eggs)
 }

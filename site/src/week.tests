@@ -13,6 +13,6 @@ test "the notebook credits a moved hen with the eggs from her new nest" (seed: u
   var seating = Seating.by_family()
   seating.swap(0, 10)
   week = run_week(founders, seating, seed)
-  expect week.entry().eggs[0] == week.pens[3].ending().eggs.nests[1]
+  expect week.entry().eggs[0] == week.scene(3, none).eggs.nests[1]
   expect week.entry().eggs.sum() == week.total()
 }

@@ -5,11 +5,11 @@ import extra/sortable/dragging { Point }
 import ./evidence { have_met }
 import ./flock { family_of }
 import ./names { pen_name }
-import ./pen { Scene }
 import ./pen_picture { PenPicture }
 import ./play
 import ./quail { Quail, demeanor_of }
 import ./rosette { Rosette }
+import ./scenes { Scene }
 import ./seating { HenId, PenId, all_hens, pen_count }
 
 // A hen who's being dragged. The points are measured from the yard's corner, in case it scrolls.

@@ -26,7 +26,7 @@ test "each hen is drawn with her own mood, over her own eggs" {
   week = replay(test_seed, rotated_weeks(2)).now.mine.weeks[1]
   for seat, hen in [0, 3, 6, 1, 4, 9, 2, 7, 10, 5, 8, 11] {
     (pen, perch) = (seat / 3, seat % 3)
-    demeanor = demeanor_of(week.pens[pen].ending().moods[perch])
+    demeanor = demeanor_of(week.scene(pen, none).moods[perch])
     expect tab.count(css("#hen-{hen}.pen-{pen}.perch-{perch} .is-{demeanor.name}")) == 1
     expect tab.count(css("#hen-{hen} .plumage-{hen / 3}")) == 1
     expect tab.count(css("[data-pen='{pen}'] .nest-{perch} .egg")) == week.eggs_of(hen)
@@ -109,7 +109,7 @@ test "a shuffle regroups the hens, three to a pen" {
 test "each pen's sign has the average mood of its own hens" {
   tab = open_after(rotated_weeks(4))
   week = replay(test_seed, rotated_weeks(4)).now.mine.weeks[3]
-  airs = week.pens.map(pen => demeanor_of(pen.ending().moods.sum() / 3).name)
+  airs = [0, 1, 2, 3].map(pen => demeanor_of(week.scene(pen, none).moods.sum() / 3).name)
   expect tab.texts(css(".signs h3"))
     == ["Orchard {airs[0]}", "Pond {airs[1]}", "Bramble {airs[2]}", "Meadow {airs[3]}"]
   expect airs[0] != airs[1]
