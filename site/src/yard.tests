@@ -114,3 +114,19 @@ test "each pen's sign has the average mood of its own hens" {
     == ["Orchard {airs[0]}", "Pond {airs[1]}", "Bramble {airs[2]}", "Meadow {airs[3]}"]
   expect airs[0] != airs[1]
 }
+
+test "swapping two hens of one pen keeps its eggs, and a change of company clears them" {
+  tab = open_after(rotated_weeks(1))
+  tab.click(hen_button(0))
+  tab.click(hen_button(1))
+  expect tab.texts(css(".signs h3"))[0] == "Orchard settled"
+  expect tab.texts(css(".tally"))[0] == "2 + 3 + 5 = 10 eggs"
+  expect tab.count(css("#hen-1.perch-0, #hen-0.perch-1")) == 2
+  expect [0, 1, 2].map(perch => tab.count(css("[data-pen='0'] .nest-{perch} .egg"))) == [2, 3, 5]
+
+  tab.press_in(hen_button(0), "enter")
+  tab.press_in(hen_button(3), "enter")
+  expect tab.texts(css(".signs h3")) == ["Orchard", "Pond", "Bramble calm", "Meadow settled"]
+  expect tab.texts(css(".tally")) == ["4 + 5 + 5 = 14 eggs", "5 + 4 + 2 = 11 eggs"]
+  expect tab.count(css(".yard .egg")) == 25
+}
