@@ -130,3 +130,42 @@ test "swapping two hens of one pen keeps its eggs, and a change of company clear
   expect tab.texts(css(".tally")) == ["4 + 5 + 5 = 14 eggs", "5 + 4 + 2 = 11 eggs"]
   expect tab.count(css(".yard .egg")) == 25
 }
+
+// These five live in Orchard and Pond, so a few swaps often stay in a pen, or undo each other.
+type Mover = Int where 0 <= it < 5
+type Swaps = List<(Mover, Mover)> where it.size <= 6
+
+test "after any swaps, a pen with the same company has each hen's own eggs and face" (
+  swaps: Swaps,
+) {
+  tab = open_after(rotated_weeks(1))
+  week = replay(test_seed, rotated_weeks(1)).now.mine.weeks[0]
+  var order = [0, 1, 2, 3, 4, 5, 6, 7, 8, 9, 10, 11]
+  for (a, b) in swaps {
+    tab.press_in(hen_button(a), "enter")
+    tab.press_in(hen_button(b), "enter")
+    for edit hen in order {
+      hen = if hen == a { b } else if hen == b { a } else { hen }
+    }
+  }
+
+  for pen in 0..4 {
+    (hens, place) = (order[3 * pen..3 * pen + 3], "[data-pen='{pen}']")
+    if hens.any(hen => hen / 3 != pen) {
+      expect tab.count(css("{place} .egg, {place} .tally, {place} h3 small")) == 0
+      expect tab.count(css(".pen-{pen} .is-settled")) == 3
+      continue
+    }
+
+    ending = week.scene(pen, none)
+    eggs = hens.map(hen => week.eggs_of(hen))
+    expect tab.texts(css("{place} .tally"))
+      == ["{eggs[0]} + {eggs[1]} + {eggs[2]} = {eggs.sum()} eggs"]
+    expect tab.texts(css("{place} h3 small")) == [demeanor_of(ending.pen_mood).name]
+    for perch, hen in hens {
+      face = demeanor_of(ending.moods[hen % 3])
+      expect tab.count(css("#hen-{hen}.perch-{perch} .is-{face.name}")) == 1
+      expect tab.count(css("{place} .nest-{perch} .egg")) == eggs[perch]
+    }
+  }
+}
