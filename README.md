@@ -30,7 +30,7 @@ The game is saved in the browser as you go, and all your tabs share it. If a tab
 | Hens who are never parted can't be told apart. | Once a week has been watched, a hen has a figure of her own exactly when she has been parted from every other. Otherwise her reading names exactly the hens that she has never left. Such hens leave identical evidence. A pair gets a figure, and a whole pen gets none. | That a pair's figure and margin are for the two together, by hand and against the plain regression. |
 | Apart from her egg count, watching tells you nothing about a hen. | What's kept of a pen's week is the same whoever really made each gesture, felt each mood or laid on each day, so long as the pen as a whole felt the same and the egg counts and the dice agree. The scenes are made from that alone. They have the pen's real ruffles and stretches, its real mood on the sign, and the real egg counts at the end. | That the dice favor no hen. On both sides of the hedge, no gesture, face or timing of an egg picks the worse of two hens who laid alike more often than a coin would. That one hen gestures at a time, and that her companions' faces follow. |
 | Moods pass only within a pen. | Whoever is in the other pens, every gesture, mood and egg in a pen's week is the same, and so is what's shown of it. Every week of a game, on either side of the hedge, is such a week of that flock's own hens. Yours is in the seating that you gave, and how you group the other nine hens doesn't even change a pen's luck. In the step that passes a mood on, a ruffle never calms and a stretch never upsets. | That moods do spread, and change the laying, and that a hen lays at most an egg a day. That each hen acts on her own genes, and lays in her own nest. |
-| A pen's total is the sum of its hens' eggs. | It holds after every gesture, and for the counts that go in the notebook. Every hen has exactly one perch, her count is what's in its nest when the week ends, and the flock's total is the sum of its twelve hens' eggs. | |
+| A pen's total is the sum of its hens' eggs. | It holds after every gesture, and for the counts that go in the notebook. Every hen has exactly one perch, her count is what's in its nest when the week ends, and the flock's total is the sum of its twelve hens' eggs. After a regrouping, a pen keeps its eggs exactly when it has the same three hens, and each has her own beneath her. | That her face moves with her too. |
 | Chosen families are bred onward. | In every generation of both flocks, each chick is near halfway between her own mother and the next hen who was chosen from that flock. Near is within 170 of 1,200 for laying, and 110 of 500 for influence, which is as far as the dice reach. Your mothers are the hens that you gave. | That each parent gives exactly half, that other hens give nothing, and that the dice lean neither way. |
 | The neighbor selects on each hen's own eggs alone. | He starts with the same hens as you, always keeps four different ones, and never passes over a hen for one who laid less. No seating or choice of mothers that you make changes his flock or his dice. | Who wins a tie. |
 | Nobody is accused on thin evidence. | A hen "soothes" or "steals" exactly when her margin leaves out zero. | The margins, as described below. |

@@ -1,7 +1,8 @@
 // A week in all four pens, and what a smallholder can write down about it.
+import arrays
 import random
 import ./genes { Genes }
-import ./pen { Beat, PenWeek, beats_in_week, live_week }
+import ./pen { Beat, Eggs, PenWeek, beats_in_week, live_week }
 import ./scenes { Scene, stage }
 import ./seating {
   HenId, PenId, Perch, Seating, all_hens, flock_size, pen_count, pens_add_up_to_the_flock,
@@ -57,6 +58,29 @@ pub fn Week.scene(self, pen: PenId, beat: Beat?) -> Scene {
   claim if beat is none { result.eggs == @pens[pen].eggs }
 
   stage(@pens[pen])[beat else (beats_in_week - 1)]
+}
+
+// The scene with the hens seated as they are now. A pen whose company has changed has none, since
+// its eggs and moods aren't theirs.
+pub fn Week.reseated_scene(self, now: Seating, pen: PenId, beat: Beat?) -> Scene? {
+  claim (result is not none)
+    == every hen: HenId { (now.pen_of(hen) == pen) == (@seating.pen_of(hen) == pen) }
+
+  // Wherever a hen perches, the eggs beneath her are her own, and the pen has lost none.
+  claim if result is some(seen) and beat is none {
+    seen.eggs.total == @pens[pen].eggs.total
+      and every perch: Perch { seen.eggs.nests[perch] == @eggs_of(now.hen_at(pen, perch)) }
+  }
+
+  hens = now.hens_in(pen)
+  if hens.any(hen => @seating.pen_of(hen) != pen) { return none }
+  scene = @scene(pen, beat)
+  Scene {
+    ..scene,
+    actor: now.perch_of(@seating.hen_at(pen, scene.actor)),
+    moods: arrays.map(hens, hen => scene.moods[@seating.perch_of(hen)]),
+    eggs: Eggs(arrays.map(hens, hen => scene.eggs.nests[@seating.perch_of(hen)])),
+  }
 }
 
 pub fn Week.total(self) -> Int { @pens.sum(pen => pen.eggs.total) }

@@ -9,21 +9,15 @@ import ./pen_picture { PenPicture }
 import ./play
 import ./quail { Quail, demeanor_of }
 import ./rosette { Rosette }
-import ./scenes { Scene }
 import ./seating { HenId, PenId, all_hens, pen_count }
 
 // A hen who's being dragged. The points are measured from the yard's corner, in case it scrolls.
 data Carry { hen: HenId, from: Point, to: Point, over: HenId? = none }
 
 live last_week = play.latest.now.mine.weeks.last()
-live scenes = List.filled_by(pen_count, pen => scene_in(pen))
 
-// Last week's eggs and moods are cleared away once a pen's hens change, since they aren't theirs.
-fn scene_in(pen: PenId) -> Scene? {
-  week = try @last_week
-  if week.seating.hens_in(pen) != play.seating.hens_in(pen) { return none }
-  week.scene(pen, play.beat)
-}
+live scenes =
+  List.filled_by(pen_count, pen => @last_week?.reseated_scene(play.seating, pen, play.beat))
 
 fn who_has_met(pen: PenId) -> Text {
   if play.entries.is_empty() { return "" }

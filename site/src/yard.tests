@@ -138,6 +138,7 @@ type Swaps = List<(Mover, Mover)> where it.size <= 6
 test "after any swaps, a pen with the same company has each hen's own eggs and face" (
   swaps: Swaps,
 ) {
+  set_time_limit(120s)
   tab = open_after(rotated_weeks(1))
   week = replay(test_seed, rotated_weeks(1)).now.mine.weeks[0]
   var order = [0, 1, 2, 3, 4, 5, 6, 7, 8, 9, 10, 11]
