@@ -8,11 +8,6 @@ A game about breeding quail for the effect that they have on their companions. Y
 
 It's HTML and SVG, written in Stet. Stet's pages are experimental, and this one has only been tried in Chromium.
 
-## Open questions
-
-- **Should an unreadable save be announced?** A new game takes its place without a word. The old text is kept in the browser, under "quail.unread".
-- **Should saves outlast a crash?** A browser that's killed can lose the last minute of play. Stet has a storage area that doesn't, but the saved games would have to be moved there.
-
 ## How to play
 
 1. **Watch a week.** Twelve hens live in four pens. Ruffles and sleepy stretches pass moods around each pen, and calm hens lay more. Any hen in a restless pen may ruffle, and any in a calm one may stretch, so a ruffle tells you about the pen, and not about the hen.
@@ -20,7 +15,9 @@ It's HTML and SVG, written in Stet. Stet's pages are experimental, and this one 
 3. **Breed.** After four weeks, choose four hens. Each founds a family of three daughters. Your neighbor, Mr. Tally, keeps his four top layers.
 4. **Go to the fair.** After four seasons, one week's eggs decide the ribbon and the medals. Then the family trees show what every hen was really like.
 
-The game is saved in the browser as you go, and all your tabs share it. If a tab has slept through moves in another, it drops your next move, says so, and catches up.
+The game is saved in the browser as you go, and all your tabs share it. If a tab has slept through moves in another, it drops your next move, says so, and catches up. A browser that's killed can lose the last minute of play.
+
+If the saved game can't be read, a new one takes its place, and a notice says so until you dismiss it or make a move. Either saves the new game, and keeps the old text in the browser under "quail.unread".
 
 ## The rules that it keeps
 
@@ -57,4 +54,4 @@ It's all in site/src. The rules have no vars or views, and read best in this ord
 
 A save is a seed and the player's turns, which are replayed. So a change to the simulation, or to the order in which it rolls its dice, changes the games that are under way. old_save.tests fails if that happens to one whole game that the first version saved, and package.stet rules out the dice that a later Stet may roll differently.
 
-It uses Stet's look, data table, dialogs, toasts, notices and icons, and the drag gesture from extra/sortable. It leaves that package's board, which inserts a row into a list, because a pen always has three hens and a move has to be a swap. It leaves tabs and tooltips, since everything fits on one page with its explanation in sight, and shortcuts, since the only one is Escape.
+It uses Stet's look, data table, dialogs, toasts, notices and icons, and the drag gesture from extra/sortable. It leaves that package's board, which inserts a row into a list, because a pen always has three hens and a move has to be a swap. The notice of an unreadable save isn't a toast, since it has to cover nothing and go at the first move. It leaves tabs and tooltips, since everything fits on one page with its explanation in sight, and shortcuts, since the only one is Escape.

@@ -2,6 +2,9 @@
 .full-width { grid-column: 1 / -1; }
 
 .notices { position: fixed; inset: auto 1rem 1rem auto; z-index: 6; margin-left: 1rem; border: 2px solid var(--restless); }
+.lost-save { display: flex; align-items: center; justify-content: space-between; gap: 12px; padding-block: 8px; border: 2px solid var(--restless); }
+.lost-save p { margin: 0; }
+.lost-save button { flex: none; }
 
 @media (min-width: 1151px) {
   .full-width { --hutches-across: 4; }

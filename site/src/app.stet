@@ -20,6 +20,7 @@ view Page() {
     <main>
       if play.phase == :over { <Finale/> } else { <Prompt/> }
       <div class="farm">
+        if play.has_lost_save { <LostSave/> }
         <Yard/>
         if play.phase == :over {
           <Race/>
@@ -35,5 +36,14 @@ view Page() {
     <Notices status class="sheet notices"/>
     <toasts.ToastList/>
     <dialog.ConfirmDialog/>
+  </div>
+}
+
+// This has a place of its own under the prompt, so it covers nothing, and no button there moves when
+// it goes.
+view LostSave() {
+  <div class="lost-save sheet full-width" role="alert">
+    <p>"Your saved game couldn't be read, so this is a new one."</p>
+    <button on.click={play.accept_new_game()}>"Dismiss"</button>
   </div>
 }

@@ -24,6 +24,9 @@ fn new_save() -> Save { Save { seed: random_seed(), seating: Seating.by_family()
 var first_save = new_save()
 live save = storage.slot("quail", @first_save, on.outside_change: stop_everything())
 
+// A new game is standing in for a save that can't be read, and hasn't had a move yet.
+pub live has_lost_save = @save.is_unreadable and @save.found is none
+
 // How far the week that's being watched has got.
 pub var beat: Beat? = none
 pub live is_watching = @beat is not none
@@ -81,6 +84,10 @@ fn save_move(make_move: fn(edit Save)) -> ignorable Bool {
   was_current
 }
 
+// A save puts the old text aside, so that a reload doesn't bring the notice back. Only a change is
+// saved, so this draws another flock, which looks just the same until it's watched.
+pub fn accept_new_game() { save_move(it => it = new_save()) }
+
 pub fn pick_up(hen: HenId) {
   if not @is_between_weeks { return }
   if @held is some(first) { swap(first, hen) } else { @held = hen }
@@ -90,7 +97,7 @@ pub fn put_down() { @held = none }
 
 pub fn swap(a: HenId, b: HenId) {
   put_down()
-  if @is_between_weeks { save_move(it => it.seating.swap(a, b)) }
+  if @is_between_weeks and a != b { save_move(it => it.seating.swap(a, b)) }
 }
 
 pub fn shuffle() {

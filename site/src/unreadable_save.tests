@@ -43,7 +43,9 @@ test "there's a notice exactly when there's a save that can't be read" {
 
 test "the notice stays while the player only looks around" {
   tab = open_on(cut_short)
-  for target in ["How to play", "Back to the pens", "Basil", "Close", hen_button(0)] {
+  for target in [
+    "How to play", "Back to the pens", "Basil", "Close", hen_button(0), hen_button(0),
+  ] {
     tab.press_in(target, "space")
   }
 
@@ -78,16 +80,14 @@ test "the notice goes even if the new game can't be saved" {
   expect not tab.is_visible(notice) and tab.stored(:local, "quail") == cut_short
 }
 
-test "a save that's damaged while the page is open is announced too" {
-  tab = open_on(each(cut_short, save_after(turns_so_far(2))))
-  tab.press_in("Shuffle", "space")
-
-  // A tab that slept only finds out at its next move.
-  is_heard = each(true, false)
-  tab.store(:local, "quail", "damaged", is_heard: is_heard)
-  if not is_heard { tab.press_in("Watch the week", "space") }
-  expect tab.is_visible("Week 1 of 4") and tab.is_visible(notice)
-  expect ["quail", "quail.unread"].any(key => tab.stored(:local, key) == "damaged")
+test "a page that's open when its save is damaged keeps its game, and doesn't call it a new one" {
+  tab = open_on(save_after(turns_so_far(2)))
+  tab.store(:local, "quail", "damaged", is_heard: each(true, false))
+  expect tab.is_visible("Week 3 of 4") and not tab.is_visible(notice)
+  tab.press_in("Watch the week", "space")
+  expect not tab.is_visible(notice)
+  tab.reload()
+  expect tab.is_visible("Week 4 of 4") and tab.stored(:local, "quail.unread") == "damaged"
 }
 
 test "the notice goes when another tab saves a game" {
