@@ -44,7 +44,7 @@ The proofs are about the rules' files, and about calls that return. That the pag
 - A week is acted out from its outline. Dice choose who's seen to make each of the pen's gestures, and the faces follow from that. A hen's eggs appear at an even pace, since even the days on which she really laid hint at her influence.
 - The family trees show every hen's real influence, parted or not, since by then there's no choice left to make.
 - Every hen starts a week rested, so a hen who's moved carries no mood out of her pen.
-- The notebook measures influence against the average hen of that flock, since regrouping can show no more. The family trees use one scale for all generations.
+- The notebook measures influence against the average hen of that flock, since regrouping can show no more. A pair is measured against two average hens, and gets no verdict. The family trees use one scale for all generations.
 - Shuffle takes Skip's place when a week ends, so it ignores presses for half a second, unless you skipped.
 - A hen lays at most one egg a day. The other numbers are made up.
 

@@ -2,7 +2,7 @@
 import widgets/dialog
 import ./evidence { Testimony, testimonies }
 import ./flock { family_of }
-import ./influence { Estimate, Reading }
+import ./influence { Estimate, Reading, Verdict }
 import ./names { hen_name }
 import ./pen { days_in_week }
 import ./play
@@ -14,13 +14,24 @@ fn in_words(estimate: Estimate) -> Text {
   "{signed_tenths(estimate.tenths)} eggs a week, give or take {plain_tenths(estimate.margin)}"
 }
 
+table in_a_sentence(verdict: Verdict) -> Str {
+  :soothes => "She soothes."
+  :steals  => "She steals."
+  :unclear => "It’s unclear what she’s like to live with."
+}
+
 fn finding(reading: Reading) -> Text {
   match reading {
     :unwatched => "You haven’t watched her yet."
-    :measured(measure) => "Her influence on each companion is {in_words(measure.influence)}."
+    :measured(measure) => {
+      verdict = in_a_sentence(measure.influence.verdict())
+      "Her influence on each companion is {in_words(measure.influence)}, next to an average hen. {verdict}"
+    }
     :tangled(others, together) => {
       names = listed(play.names_of(others))
-      shared = together.map(it => " Between them, it comes to {in_words(it)}.") else ""
+      shared = together.map(
+        it => " Between them, it comes to {in_words(it)}, next to two average hens."
+      ) else ""
       "She has never been parted from {names}, so their influence is impossible to tell apart.{shared}"
     }
   }

@@ -28,15 +28,21 @@ test "a hen who has never left her sisters has no figure" {
   expect tab.texts(css(".average"))[1] == "no week without yet"
 }
 
-test "a hen's page has the same figure and margin as her row" {
-  (name, figure, eggs, family) = each(("Thyme", "−1.3", 19, 0), ("Quince", "+1.0", 12, 3))
+test "a hen's page has the same figure, margin and verdict as her row" {
+  (name, figure, verdict, sentence, eggs, family) = each(
+    ("Thyme", "−1.3", "steals", "She steals.", 19, 0),
+    ("Quince", "+1.0", "soothes", "She soothes.", 12, 3),
+    ("Basil", "0.0", "unclear", "It’s unclear what she’s like to live with.", 16, 0),
+    ("Sage", "+0.4", "unclear", "It’s unclear what she’s like to live with.", 15, 0),
+  )
   tab = open_after(rotated_weeks(4))
-  expect tab.has_text(css("tbody tr", showing: name), figure)
+  expect tab.has_text(css("tbody tr", showing: name), "{figure} {verdict}")
   tab.click(name)
   expect tab.texts(css("dialog h2")) == [name] and tab.count(css(".title .plumage-{family}")) == 1
   expect tab.texts(css(".title .note")) == ["One of your first hens · {eggs} eggs so far"]
-  expect tab.texts(css(".finding"))
-    == ["Her influence on each companion is {figure} eggs a week, give or take 0.4."]
+  expect tab.texts(css(".finding")) == [
+    "Her influence on each companion is {figure} eggs a week, give or take 0.4, next to an average hen. {sentence}",
+  ]
 }
 
 test "both hens of a pair show the figure that they share" {
@@ -49,7 +55,7 @@ test "both hens of a pair show the figure that they share" {
   tab = open_after(turns)
   tab.click(name)
   expect tab.texts(css(".finding")) == [
-    "She has never been parted from {other}, so their influence is impossible to tell apart. Between them, it comes to {signed_tenths(shared.tenths)} eggs a week, give or take 1.1.",
+    "She has never been parted from {other}, so their influence is impossible to tell apart. Between them, it comes to {signed_tenths(shared.tenths)} eggs a week, give or take 1.1, next to two average hens.",
   ]
 }
 
