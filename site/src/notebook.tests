@@ -83,3 +83,11 @@ test "the rows sort by a column" {
   counts = tab.texts(css(".egg-count")).filter_map(it => it.to_int())
   expect counts.size == 12 and counts == counts.sorted()
 }
+
+test "the Influence heading is over the bars" {
+  tab = open_after(rotated_weeks(4))
+  tab.resize(1280, 800)
+  heading = tab.bounding_box(css("th:nth-child(4) span"))
+  bar = tab.bounding_box(css("tr:first-child .interval"))
+  expect bar.x < heading.x + heading.width / 2.0 < bar.x + bar.width
+}
