@@ -1,5 +1,6 @@
 import test_tabs { css, wait }
-import ./game { replay }
+import ./game { Turn, replay }
+import ./helpers { seated }
 import ./influence { read_flock }
 import ./page_helpers { hen_button, number_at, open_after, pass_week, rotated_weeks, test_seed }
 
@@ -90,4 +91,27 @@ test "the Influence heading is over the bars" {
   heading = tab.bounding_box(css("th:nth-child(4) span"))
   bar = tab.bounding_box(css("tr:first-child .interval"))
   expect bar.x < heading.x + heading.width / 2.0 < bar.x + bar.width
+}
+
+// After these weeks the hens are unwatched, tangled, some of each, and all measured.
+test "every heading lines up with every cell of its column" {
+  set_time_limit(120s)
+  one_swap = rotated_weeks(1) + [Turn.week(seated([3, 1, 2, 0, 4, 5, 6, 7, 8, 9, 10, 11]))]
+  tab = open_after(each(rotated_weeks(0), rotated_weeks(1), one_swap, rotated_weeks(4)))
+  for width in [360, 700, 1280] {
+    tab.resize(width, 800)
+    for column in 1..=5 {
+      if width == 360 and column == 2 { continue }  // A phone leaves out the weeks.
+      heading = tab.bounding_box(css("th:nth-child({column}) span"))
+      cell = "td:nth-child({column})"
+      boxes = tab.bounding_boxes(css("{cell} > *, {cell} > .influence > svg"))
+      expect boxes.size >= 12
+
+      // Plain numbers line up on the right, and the rest on the left.
+      for box in boxes {
+        overhang = if column is 3 | 5 { box.width - heading.width } else { 0.0 }
+        expect (box.x + overhang - heading.x).abs() <= 3.0
+      }
+    }
+  }
 }
