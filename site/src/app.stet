@@ -39,8 +39,8 @@ view Page() {
   </div>
 }
 
-// This has a place of its own under the prompt, so it covers nothing, and no button there moves when
-// it goes.
+// This has a place of its own under the prompt, so it covers nothing, and no button there moves
+// when it goes.
 view LostSave() {
   <div class="lost-save sheet full-width" role="alert">
     <p>"Your saved game couldn't be read, so this is a new one."</p>

@@ -3,6 +3,11 @@
 .notebook :global(tbody tr:hover) { --row-background: #f8f0da; }
 .notebook :global(td), .notebook :global(th) { padding: 0 5px; height: 31px; background: var(--row-background); border-color: #efe6d0; }
 .notebook :global(th button) { margin: 0; padding-inline: 2px; gap: 2px; }
+
+/* Influence sorts as a number, so the table would put its heading on the right, far from the bars. */
+.notebook :global(tr > :nth-child(4)) { text-align: start; padding-inline: 10px 0; }
+.notebook :global(th:nth-child(4) button) { flex-direction: row; }
+
 .note { margin: 8px 0 0; }
 
 .who { display: inline-flex; align-items: center; gap: 5px; font-weight: 600; vertical-align: middle; }
@@ -12,7 +17,7 @@
 .weekly span { width: 18px; height: 22px; line-height: 22px; text-align: center; font-size: 0.78rem; border: 1px dashed var(--rule); border-radius: 50% 50% 50% 50% / 60% 60% 40% 40%; }
 .weekly .laid { border: 1px solid #d5c194; background: #faefd2; }
 
-.influence { display: flex; align-items: center; justify-content: end; gap: 5px; font-size: 0.85rem; }
+.influence { display: flex; align-items: center; gap: 5px; font-size: 0.85rem; }
 .soothes { color: var(--calm); }
 .steals { color: var(--restless); }
 .unclear { color: var(--soft-ink); }
@@ -26,6 +31,6 @@
 @media (max-width: 620px) {
   .notebook :global(tr > :nth-child(2)) { display: none; }
   .notebook :global(td), .notebook :global(th) { padding-inline: 2px; height: 38px; }
-  .influence:has(.interval) { flex-direction: column-reverse; align-items: end; gap: 0; }
+  .influence:has(.interval) { flex-direction: column-reverse; align-items: start; gap: 0; }
   .interval { width: 84px; height: 13px; }
 }
