@@ -93,3 +93,9 @@ test "the legend explains each look, and each tree counts its last flock" with t
     "The last flock has 0 soothers and 11 thieves.",
   ]
 }
+
+test "Sage's line to her first daughter starts below her name" with test_tabs {
+  tab = open_after(whole_game())
+  line = tab.bounding_box(css(".entrant:nth-child(1) .descent:nth-of-type(1)"))
+  expect not line.overlaps(tab.bounding_box(css(".tree .name", text: "Sage")))
+}
