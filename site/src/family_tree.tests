@@ -99,3 +99,11 @@ test "Sage's line to her first daughter starts below her name" with test_tabs {
   line = tab.bounding_box(css(".entrant:nth-child(1) .descent:nth-of-type(1)"))
   expect not line.overlaps(tab.bounding_box(css(".tree .name", text: "Sage")))
 }
+
+test "no line of descent touches any name" with test_tabs {
+  tab = open_after(whole_game())
+  tab.resize(each(360, 1280), 800)
+  (lines, names) = (tab.bounding_boxes(css(".descent")), tab.bounding_boxes(css(".tree .name")))
+  expect lines.size == 96 and names.size == 60
+  expect names.count(name => lines.any(line => line.overlaps(name))) == 0
+}
