@@ -1,7 +1,7 @@
 .tree { width: 100%; }
 .descent { fill: none; stroke: #cdb98e; stroke-width: 1.2; }
 text { text-anchor: middle; }
-.name { font-size: 11.5px; fill: var(--soft-ink); stroke: var(--paper); stroke-width: 4; paint-order: stroke; }
+.name { font-size: 11.5px; fill: var(--soft-ink); }
 
 .tyrant { fill: var(--restless); color: white; }
 .bully { fill: #f0ab84; }

@@ -31,7 +31,12 @@ pub view FamilyTree(flocks: [Flock], has_names: Bool) {
     for generation, flock in flocks key generation {
       if flock.mothers is some(mothers) {
         for hen in all_hens() {
-          <Descent generation={generation} mother={mothers[family_of(hen)]} hen={hen}/>
+          <Descent
+            generation={generation}
+            mother={mothers[family_of(hen)]}
+            hen={hen}
+            has_names={has_names}
+          />
         }
       }
     }
@@ -51,12 +56,15 @@ pub view FamilyTree(flocks: [Flock], has_names: Bool) {
   </p>
 }
 
-view Descent(generation: Int, mother: HenId, hen: HenId) {
+// A line fans out below the row of names. It starts there too, if the mother's name is in its way.
+view Descent(generation: Int, mother: HenId, hen: HenId, has_names: Bool) {
   (top, bottom) = (y_of(generation - 1), y_of(generation) - 15)
+  fork = top + 35
+  start = if has_names { fork } else { top }
 
   <path
     class="descent"
-    d="M{x_of(mother)} {top}v30C{x_of(mother)} {top + 58} {x_of(hen)} {bottom - 26} {x_of(hen)} {bottom}"
+    d="M{x_of(mother)} {start}V{fork}C{x_of(mother)} {top + 58} {x_of(hen)} {bottom - 26} {x_of(hen)} {bottom}"
   />
 }
 

@@ -72,7 +72,8 @@ test "every hen's line comes down from her own mother" with test_tabs {
       for hen in 0..12 {
         line = css(".entrant:nth-child({side}) .descent:nth-of-type({12 * parents + hen + 1})")
         path = tab.attribute(line, "d") else ""
-        expect path.starts_with("M{columns[mothers[hen / 3]]} {rows[parents]}v")
+        start = rows[parents] + if side == 1 { 35 } else { 0 }  // Mine start below their names.
+        expect path.starts_with("M{columns[mothers[hen / 3]]} {start}V")
         expect path.ends_with(" {columns[hen]} {rows[parents + 1] - 15}")
       }
     }
