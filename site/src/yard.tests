@@ -33,6 +33,26 @@ test "each hen is drawn with her own mood, over her own eggs" {
   }
 }
 
+test "all through a week, each tally adds up the eggs that are drawn, and each label has her face" {
+  tab = open_after([])
+  week = replay(test_seed, rotated_weeks(1)).now.mine.weeks[0]
+  tab.click("Watch the week")
+  for beat in 0..21 {
+    wait(if beat == 0 { 200ms } else { 450ms })
+    for pen in 0..4 {
+      scene = week.scene(pen, beat)
+      drawn = [0, 1, 2].map(perch => tab.count(css("[data-pen='{pen}'] .nest-{perch} .egg")))
+      expect drawn == scene.eggs.nests.map(it => Int(it))
+      expect tab.texts(css(".tally"))[pen]
+        == "{drawn[0]} + {drawn[1]} + {drawn[2]} = {drawn.sum().with_noun("egg", "eggs")}"
+      for perch, mood in scene.moods {
+        (hen, face) = (3 * pen + perch, demeanor_of(mood).name)
+        expect tab.count(css("#hen-{hen}[aria-label*=', {face},'] .is-{face}")) == 1
+      }
+    }
+  }
+}
+
 test "two clicks trade two hens, clear just their pens, and outlast a reload" {
   tab = open_after(rotated_weeks(1))
   tallies = tab.texts(css(".tally"))
