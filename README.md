@@ -25,7 +25,7 @@ If the saved game can't be read, a new one takes its place, and a notice says so
 |-|-|-|
 | Influence is estimated only from weeks with different companions. | Two weeks of a hen are compared just once if her companions differed, and otherwise never. Each comparison has the change in eggs and company that the notebook recorded. Every influence and margin comes from those comparisons and the number of weeks, so two notebooks with the same seatings give the same ones whenever those changes agree. | The regression's arithmetic, and a hen's own laying and worth, which use all her eggs. They're checked against a second, plain regression on generated notebooks. |
 | Hens who are never parted can't be told apart. | Once a week has been watched, a hen has a figure of her own exactly when she has been parted from every other. Otherwise her reading names exactly the hens that she has never left. Such hens leave identical evidence. A pair gets a figure, and a whole pen gets none. | That a pair's figure and margin are for the two together, by hand and against the plain regression. |
-| Apart from her egg count, watching tells you nothing about a hen. | What's kept of a pen's week is the same whoever really made each gesture, felt each mood or laid on each day, so long as the pen as a whole felt the same and the egg counts and the dice agree. The scenes are made from that alone. They have the pen's real ruffles and stretches, its real mood on the sign, and the real egg counts at the end. | That the dice favor no hen. On both sides of the hedge, no gesture, face or timing of an egg picks the worse of two hens who laid alike more often than a coin would. That one hen gestures at a time, and that her companions' faces follow. |
+| Apart from her egg count, watching tells you nothing about a hen. | What's kept of a pen's week is the same whoever really made each gesture, felt each mood or laid on each day, so long as the pen as a whole felt the same and the egg counts and the dice agree. The scenes are made from that alone. They have the ruffles, stretches and signs that were kept, and end on the notebook's egg counts. | That the gestures and the pen's mood are kept as they really were. That the dice favor no hen. On both sides of the hedge, no gesture, face or timing of an egg picks the worse of two hens who laid alike more often than a coin would. That one hen gestures at a time, and that her companions' faces follow. |
 | Moods pass only within a pen. | Whoever is in the other pens, every gesture, mood and egg in a pen's week is the same, and so is what's shown of it. Every week of a game, on either side of the hedge, is such a week of that flock's own hens. Yours is in the seating that you gave, and how you group the other nine hens doesn't even change a pen's luck. In the step that passes a mood on, a ruffle never calms and a stretch never upsets. | That moods do spread, and change the laying, and that a hen lays at most an egg a day. That each hen acts on her own genes, and lays in her own nest. |
 | A pen's total is the sum of its hens' eggs. | It holds after every gesture, and for the counts that go in the notebook. Every hen has exactly one perch, her count is what's in its nest when the week ends, and the flock's total is the sum of its twelve hens' eggs. After a regrouping, a pen keeps its eggs exactly when it has the same three hens, and each has her own beneath her. | That her face moves with her too. |
 | Chosen families are bred onward. | In every generation of both flocks, each chick is near halfway between her own mother and the next hen who was chosen from that flock. Near is within 170 of 1,200 for laying, and 110 of 500 for influence, which is as far as the dice reach. Your mothers are the hens that you gave. | That each parent gives exactly half, that other hens give nothing, and that the dice lean neither way. |
@@ -36,7 +36,7 @@ The proofs are about the rules' files, and about calls that return. That the pag
 
 **The margins** are measured in all four seasons, after two, three and four weeks, for two ways of breeding and three of regrouping. The truth comes from 400 more weeks of the same hens. Over 200 games of each kind, a hen's margin held it 86% to 90% of the time in the first flock, and 88% to 99% in later ones. A pair's held it about 96% of the time, and about one verdict in a hundred had the wrong sign. The test plays 50 games of each kind, and asks for 83% for a hen, 90% for a pair, and at most two wrong signs in a hundred. Other play can do worse, since the margins assume that a flock is about as varied as the first. With the two best and two worst hens as mothers, and one swap a season, they held 77% to 81% of the time in the fourth flock.
 
-**The figures and drawings** are read back from the page: the pens' tallies, eggs and moods, the hens' colors, the notebook's figures, dots and bars, a hen's page, the chart's dots and lines, hatching day, the fair, and every hen and line in the family trees. A color is checked by its class, and no test judges how the pictures or the animations look.
+**The figures and drawings** are read back from the page: the pens' tallies, eggs and moods, the hens' colors, the notebook's figures, dots, bars and headings, a hen's page, the chart's dots and lines, hatching day, the fair, and every hen and line in the family trees. A color is checked by its class, and no test judges how the pictures or the animations look.
 
 ## Choices where the brief is silent
 
