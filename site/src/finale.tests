@@ -31,7 +31,7 @@ test "the fair is judged on its one week, and only then are the genes shown" wit
 
   // Daisy's line comes down from her mother Sage, who's second in the top row.
   first_line = tab.attribute(css(".entrant:first-child .descent:first-of-type"), "d")
-  expect first_line == "M71 22v30C71 80 26 63 26 89"
+  expect first_line == "M71 57V57C71 80 26 63 26 89"
 }
 
 // These mothers are the worst thieves of each season.
