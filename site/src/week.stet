@@ -1,5 +1,4 @@
 // A week in all four pens, and what a smallholder can write down about it.
-import arrays
 import random
 import ./genes { Genes }
 import ./pen { Beat, Eggs, PenWeek, beats_in_week, live_week }
@@ -75,11 +74,16 @@ pub fn Week.reseated_scene(self, now: Seating, pen: PenId, beat: Beat?) -> Scene
   hens = now.hens_in(pen)
   if hens.any(hen => @seating.pen_of(hen) != pen) { return none }
   scene = @scene(pen, beat)
+  [first, second, third] = [
+    @seating.perch_of(hens[0]),
+    @seating.perch_of(hens[1]),
+    @seating.perch_of(hens[2]),
+  ]
   Scene {
     ..scene,
     actor: now.perch_of(@seating.hen_at(pen, scene.actor)),
-    moods: arrays.map(hens, hen => scene.moods[@seating.perch_of(hen)]),
-    eggs: Eggs(arrays.map(hens, hen => scene.eggs.nests[@seating.perch_of(hen)])),
+    moods: [scene.moods[first], scene.moods[second], scene.moods[third]],
+    eggs: Eggs([scene.eggs.nests[first], scene.eggs.nests[second], scene.eggs.nests[third]]),
   }
 }
 
