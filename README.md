@@ -12,8 +12,13 @@ It's HTML and SVG, written in Stet. Stet's pages are experimental, and this one 
 
 1. **Watch a week.** Twelve hens live in four pens. Ruffles and sleepy stretches pass moods around each pen, and calm hens lay more. Any hen in a restless pen may ruffle, and any in a calm one may stretch, so a ruffle tells you about the pen, and not about the hen.
 2. **Regroup.** Drag one hen onto another, pick two by click or keyboard, or shuffle. The notebook estimates who soothes and who steals, and a hen's name opens the evidence.
-3. **Breed.** After four weeks, choose four hens. Each founds a family of three daughters. Your neighbor, Mr. Tally, keeps his four top layers.
-4. **Go to the fair.** After four seasons, one week's eggs decide the ribbon and the medals. Then the family trees show what every hen was really like.
+3. **Choose four mothers,** after four weeks. Each founds a family of three daughters. Your neighbor, Mr. Tally, keeps his four top layers.
+4. **Choose their mates.** Every hen has a twin brother with her genes, who's known only by her row in the notebook. A mother may take any hen's twin outside her own family, which is the three of her color, and no cockerel serves more than two mothers. Until you hatch the chicks you can change a mate, or go back and change mothers. Dropping a mother frees her mate, and the others keep theirs.
+5. **Go to the fair.** After four seasons, one week's eggs decide the ribbon and the medals. Then the family trees show what every hen was really like. In yours, a dashed line runs to each brood from the hen whose twin fathered it.
+
+**A forecast** is the influence to expect of a brood, next to an average hen of its parents' flock. Sisters will differ, and it gets no verdict. It's the average of the notebook's figures for the mother and the cockerel's twin, to the nearest tenth, with halves rounded away from zero. If either has no figure of her own there's no forecast, unless those two are a never-parted pair, and then it's half of the pair's figure. It shows as soon as a mate is chosen, on each daughter's page, and in her row of the notebook until she has been watched.
+
+**The stud book** keeps each season and the fair: every finished week's pens, what the notebook last said of each hen, and the matings once they've hatched. After the fair it adds each hen's real nature.
 
 The game is saved in the browser as you go, and all your tabs share it. If a tab has slept through moves in another, it drops your next move, says so, and catches up. A browser that's killed can lose the last minute of play.
 
@@ -40,7 +45,10 @@ The proofs are about the rules' files, and about calls that return. That the pag
 
 ## Choices where the brief is silent
 
-- A family is chosen by its mother. Her mate has the genes of the next chosen hen in the flock's order, whatever order you picked them in, and the last is paired with the first.
+- Families are in their mothers' order in the flock, whatever order you picked them in.
+- Mr. Tally gives each mother the twin of the next one in his flock's order, and the last gets the first's, even if they're sisters. Your matings were made that way before you could choose them, and those in a saved game stand.
+- The cockerels take the pens' place on the page while you choose mates, and the mothers can't be changed until you go back. A barred cockerel stays in the list, and choosing him says why he's barred.
+- A season's page in the stud book has the matings of its own hens, so their daughters are on the next page. A move in another tab closes the book, as it does a hen's page.
 - A week is acted out from its outline. Dice choose who's seen to make each of the pen's gestures, and the faces follow from that. A hen's eggs appear at an even pace, since even the days on which she really laid hint at her influence.
 - The family trees show every hen's real influence, parted or not, since by then there's no choice left to make.
 - Every hen starts a week rested, so a hen who's moved carries no mood out of her pen.
