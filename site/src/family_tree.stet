@@ -29,11 +29,11 @@ pub view FamilyTree(flocks: [Flock], has_names: Bool) {
 
   <svg class="tree" viewBox="0 0 580 386" role="img" aria-label="A family tree">
     for generation, flock in flocks key generation {
-      if flock.mothers is some(mothers) {
+      if flock.parents is some(parents) {
         for hen in all_hens() {
           <Descent
             generation={generation}
-            mother={mothers[family_of(hen)]}
+            mother={parents.mothers[family_of(hen)]}
             hen={hen}
             has_names={has_names}
           />

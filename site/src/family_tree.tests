@@ -68,7 +68,7 @@ test "every hen's line comes down from her own mother" with test_tabs {
   for side in [1, 2] {
     expect tab.count(css(".entrant:nth-child({side}) .descent")) == 48
     for parents, flock in flocks_on(side)[1..] {
-      mothers = flock.mothers else panic("chicks have mothers")
+      mothers = flock.parents?.mothers else panic("chicks have mothers")
       for hen in 0..12 {
         line = css(".entrant:nth-child({side}) .descent:nth-of-type({12 * parents + hen + 1})")
         path = tab.attribute(line, "d") else ""

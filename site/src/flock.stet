@@ -12,10 +12,24 @@ pub type Mothers = List<HenId> where it.size == family_count and are_different(i
 
 fn are_different(hens: [HenId]) -> Bool { hens.all(hen => hens.count(other => other == hen) == 1) }
 
-// The `mothers` are hens of the generation before, one for each family.
+// Every hen has a twin brother with her genes, so a cockerel goes by his twin's id.
+pub type Cockerel = HenId
+
+// Each family's mother, and her mate.
+pub data Parents { mothers: Mothers, mates: List<Cockerel> } where mates.size == family_count
+
+// Each mother gets the next one's twin, and the last gets the first's.
+pub fn in_a_ring(mothers: Mothers) -> Parents {
+  claim result.mothers == mothers
+  claim every family in 0..4 { result.mates[family] == mothers[(family + 1) % 4] }
+
+  Parents { mothers, mates: [mothers[1], mothers[2], mothers[3], mothers[0]] }
+}
+
+// The `parents` are of the generation before.
 pub type Flock {
   pub readonly genes: List<Genes>,
-  pub readonly mothers: Mothers? = none,
+  pub readonly parents: Parents? = none,
   pub readonly weeks: List<Week> = [],
 } where genes.size == flock_size
   // Every week was lived by this flock's own hens, so its moods stayed in their pens.
@@ -31,7 +45,7 @@ pub fn Flock.founding(edit rng: Rng) -> Flock {
 
 pub fn Flock.live_week(edit self, seating: Seating, seed: u64) {
   claim @weeks == old @weeks + [run_week(@genes, seating, seed)]
-  claim @genes == old @genes and @mothers == old @mothers
+  claim @genes == old @genes and @parents == old @parents
 
   @weeks.push(run_week(@genes, seating, seed))
 }
@@ -53,35 +67,30 @@ pub fn Flock.egg_counts(self) -> List<Int> {
   all_hens().map(hen => @weeks.sum(week => week.eggs_of(hen)))
 }
 
-// Each mother is paired with a cockerel from the next one's family, who has that hen's genes.
-pub fn Flock.offspring(self, mothers: Mothers, edit rng: Rng) -> Flock {
-  claim result.mothers == some(mothers) and result.weeks.is_empty()
+pub fn Flock.offspring(self, parents: Parents, edit rng: Rng) -> Flock {
+  claim result.parents == some(parents) and result.weeks.is_empty()
   claim descends_from(result, self)
 
   variations = draw_variations(edit rng)
   genes = all_hens().map(chick => {
     family = family_of(chick)
-    inherit(
-      @genes[mothers[family]],
-      @genes[mothers[(family + 1) % family_count]],
-      variations[chick],
-    )
+    inherit(@genes[parents.mothers[family]], @genes[parents.mates[family]], variations[chick])
   })
 
-  Flock { genes, mothers }
+  Flock { genes, parents }
 }
 
 // This isn't told who the parents are, so choosing them can't shift the dice that the neighbor
 // gets.
 fn draw_variations(edit rng: Rng) -> List<Variation> { all_hens().map(_ => Variation(edit rng)) }
 
-// Each brood of three takes after its mother and the next one. The first comes after the last.
-pub spec fn descends_from(chicks: Flock, parents: Flock) -> Bool {
-  chicks.mothers is some(mothers) and every chick: HenId {
+// Each brood of three takes after its mother and her mate.
+pub spec fn descends_from(chicks: Flock, elders: Flock) -> Bool {
+  chicks.parents is some(parents) and every chick: HenId {
     takes_after(
       chicks.genes[chick],
-      parents.genes[mothers[chick / 3]],
-      parents.genes[mothers[(chick / 3 + 1) % 4]],
+      elders.genes[parents.mothers[chick / 3]],
+      elders.genes[parents.mates[chick / 3]],
     )
   }
 }

@@ -1,7 +1,7 @@
 // The whole contest: four seasons of watching and breeding, and then a week at the county fair.
 import json { Json }
 import random { Rng }
-import ./flock { Flock, Mothers, are_top_layers, descends_from, top_layers }
+import ./flock { Flock, Mothers, Parents, are_top_layers, descends_from, in_a_ring, top_layers }
 import ./seating { Seating }
 
 part proofs/game
@@ -39,7 +39,7 @@ pub fn replay(seed: u32, turns: [Turn]) -> Game {
   for turn in turns {
     match turn {
       :week(seating) => game.live_week(seating)
-      :breed(mothers) => game.breed(mothers)
+      :breed(mothers) => game.breed(in_a_ring(mothers))
     }
   }
 
@@ -74,12 +74,15 @@ pub fn Game.live_week(edit self, seating: Seating) {
 }
 
 // Out of turn, this does nothing.
-pub fn Game.breed(edit self, mothers: Mothers) {
-  claim if old @phase() == :choosing { @now.mine.mothers == some(mothers) }
+pub fn Game.breed(edit self, parents: Parents) {
+  claim if old @phase() == :choosing { @now.mine.parents == some(parents) }
 
-  // Whatever the player does, the neighbor never passes over a hen for one who laid less.
+  // Whatever the player does, the neighbor never passes over a hen for one who laid less, and
+  // he pairs them in a ring.
   claim if old @phase() == :choosing {
-    @now.neighbor.mothers is some(kept) and are_top_layers(kept, old @now.neighbor.egg_counts())
+    @now.neighbor.parents is some(kept)
+      and are_top_layers(kept.mothers, old @now.neighbor.egg_counts())
+      and kept == in_a_ring(kept.mothers)
   }
 
   claim if old @phase() == :choosing {
@@ -89,15 +92,15 @@ pub fn Game.breed(edit self, mothers: Mothers) {
   }
 
   if @phase() != :choosing { return }
-  mine = @now.mine.offspring(mothers, edit @rng)
-  neighbor = @now.neighbor.offspring(top_layers(@now.neighbor.egg_counts()), edit @rng)
+  mine = @now.mine.offspring(parents, edit @rng)
+  neighbor = @now.neighbor.offspring(in_a_ring(top_layers(@now.neighbor.egg_counts())), edit @rng)
   @past.push(replace(edit @now, Season { mine, neighbor }))
 }
 
 // The hens and their earlier weeks stay as they were. That the new week is theirs is Flock's claim.
 spec fn gains_a_week(before: Flock, after: Flock) -> Bool {
   after.genes == before.genes
-    and after.mothers == before.mothers
+    and after.parents == before.parents
     and after.weeks.size == before.weeks.size + 1
     and after.weeks[..before.weeks.size] == before.weeks
 }

@@ -16,7 +16,7 @@ fn play(seed: u32, method: Method) -> Game {
       })
     }
 
-    game.breed(top_layers(scores))
+    game.breed(in_a_ring(top_layers(scores)))
   }
 
   game.live_week(Seating.by_family())

@@ -9,8 +9,8 @@ import ./wording { listed }
 
 pub view Hatching() {
   parents = play.game.past.last() else return
-  mothers = play.game.now.mine.mothers else return
-  his_mothers = play.game.now.neighbor.mothers else return
+  mothers = play.game.now.mine.parents?.mothers else return
+  his_mothers = play.game.now.neighbor.parents?.mothers else return
   his_counts = his_mothers.map(hen => parents.neighbor.egg_counts()[hen]).sorted().reversed()
   his_list = listed(his_counts.map(eggs => "{eggs}"))
 

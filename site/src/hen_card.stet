@@ -38,7 +38,7 @@ fn finding(reading: Reading) -> Text {
 }
 
 fn parentage(hen: HenId) -> Text {
-  mothers = play.game.now.mine.mothers else return "One of your first hens"
+  mothers = play.game.now.mine.parents?.mothers else return "One of your first hens"
   "Daughter of {hen_name(play.generation - 1, mothers[family_of(hen)])}"
 }
 

@@ -1,6 +1,6 @@
 // How often the notebook's margins hold the truth, in every season of many whole games.
 import random { Rng }
-import ./flock { Flock, top_layers }
+import ./flock { Flock, in_a_ring, top_layers }
 import ./game { Game, season_count, weeks_in_season }
 import ./helpers { rotation, seated }
 import ./influence { Estimate, Reading, read_flock }
@@ -58,10 +58,10 @@ fn shown_in_game(seed: Int, breeding: Breeding, grouping: Grouping) -> List<Show
       }
     }
 
-    game.breed(top_layers(match breeding {
+    game.breed(in_a_ring(top_layers(match breeding {
       :by_eggs => game.now.mine.egg_counts()
       :by_worth => read_flock(game.now.mine.entries()).map(it => it.measure()?.worth() else 0)
-    }))
+    })))
   }
 
   shown

@@ -1,5 +1,5 @@
 // What a player can learn by watching a week, with no notebook.
-import ./flock { Flock, top_layers }
+import ./flock { Flock, in_a_ring, top_layers }
 import ./game { Game, season_count, weeks_in_season }
 import ./medals { Medal }
 import ./pen { Gesture, beats_in_week }
@@ -67,7 +67,7 @@ fn play_by_watching(seed: u32, counting: Counting = :her_own) -> Game {
       scene.gesture == :stretch and (counting == :her_pens or scene.actor == hen % 3)
     })))
 
-    game.breed(top_layers(stretches))
+    game.breed(in_a_ring(top_layers(stretches)))
   }
 
   game.live_week(Seating.by_family())

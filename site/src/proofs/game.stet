@@ -32,8 +32,8 @@ pub proof fn regrouping_leaves_other_pens_alone(
   moods_stay_in_their_pen(genes, one, genes, other, seed, pen)
 }
 
-fn Game.after_breeding(take self, mothers: Mothers) -> Game {
-  @breed(mothers)
+fn Game.after_breeding(take self, parents: Parents) -> Game {
+  @breed(parents)
   self
 }
 
@@ -52,7 +52,7 @@ pub proof fn no_seating_reaches_the_neighbor(a: Game, b: Game, one: Seating, oth
   claim are_alike_over_the_hedge(a.after_week(one), b.after_week(other))
 }
 
-pub proof fn no_choice_reaches_the_neighbor(a: Game, b: Game, one: Mothers, other: Mothers) {
+pub proof fn no_choice_reaches_the_neighbor(a: Game, b: Game, one: Parents, other: Parents) {
   require are_alike_over_the_hedge(a, b)
   claim are_alike_over_the_hedge(a.after_breeding(one), b.after_breeding(other))
 }
