@@ -37,6 +37,8 @@ pub type Flock {
 
 pub fn family_of(hen: HenId) -> Int { hen / family_size }
 
+pub fn hens_of(family: Int) -> List<HenId> { all_hens().filter(hen => family_of(hen) == family) }
+
 pub fn Flock.founding(edit rng: Rng) -> Flock {
   var genes: List<Genes> = founders
   rng.shuffle(edit genes)

@@ -2,6 +2,7 @@
 h2 { font-size: 1.8rem; }
 ul { display: grid; grid-template-columns: repeat(auto-fit, minmax(130px, 1fr)); gap: 14px; list-style: none; padding: 0; margin: 12px 0 20px; }
 li, li h3, li p { margin: 0; }
+h3 { font-size: 1rem; }
 svg { width: 100%; stroke-linecap: round; stroke-linejoin: round; }
 button { min-height: 44px; padding-inline: 24px; justify-self: center; }
 

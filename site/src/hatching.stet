@@ -1,24 +1,24 @@
-// The chicks come out of their shells, each brood under its mother.
+// The chicks come out of their shells, each brood under its parents.
 import widgets/dialog
-import ./flock { family_of, family_size }
-import ./names { hen_name }
+import ./flock { Cockerel, family_of, family_size, hens_of }
+import ./names { hen_name, twin_name }
 import ./play
 import ./quail { Quail }
-import ./seating { HenId, all_hens }
+import ./seating { HenId }
 import ./wording { listed }
 
 pub view Hatching() {
-  parents = play.game.past.last() else return
-  mothers = play.game.now.mine.parents?.mothers else return
+  elders = play.game.past.last() else return
+  parents = play.game.now.mine.parents else return
   his_mothers = play.game.now.neighbor.parents?.mothers else return
-  his_counts = his_mothers.map(hen => parents.neighbor.egg_counts()[hen]).sorted().reversed()
+  his_counts = his_mothers.map(hen => elders.neighbor.egg_counts()[hen]).sorted().reversed()
   his_list = listed(his_counts.map(eggs => "{eggs}"))
 
   <dialog.AlertDialog class="hatching" aria-label="Hatching day" on.close={play.finish_hatching()}>
     <h2>"Hatching day"</h2>
     <ul>
-      for family, mother in mothers key family {
-        <Brood family={family} mother={mother}/>
+      for family, mother in parents.mothers key family {
+        <Brood family={family} mother={mother} mate={parents.mates[family]}/>
       }
     </ul>
     <p>"Chicks take after their parents, but no two sisters are quite alike."</p>
@@ -27,13 +27,18 @@ pub view Hatching() {
   </dialog.AlertDialog>
 }
 
-view Brood(family: Int, mother: HenId) {
-  daughters = all_hens().filter(hen => family_of(hen) == family)
+view Brood(family: Int, mother: HenId, mate: Cockerel) {
+  elders = play.generation - 1
 
   <li>
-    <svg viewBox="-80 -68 160 160" aria-hidden="true">
+    <svg viewBox="-82 -44 164 136" aria-hidden="true">
       <ellipse cy="62" rx="78" ry="28" fill="#f1dda4"/>
-      <Quail family={family_of(mother)} demeanor={:calm}/>
+      <g class="mother" transform="translate(-40 12) scale(0.76)">
+        <Quail family={family_of(mother)} demeanor={:calm}/>
+      </g>
+      <g class="father" transform="translate(38 10) scale(-0.76 0.76)">
+        <Quail family={family_of(mate)} is_cockerel={true}/>
+      </g>
       for chick in 0..family_size {
         <g
           transform="translate({46 * chick - 46} {62 + chick % 2 * 6})"
@@ -43,8 +48,8 @@ view Brood(family: Int, mother: HenId) {
         </g>
       }
     </svg>
-    <h3>"{hen_name(play.generation - 1, mother)}’s family"</h3>
-    <p class="note">{listed(play.names_of(daughters))}</p>
+    <h3>"{hen_name(elders, mother)} and {twin_name(elders, mate)}"</h3>
+    <p class="note">{listed(play.names_of(hens_of(family)))}</p>
   </li>
 }
 

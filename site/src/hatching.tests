@@ -19,17 +19,23 @@ test "it takes exactly four mothers, who can be chosen in the pens or in the not
 }
 
 // Three of these mothers wear another color than the family that they found.
-test "on hatching day, each mother wears her own family's color, above her own daughters" {
+test "on hatching day, both parents wear their own families' colors, above their own daughters" {
   tab = open_after(rotated_weeks(4))
   for name in ["Mace", "Opal", "Fig", "Quince"] { tab.click("Breed from {name}") }
   tab.click("Hatch their chicks")
-  for at, plumage in [1, 2, 3, 3] {
-    expect tab.count(css("dialog li:nth-child({at + 1}) .plumage-{plumage}")) == 1
-    expect tab.count(css("dialog li:nth-child({at + 1}) .chick")) == 3
+  for at, (hers, his) in [(1, 2), (2, 3), (3, 3), (3, 1)] {
+    brood = "dialog li:nth-child({at + 1})"
+    expect tab.count(css("{brood} .mother .plumage-{hers}:not(.cockerel)")) == 1
+    expect tab.count(css("{brood} .father .plumage-{his}.cockerel")) == 1
+    expect tab.count(css("{brood} .chick")) == 3
   }
 
-  expect tab.texts(css("dialog h3"))
-    == ["Mace’s family", "Opal’s family", "Fig’s family", "Quince’s family"]
+  expect tab.texts(css("dialog h3")) == [
+    "Mace and Opal’s twin",
+    "Opal and Fig’s twin",
+    "Fig and Quince’s twin",
+    "Quince and Mace’s twin",
+  ]
   expect tab.texts(css("dialog li p")) == [
     "Daisy, Iris and Poppy",
     "Cocoa, Mocha and Toffee",
@@ -42,8 +48,12 @@ test "the chosen hens found the next families, who start with a clean notebook" 
   tab = open_after(rotated_weeks(4))
   for name in ["Fig", "Basil", "Mace", "Pearl"] { tab.click("Breed from {name}") }
   tab.double_click("Hatch their chicks")
-  expect tab.texts(css("dialog h3"))
-    == ["Basil’s family", "Mace’s family", "Pearl’s family", "Fig’s family"]
+  expect tab.texts(css("dialog h3")) == [
+    "Basil and Mace’s twin",
+    "Mace and Pearl’s twin",
+    "Pearl and Fig’s twin",
+    "Fig and Basil’s twin",
+  ]
   expect tab.texts(css("dialog li p"))[1] == "Cocoa, Mocha and Toffee"
   his = replay(test_seed, rotated_weeks(4)).now.neighbor.egg_counts().sorted()
   expect tab.has_text(css("dialog"), "They laid {his[11]}, {his[10]}, {his[9]} and {his[8]} eggs.")

@@ -3,7 +3,7 @@ import widgets/dialog
 import ./evidence { Testimony, testimonies }
 import ./flock { family_of }
 import ./influence { Estimate, Reading, Verdict }
-import ./names { hen_name }
+import ./names { hen_name, twin_name }
 import ./pen { days_in_week }
 import ./play
 import ./quail { Portrait }
@@ -38,8 +38,10 @@ fn finding(reading: Reading) -> Text {
 }
 
 fn parentage(hen: HenId) -> Text {
-  mothers = play.game.now.mine.parents?.mothers else return "One of your first hens"
-  "Daughter of {hen_name(play.generation - 1, mothers[family_of(hen)])}"
+  parents = play.game.now.mine.parents else return "One of your first hens"
+  (elders, family) = (play.generation - 1, family_of(hen))
+  mother = hen_name(elders, parents.mothers[family])
+  "Daughter of {mother} and {twin_name(elders, parents.mates[family])}"
 }
 
 pub view HenCard(hen: HenId, on.close) {

@@ -21,7 +21,7 @@ test "a hen's page compares each companion's weeks with her and without" {
 test "a hen who has never left her sisters has no figure" {
   tab = open_after(rotated_weeks(4) + [Turn.breed([9, 0, 5, 7])] + rotated_weeks(1))
   tab.click("Misty")
-  expect tab.has_text(css("dialog"), "Daughter of Mace")
+  expect tab.has_text(css("dialog"), "Daughter of Mace and Pearl’s twin ·")
   expect tab.texts(css(".finding")) == [
     "She has never been parted from Rain and Snow, so their influence is impossible to tell apart.",
   ]

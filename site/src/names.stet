@@ -13,4 +13,6 @@ const pens: List<Text> = ["Orchard", "Pond", "Bramble", "Meadow"]
 
 pub fn hen_name(generation: Int, hen: HenId) -> Text { generations[generation].words().list()[hen] }
 
+pub fn twin_name(generation: Int, hen: HenId) -> Text { "{hen_name(generation, hen)}’s twin" }
+
 pub fn pen_name(pen: PenId) -> Text { pens[pen] }

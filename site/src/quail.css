@@ -12,6 +12,7 @@
 .scallops { fill: none; stroke: var(--wing); stroke-width: 1.3; }
 .streaks { fill: none; stroke: var(--belly); stroke-width: 1.8; }
 .topknot, .beak, .pupil { fill: var(--ink); }
+.comb { fill: #d2352b; stroke: var(--ink); stroke-width: 1.4; }
 .cheek { fill: #ee8f7d; opacity: 0.25; }
 .lid { fill: none; stroke: var(--ink); stroke-width: 1.9; }
 .wide-eye { fill: white; stroke: var(--ink); stroke-width: 1.2; }

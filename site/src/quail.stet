@@ -12,9 +12,10 @@ pub fn demeanor_of(mood: Int) -> Demeanor {
 
 expect [-600, -120, 0, 120, 600].map(mood => demeanor_of(mood)) == Demeanor.all
 
-pub view Quail(family: Int, demeanor: Demeanor = :settled, gesture: Gesture? = none) {
+pub view Quail(family: Int, demeanor: Demeanor = :settled, gesture: Gesture? = none, is_cockerel: Bool = false) {
   <g
     class="quail plumage-{family} is-{demeanor.name}"
+    class.cockerel={is_cockerel}
     class.ruffling={gesture is some(:ruffle)}
     class.stretching={gesture is some(:stretch)}
   >
@@ -25,6 +26,7 @@ pub view Quail(family: Int, demeanor: Demeanor = :settled, gesture: Gesture? = n
         class="hackles"
         d="M-30 26-47 23-40 14-53 5-41-1-49-15-35-14-36-30-23-23-18-38-9-27-3-44 5-37 10-47 30-10 43-4 36 3 43 13 32 15 35 27 20 25Z"
       />
+      if is_cockerel { <Plumes/> }
       <path class="dark-feathers" d="M-30-8Q-44-14-52-13-50-7-46-4-51-3-52 0-46 9-34 12Z"/>
       <path
         class="coat"
@@ -39,21 +41,32 @@ pub view Quail(family: Int, demeanor: Demeanor = :settled, gesture: Gesture? = n
         <path class="dark-feathers" d="M8-3C6-16-20-15-37 5-28 22 10 24 8-3Z"/>
         <path class="streaks" d="M-3-5Q-14-5-23 1M0 2Q-12 3-26 7M-2 9Q-9 12-18 12"/>
       </g>
-      <Face demeanor={demeanor}/>
+      <Face demeanor={demeanor} is_cockerel={is_cockerel}/>
     </g>
   </g>
 }
 
 // A quail who fits in a line of text.
-pub view Portrait(family: Int, demeanor: Demeanor = :settled) {
+pub view Portrait(family: Int, demeanor: Demeanor = :settled, is_cockerel: Bool = false) {
   <svg class="portrait" viewBox="-56 -64 108 112" aria-hidden="true">
-    <Quail family={family} demeanor={demeanor}/>
+    <Quail family={family} demeanor={demeanor} is_cockerel={is_cockerel}/>
   </svg>
 }
 
-view Face(demeanor: Demeanor) {
-  <path class="topknot" d="M20-40C16-52 22-63 31-61 38-59 35-50 29-52 24-53 22-47 22-40Z"/>
+view Plumes() {
+  <path class="dark-feathers" d="M-20-14C-14-44-30-62-46-54-34-50-30-34-34-8Z"/>
+  <path class="coat" d="M-25-12C-26-38-44-48-54-36-44-36-38-24-38-2Z"/>
+  <path class="dark-feathers" d="M-30-8C-36-28-52-30-55-16-48-19-42-12-39 4Z"/>
+}
+
+view Face(demeanor: Demeanor, is_cockerel: Bool) {
+  if is_cockerel {
+    <path class="comb" d="M6-36C-4-44 3-54 10-48 8-62 22-64 23-52 29-62 41-55 34-46 42-45 41-37 34-35Q20-47 6-36Z"/>
+  } else {
+    <path class="topknot" d="M20-40C16-52 22-63 31-61 38-59 35-50 29-52 24-53 22-47 22-40Z"/>
+  }
   <path class="belly" d="M14-27C15-37 33-38 36-27 38-19 33-12 26-13 18-13 13-19 14-27Z"/>
+  if is_cockerel { <path class="comb" d="M37-22C46-14 44-4 38-4 31-4 30-14 37-22Z"/> }
   <path class="beak" d="M36-29Q44-28 47-23L37-21Z"/>
   <circle class="cheek" cx="22" cy="-19" r="3.5"/>
   match demeanor {
