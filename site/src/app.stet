@@ -6,6 +6,7 @@ import ./finale { Finale }
 import ./neighbor { Neighbor }
 import ./race { Race }
 import ./hatching { Hatching }
+import ./nests { Nests }
 import ./notebook { Notebook }
 import ./prompt { Prompt }
 import ./yard { Yard }
@@ -21,7 +22,11 @@ view Page() {
       if play.phase == :over { <Finale/> } else { <Prompt/> }
       <div class="farm">
         if play.has_lost_save { <LostSave/> }
-        <Yard/>
+        if play.is_pairing and play.mothers is some(mothers) {
+          <Nests mothers={mothers}/>
+        } else {
+          <Yard/>
+        }
         if play.phase == :over {
           <Race/>
           <div class="full-width"><Neighbor/></div>

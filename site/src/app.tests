@@ -76,11 +76,11 @@ test "a hen who's reached by the keyboard isn't hidden behind the prompt" {
   expect not tab.bounding_box(hen_button(0)).overlaps(tab.bounding_box(css(".prompt")))
 }
 
-test "on a phone, the notice about a fifth mother doesn't cover the button that hatches four" {
+test "on a phone, the notice about a fifth mother doesn't cover the button that goes on with four" {
   tab = open_after(rotated_weeks(4))
   tab.resize(360, 740)
   for name in ["Basil", "Sage", "Fig", "Plum", "Opal"] { tab.click("Breed from {name}") }
-  expect not tab.bounding_box("Dismiss").overlaps(tab.bounding_box("Hatch their chicks"))
+  expect not tab.bounding_box("Dismiss").overlaps(tab.bounding_box("Choose their mates"))
 }
 
 test "the keyboard never stops on a control that the prompt covers" {

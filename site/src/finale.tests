@@ -1,6 +1,8 @@
 import test_tabs { css }
 import ./game { Turn, replay }
-import ./page_helpers { names_in, open_after, pass_week, rotated_weeks, test_seed, up_to_the_fair }
+import ./page_helpers {
+  cockerel, names_in, open_after, pass_week, rotated_weeks, test_seed, up_to_the_fair,
+}
 
 test "the verdict names the winner, or calls a tie" {
   expect [12, 0, -1].map(lead => verdict(lead).0)
@@ -60,6 +62,18 @@ test "a whole game can be won by following the notebook, and then played again" 
     }
 
     for row in 1..=4 { tab.click(css("tr:nth-child({row}) input")) }
+    tab.click("Choose their mates")
+
+    // Each mother takes the best cockerel who isn't barred to her.
+    ranked = tab.texts(css(".who button"))
+    for mother in ranked[..4] {
+      tab.click("Mate for {mother}")
+      free = tab.texts(css("[role=option] > :not(.barred) b"))
+      tab.click(
+        cockerel(ranked.first_where(it => free.has("{it}’s twin")) else panic("all barred"))
+      )
+    }
+
     tab.click("Hatch their chicks")
     tab.click("Raise them")
   }

@@ -1,4 +1,5 @@
 // One generation of hens, and how the next is bred from it.
+import json { Json }
 import random { Rng }
 import ./genes { Genes, Variation, founders, inherit, takes_after }
 import ./seating { HenId, Seating, all_hens, flock_size }
@@ -17,6 +18,7 @@ pub type Cockerel = HenId
 
 // Each family's mother, and her mate.
 pub data Parents { mothers: Mothers, mates: List<Cockerel> } where mates.size == family_count
+pub Parents is Json
 
 // Each mother gets the next one's twin, and the last gets the first's.
 pub fn in_a_ring(mothers: Mothers) -> Parents {

@@ -2,6 +2,7 @@
 import json { Json }
 import random { Rng }
 import ./flock { Flock, Mothers, Parents, are_top_layers, descends_from, in_a_ring, top_layers }
+import ./mating { Pairing }
 import ./seating { Seating }
 
 part proofs/game
@@ -14,7 +15,8 @@ pub data Season { mine: Flock, neighbor: Flock }
 
 pub type Phase = grouping | choosing | fair | over
 
-pub type Turn = week(Seating) | breed(Mothers)
+// Only games that were saved before mates could be chosen have `breed`.
+pub type Turn = week(Seating) | hatch(Pairing) | breed(Mothers)
 pub Turn is Json
 
 pub type Game { pub readonly past: List<Season>, pub readonly now: Season, rng: Rng }
@@ -39,6 +41,7 @@ pub fn replay(seed: u32, turns: [Turn]) -> Game {
   for turn in turns {
     match turn {
       :week(seating) => game.live_week(seating)
+      :hatch(pairing) => game.breed(pairing)
       :breed(mothers) => game.breed(in_a_ring(mothers))
     }
   }

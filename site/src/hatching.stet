@@ -3,7 +3,7 @@ import widgets/dialog
 import ./flock { Cockerel, family_of, family_size, hens_of }
 import ./names { hen_name, twin_name }
 import ./play
-import ./quail { Quail }
+import ./quail { Couple }
 import ./seating { HenId }
 import ./wording { listed }
 
@@ -33,12 +33,7 @@ view Brood(family: Int, mother: HenId, mate: Cockerel) {
   <li>
     <svg viewBox="-82 -44 164 136" aria-hidden="true">
       <ellipse cy="62" rx="78" ry="28" fill="#f1dda4"/>
-      <g class="mother" transform="translate(-40 12) scale(0.76)">
-        <Quail family={family_of(mother)} demeanor={:calm}/>
-      </g>
-      <g class="father" transform="translate(38 10) scale(-0.76 0.76)">
-        <Quail family={family_of(mate)} is_cockerel={true}/>
-      </g>
+      <Couple hers={family_of(mother)} his={family_of(mate)}/>
       for chick in 0..family_size {
         <g
           transform="translate({46 * chick - 46} {62 + chick % 2 * 6})"

@@ -1,17 +1,19 @@
 import test_tabs { css }
 import ./game { Turn, replay }
-import ./page_helpers { hen_button, names_in, open_after, pass_week, rotated_weeks, test_seed }
+import ./page_helpers {
+  hen_button, names_in, open_after, pair_up, pass_week, rotated_weeks, test_seed,
+}
 
 with test_tabs
 
 test "it takes exactly four mothers, who can be chosen in the pens or in the notebook" {
   tab = open_after(rotated_weeks(4))
   for hen in [0, 5, 7] { tab.click(hen_button(hen)) }
-  expect tab.is_disabled("Hatch their chicks") and tab.is_checked("Breed from Mace")
+  expect tab.is_disabled("Choose their mates") and tab.is_checked("Breed from Mace")
   tab.click("Breed from Fig")
   tab.click("Breed from Plum")
   expect tab.is_visible("There are only four nests. Take a rosette off another hen first.")
-  expect not tab.is_checked("Breed from Plum") and tab.is_enabled("Hatch their chicks")
+  expect not tab.is_checked("Breed from Plum") and tab.is_enabled("Choose their mates")
 
   tab.click(hen_button(0))
   tab.reload()
@@ -21,9 +23,9 @@ test "it takes exactly four mothers, who can be chosen in the pens or in the not
 // Three of these mothers wear another color than the family that they found.
 test "on hatching day, both parents wear their own families' colors, above their own daughters" {
   tab = open_after(rotated_weeks(4))
-  for name in ["Mace", "Opal", "Fig", "Quince"] { tab.click("Breed from {name}") }
+  pair_up(tab, [("Mace", "Opal"), ("Opal", "Fig"), ("Fig", "Thyme"), ("Quince", "Mace")])
   tab.click("Hatch their chicks")
-  for at, (hers, his) in [(1, 2), (2, 3), (3, 3), (3, 1)] {
+  for at, (hers, his) in [(1, 2), (2, 3), (3, 0), (3, 1)] {
     brood = "dialog li:nth-child({at + 1})"
     expect tab.count(css("{brood} .mother .plumage-{hers}:not(.cockerel)")) == 1
     expect tab.count(css("{brood} .father .plumage-{his}.cockerel")) == 1
@@ -33,7 +35,7 @@ test "on hatching day, both parents wear their own families' colors, above their
   expect tab.texts(css("dialog h3")) == [
     "Mace and Opal’s twin",
     "Opal and Fig’s twin",
-    "Fig and Quince’s twin",
+    "Fig and Thyme’s twin",
     "Quince and Mace’s twin",
   ]
   expect tab.texts(css("dialog li p")) == [
@@ -46,7 +48,7 @@ test "on hatching day, both parents wear their own families' colors, above their
 
 test "the chosen hens found the next families, who start with a clean notebook" {
   tab = open_after(rotated_weeks(4))
-  for name in ["Fig", "Basil", "Mace", "Pearl"] { tab.click("Breed from {name}") }
+  pair_up(tab, [("Fig", "Basil"), ("Basil", "Mace"), ("Mace", "Pearl"), ("Pearl", "Fig")])
   tab.double_click("Hatch their chicks")
   expect tab.texts(css("dialog h3")) == [
     "Basil and Mace’s twin",

@@ -61,7 +61,7 @@ view Cell(row: Row, field: Str) {
 
 view Name(row: Row) {
   <span class="who">
-    if play.phase == :choosing {
+    if play.is_picking {
       <input
         type="checkbox"
         aria-label="Breed from {row.name}"

@@ -80,3 +80,16 @@ test "the page finds an old save, and ends it the same way" with test_tabs {
   expect tab.texts(css(".tally"))
     == ["6 + 5 + 3 = 14 eggs", "4 + 5 + 4 = 13 eggs", "6 + 5 + 4 = 15 eggs", "3 + 4 + 5 = 12 eggs"]
 }
+
+test "a game that was saved with four mothers ticked opens with them, and no mates" with test_tabs {
+  first_season = old_text().cut_text(",\n\{\"breed\"").0
+  seating = `{"seats":[11,3,2,1,8,5,0,7,6,9,10,4],"hens":[6,3,2,1,11,5,8,7,4,9,10,0]}`
+  tab = open_blank_tab()
+  tab.store(:local, "quail", first_season + `],"seating":` + seating + `,"picks":[10,1,8,4]}`)
+  tab.visit("/")
+  expect tab.is_visible("4 of 4 chosen") and tab.count(css(".lost-save")) == 0
+  expect ["Sage", "Ginger", "Ruby", "Plum"].all(name => tab.is_checked("Breed from {name}"))
+  tab.click("Choose their mates")
+  expect tab.texts(css(".nests li > button")) == List.filled(4, "No mate yet")
+  expect tab.is_disabled("Hatch their chicks")
+}

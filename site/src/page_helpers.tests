@@ -1,5 +1,6 @@
 import json
 import test_tabs { BrowserTab, css, open_blank_tab }
+import ./flock { Parents }
 import ./game { Turn }
 import ./helpers { rotation, seated }
 import ./play { Save }
@@ -13,7 +14,7 @@ pub fn rotated_weeks(count: Int) -> List<Turn> {
 }
 
 pub fn up_to_the_fair() -> List<Turn> {
-  season = rotated_weeks(4) + [Turn.breed([1, 4, 8, 11])]
+  season = rotated_weeks(4) + [Turn.hatch(Parents { mothers: [1, 4, 8, 11], mates: [4, 8, 11, 1] })]
   season + season + season + season
 }
 
@@ -42,6 +43,24 @@ pub fn hen_button(id: Int) -> Text { css("#hen-{id}") }
 pub fn pass_week(tab: BrowserTab) {
   tab.click("Watch the week")
   tab.click("Skip")
+}
+
+pub fn go_to_mates(tab: BrowserTab, mothers: [Text]) {
+  for name in mothers { tab.click("Breed from {name}") }
+  tab.click("Choose their mates")
+}
+
+pub fn cockerel(twin: Str) -> Text { css("[role=option]", showing: "{twin}’s twin") }
+
+pub fn give(tab: BrowserTab, mother: Str, twin: Str) {
+  tab.click("Mate for {mother}")
+  tab.click(cockerel(twin))
+}
+
+// Chooses each mother, and gives her the twin of the hen that she's listed with.
+pub fn pair_up(tab: BrowserTab, couples: [(Text, Text)]) {
+  go_to_mates(tab, couples.map(it => it.0))
+  for (mother, twin) in couples { give(tab, mother, twin) }
 }
 
 pub fn number_at(tab: BrowserTab, selector: Str, attribute: Str) -> F64 {

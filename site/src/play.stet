@@ -3,9 +3,10 @@ import json { Json }
 import random
 import storage
 import widgets/toasts
-import ./flock { Mothers, family_count }
+import ./flock { Cockerel, Mothers, family_count }
 import ./game { Turn, replay }
 import ./influence { read_flock }
+import ./mating { Mates }
 import ./names { hen_name }
 import ./pen { Beat, beats_in_week }
 import ./seating { HenId, Seating }
@@ -14,7 +15,16 @@ const beat_time = 450ms
 const reaction_time = 500ms
 
 // `seating` is how the pens are arranged for the coming week, and `picks` has the mothers so far.
-pub data Save { seed: u32, turns: List<Turn> = [], seating: Seating, picks: List<HenId> = [] }
+// The player `is_pairing` once she has gone on from them to their `mates`.
+pub data Save {
+  seed: u32,
+  turns: List<Turn> = [],
+  seating: Seating,
+  picks: List<HenId> = [],
+  mates: Mates = Mates(),
+  is_pairing: Bool = false,
+}
+
 pub Save is Json
 
 fn random_seed() -> u32 { u32(Random.below(1_000_000_000)) }
@@ -42,6 +52,7 @@ pub var is_hatching = false
 live seed = @save.value.seed
 live turns = @save.value.turns
 pub live picks = @save.value.picks
+pub live mates = @save.value.mates
 pub live seating = @save.value.seating
 
 // A week is settled and saved as soon as it starts. The pens act it out from `latest`, while the
@@ -60,6 +71,12 @@ pub live entries = @game.now.mine.entries()
 pub live egg_counts = @game.now.mine.egg_counts()
 pub live readings = read_flock(@entries)
 pub live is_between_weeks = not @is_watching and @phase is :grouping | :fair
+
+// Sorting them means that the order of the clicks has no say in who founds which family.
+pub live mothers = Mothers.of(@picks.sorted())
+pub live is_pairing = @save.value.is_pairing and @phase == :choosing and @mothers is not none
+pub live is_picking = @phase == :choosing and not @is_pairing
+pub live pairing = if @mothers is some(mothers) { @mates.pairing(mothers) } else { none }
 
 pub fn name_of(hen: HenId) -> Text { hen_name(@generation, hen) }
 
@@ -138,9 +155,12 @@ pub fn open_page(hen: HenId) { @opened = hen }
 pub fn close_page() { @opened = none }
 
 pub fn toggle_pick(hen: HenId) {
-  if @phase != :choosing { return }
+  if not @is_picking { return }
   if @picks.has(hen) {
-    save_move(it => it.picks.retain(other => other != hen))
+    save_move(it => {
+      it.picks.retain(other => other != hen)
+      it.mates.free(hen)
+    })
   } else if @picks.size < family_count {
     save_move(it => it.picks.push_unique(hen))
   } else {
@@ -148,12 +168,23 @@ pub fn toggle_pick(hen: HenId) {
   }
 }
 
-pub fn breed() {
-  // Sorting them means that the order of the clicks has no say in who is paired with whom.
-  mothers = Mothers.of(@picks.sorted()) else return
+pub fn go_to_mates() {
+  if @mothers is not none { save_move(it => it.is_pairing = true) }
+}
+
+pub fn go_back_to_mothers() { save_move(it => it.is_pairing = false) }
+
+pub fn choose_mate(mother: HenId, cockerel: Cockerel) {
+  if @is_pairing and @picks.has(mother) { save_move(it => it.mates.choose(mother, cockerel)) }
+}
+
+pub fn hatch() {
+  chosen = @pairing else return
   @is_hatching = save_move(it => {
-    it.turns.push(:breed(mothers))
+    it.turns.push(:hatch(chosen))
     it.picks.clear()
+    it.mates = Mates()
+    it.is_pairing = false
     it.seating = Seating.by_family()
   })
 }

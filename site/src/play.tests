@@ -1,5 +1,7 @@
 import test_tabs { BrowserTab, css, open_tab, wait }
-import ./page_helpers { hen_button, open_after, save_after, test_seed, turns_so_far }
+import ./page_helpers {
+  cockerel, hen_button, open_after, pair_up, save_after, test_seed, turns_so_far,
+}
 
 with test_tabs
 
@@ -14,7 +16,7 @@ test "playing again in a tab that slept doesn't erase the game that was begun me
 
 test "mothers who were chosen in a tab that slept don't stand in for a later season's" {
   tab = open_after(turns_so_far(4))
-  for name in ["Basil", "Sage", "Fig", "Plum"] { tab.click("Breed from {name}") }
+  pair_up(tab, [("Basil", "Opal"), ("Sage", "Opal"), ("Fig", "Mace"), ("Plum", "Mace")])
   newer = save_after(turns_so_far(9))
   tab.store(:local, "quail", newer, is_heard: false)
   tab.click("Hatch their chicks")
@@ -28,6 +30,9 @@ table Move   | turns: Int {
   watch      | 3
   pick       | 4
   unpick     | 4
+  go_on      | 4
+  mate       | 4
+  go_back    | 4
   hatch      | 4
   start_over | 7
   play_again | 21
@@ -35,13 +40,20 @@ table Move   | turns: Int {
 
 // Does all of the move but the last press, and returns what to press.
 fn lead_up_to(move: Move, tab: BrowserTab) -> Text {
+  to_mates = [0, 1, 2, 3].map(hen => hen_button(hen)) + ["Choose their mates"]
+  matings = [("Basil", "Fig"), ("Sage", "Fig"), ("Thyme", "Opal"), ("Clove", "Opal")].flat_map(
+    ((mother, twin)) => ["Mate for {mother}", cockerel(twin)]
+  )
   presses: List<Text> = match move {
     :swap => [hen_button(0), hen_button(4)]
     :shuffle => ["Shuffle"]
     :watch => ["Watch the week"]
     :pick => ["Breed from Fig"]
     :unpick => [hen_button(9), hen_button(9)]
-    :hatch => [0, 1, 2, 3].map(hen => hen_button(hen)) + ["Hatch their chicks"]
+    :go_on => to_mates
+    :mate => to_mates + matings[..2]
+    :go_back => to_mates + ["Change mothers"]
+    :hatch => to_mates + matings + ["Hatch their chicks"]
     :start_over => ["Start over", "Get a new flock"]
     :play_again => ["Play again with a new flock"]
   }

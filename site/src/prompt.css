@@ -18,4 +18,5 @@ p { margin: 0; line-height: 1.4; font-size: 0.95rem; }
   /* The pens are taller than a phone, so the buttons stay under the thumb. */
   .buttons { position: fixed; inset: auto 0 0; padding: 8px 10px; background: var(--paper); border-top: 1px solid var(--rule); }
   .buttons .primary { flex: 1; }
+  .buttons .back, .buttons .back + .primary { padding-inline: 10px; }
 }

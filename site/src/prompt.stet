@@ -13,6 +13,7 @@ const days = ["Mon", "Tue", "Wed", "Thu", "Fri", "Sat", "Sun"]
 live week_number = play.game.now.mine.weeks.size + 1
 
 fn title() -> Text {
+  if play.is_pairing { return "Choose four mates" }
   match play.phase {
     :grouping => "Week {@week_number} of {weeks_in_season}"
     :choosing => "Choose four mothers"
@@ -22,6 +23,10 @@ fn title() -> Text {
 
 fn hint() -> Text {
   if play.is_watching { return "" }
+  if play.is_pairing {
+    return "Every hen has a twin brother with her genes, so judge him by her row in the notebook. No mother takes a cockerel of her own color, and none serves more than two."
+  }
+
   if play.held is some(hen) {
     return "You’ve picked up {play.name_of(hen)}. Pick a hen in another pen, and they’ll trade places."
   }
@@ -41,7 +46,7 @@ pub view Prompt() {
       <p role="status">{hint()}</p>
     </div>
     <div class="buttons">
-      if play.phase == :choosing { <BreedButton/> } else { <WeekButtons/> }
+      if play.is_pairing { <MateButtons/> } else if play.is_picking { <MotherButtons/> } else { <WeekButtons/> }
     </div>
   </section>
 }
@@ -60,9 +65,27 @@ view WeekButtons() {
   </button>
 }
 
-view BreedButton() {
+// Each of these removes the button that was pressed, so it says where the focus goes.
+fn go_on() {
+  play.go_to_mates()
+  if play.is_pairing { Window.focus("nests") }
+}
+
+fn go_back() {
+  play.go_back_to_mothers()
+  if play.is_picking { Window.focus("to-mates") }
+}
+
+view MotherButtons() {
   <span class="chosen">"{play.picks.size} of {family_count} chosen"</span>
-  <button class="primary" disabled={play.picks.size != family_count} on.click={play.breed()}>
+  <button id="to-mates" class="primary" disabled={play.mothers is none} on.click={go_on()}>
+    "Choose their mates"
+  </button>
+}
+
+view MateButtons() {
+  <button class="back" on.click={go_back()}>"Change mothers"</button>
+  <button class="primary" disabled={play.pairing is none} on.click={play.hatch()}>
     <Icon name={icons.egg}/>
     "Hatch their chicks"
   </button>

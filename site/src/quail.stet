@@ -53,6 +53,18 @@ pub view Portrait(family: Int, demeanor: Demeanor = :settled, is_cockerel: Bool 
   </svg>
 }
 
+// A mother, and her mate if she has one. They're some 160 units wide, and stand on y = 44.
+pub view Couple(hers: Int, his: Int?) {
+  <g class="mother" transform="translate(-40 12) scale(0.76)">
+    <Quail family={hers} demeanor={:calm}/>
+  </g>
+  if his is some(family) {
+    <g class="father" transform="translate(38 10) scale(-0.76 0.76)">
+      <Quail family={family} is_cockerel={true}/>
+    </g>
+  }
+}
+
 view Plumes() {
   <path class="dark-feathers" d="M-20-14C-14-44-30-62-46-54-34-50-30-34-34-8Z"/>
   <path class="coat" d="M-25-12C-26-38-44-48-54-36-44-36-38-24-38-2Z"/>

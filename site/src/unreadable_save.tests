@@ -34,7 +34,11 @@ test "there's a notice exactly when there's a save that can't be read" {
     ("", true),
     ("null", true),
     (good.first_bytes(good.size - 1), true),
-    (good.replace("breed", "sell"), true),
+    (good.replace("hatch", "sell"), true),
+    (good.replace("[4,8,11,1]", "[4,8,4,1]"), false),
+    (good.replace("[4,8,11,1]", "[2,8,11,1]"), true),
+    (good.replace("[4,8,11,1]", "[4,1,1,1]"), true),
+    (good.replace("[4,8,11,1]", "[4,8,11]"), true),
     (good.replace("[1,4,8,11]", "[1,1,8,11]"), true),
     (good.replace("[0,1,2,", "[0,0,2,"), true),
   )

@@ -1,0 +1,172 @@
+import json
+import test_tabs { BrowserTab, css, open_tab }
+import ./flock { Parents }
+import ./game { Turn }
+import ./page_helpers { cockerel, give, go_to_mates, open_after, pair_up, pass_week, rotated_weeks }
+import ./play { Save }
+
+with test_tabs
+
+const no_mate = "No mate yet"
+
+fn mates_in(tab: BrowserTab) -> List<Text> { tab.texts(css(".nests li > button")) }
+
+fn open_at_first_pairing() -> BrowserTab {
+  tab = open_after(rotated_weeks(4))
+  go_to_mates(tab, ["Quince", "Sage", "Ruby", "Ginger"])
+  tab
+}
+
+fn open_with_four_mates() -> BrowserTab {
+  tab = open_after(rotated_weeks(4))
+  pair_up(tab, [("Sage", "Pearl"), ("Ginger", "Thyme"), ("Ruby", "Thyme"), ("Quince", "Pearl")])
+  tab
+}
+
+test "each mother starts with no mate, and is offered all twelve twins in their families' colors" {
+  tab = open_at_first_pairing()
+  expect tab.texts(css(".nests h3")) == ["Sage", "Ginger", "Ruby", "Quince"]
+  expect mates_in(tab) == List<Text>.filled(4, no_mate) and tab.is_disabled("Hatch their chicks")
+  expect tab.count(css(".nests .father, .notebook input")) == 0
+
+  tab.click("Mate for Ginger")
+  options = tab.texts(css("[role=option]"))
+  expect options.size == 12 and options[2] == "Thyme’s twin influence −1.3"
+  expect options[3] == "Clove’s twin her own family"
+  for hen in 0..12 {
+    expect tab.count(css("[role=option]:nth-child({hen + 1}) .cockerel.plumage-{hen / 3}")) == 1
+  }
+
+  tab.click(cockerel("Fig"))
+  expect tab.count(css(".nests li:nth-child(2) > svg .father .plumage-3")) == 1
+}
+
+test "a mother is refused the cockerels of her own family, and keeps the mate that she had" {
+  tab = open_at_first_pairing()
+  if each(false, true) { give(tab, "Sage", "Pearl") }
+  (saved, mates) = (tab.stored(:local, "quail"), mates_in(tab))
+  for twin in ["Sage", "Basil", "Thyme"] {
+    give(tab, "Sage", twin)
+    expect tab.is_visible("Sage can’t have {twin}’s twin, since he’s of her own family.")
+    expect tab.stored(:local, "quail") == saved and mates_in(tab) == mates
+  }
+}
+
+test "a cockerel with two mates is refused a third until one of them has another" {
+  tab = open_at_first_pairing()
+  give(tab, "Sage", "Pearl")
+  give(tab, "Ginger", "Pearl")
+  saved = tab.stored(:local, "quail")
+  give(tab, "Quince", "Pearl")
+  expect tab.is_visible(
+    "Quince can’t have Pearl’s twin, since he already has two mates, Sage and Ginger."
+  )
+  expect tab.stored(:local, "quail") == saved
+
+  give(tab, "Ginger", "Thyme")
+  expect tab.count(css(".refusal")) == 0
+  give(tab, "Quince", "Pearl")
+  expect mates_in(tab) == ["Pearl’s twin", "Thyme’s twin", no_mate, "Pearl’s twin"]
+  expect tab.is_disabled("Hatch their chicks")
+  give(tab, "Ruby", "Thyme")
+  expect tab.is_enabled("Hatch their chicks")
+}
+
+test "the chosen parents are the ones that hatch, and Mr. Tally lays 40 at the fair all the same" {
+  set_time_limit(120s)
+  tab = open_with_four_mates()
+  tab.click("Hatch their chicks")
+  tab.click("Raise them")
+  expect json.decode<Save>(tab.stored(:local, "quail") else "").turns.last()
+    == Turn.hatch(Parents { mothers: [1, 4, 8, 11], mates: [7, 2, 2, 7] })
+
+  // These mothers have the same places as the last, and still start with no mates.
+  for couples in [
+    [("Iris", "Oat"), ("Mocha", "Oat"), ("Snow", "Daisy"), ("Rye", "Rain")],
+    [("Hazel", "Brie"), ("Rowan", "Edam"), ("Willow", "Feta"), ("Feta", "Hazel")],
+    [("Bay", "Fern"), ("Brook", "Fern"), ("Bun", "Ivy"), ("Scone", "Ivy")],
+  ] {
+    for _ in 0..4 { pass_week(tab) }
+    go_to_mates(tab, couples.map(it => it.0))
+    expect mates_in(tab) == List<Text>.filled(4, no_mate)
+    for (mother, twin) in couples { give(tab, mother, twin) }
+    tab.click("Hatch their chicks")
+    tab.click("Raise them")
+  }
+
+  pass_week(tab)
+  expect tab.texts(css(".entrant h3"))[1] == "Mr. Tally’s: 40 eggs"
+}
+
+test "the mates outlast a reload, and dropping a mother frees only hers" {
+  tab = open_with_four_mates()
+  tab.reload()
+  expect tab.is_visible("Choose four mates")
+  expect mates_in(tab) == ["Pearl’s twin", "Thyme’s twin", "Thyme’s twin", "Pearl’s twin"]
+
+  tab.click("Change mothers")
+  tab.reload()
+  tab.click("Breed from Sage")
+  mother = each("Clove", "Sage")
+  go_to_mates(tab, [mother])
+  expect tab.texts(css(".nests h3")) == [mother, "Ginger", "Ruby", "Quince"]
+  expect mates_in(tab) == [no_mate, "Thyme’s twin", "Thyme’s twin", "Pearl’s twin"]
+  give(tab, mother, "Pearl")
+  expect mates_in(tab)[0] == "Pearl’s twin" and tab.is_enabled("Hatch their chicks")
+}
+
+test "three tabs that choose at once can't give one cockerel three mates" {
+  tabs = [open_at_first_pairing(), open_tab("/"), open_tab("/")]
+  for at, mother in ["Sage", "Ginger", "Quince"] { tabs[at].click("Mate for {mother}") }
+  for tab in tabs { tab.click(cockerel("Pearl")) }
+  for tab in tabs {
+    expect mates_in(tab) == ["Pearl’s twin", "Pearl’s twin", no_mate, no_mate]
+  }
+
+  tabs[1].click("Change mothers")
+  expect tabs[0].is_visible("Choose four mothers") and tabs[0].is_checked("Breed from Sage")
+}
+
+test "mates can be chosen and hatched by the keyboard alone" {
+  tab = open_after(rotated_weeks(4))
+  for name in ["Sage", "Ginger", "Ruby", "Quince"] { tab.press_in("Breed from {name}", "space") }
+  tab.press_in("Choose their mates", "enter")
+  tab.press_in("Change mothers", "enter")
+  expect tab.is_focused("Choose their mates")
+  tab.press("enter")
+  for key in ["end", "end", "home", "home"] {
+    for it in ["tab", "enter", key, "enter"] { tab.press(it) }
+  }
+
+  expect mates_in(tab) == ["Quince’s twin", "Quince’s twin", "Basil’s twin", "Basil’s twin"]
+  for _ in 0..4 { tab.press("shift+tab") }
+  tab.press("enter")
+  expect tab.is_visible("Hatching day")
+}
+
+test "a double click on the way back to four mates doesn't hatch them" {
+  tab = open_with_four_mates()
+  tab.click("Change mothers")
+  tab.double_click("Choose their mates")
+  expect tab.is_visible("Choose four mates") and not tab.is_visible("Hatching day")
+}
+
+test "on a phone, the nests come into view, and they, their lists and the buttons all fit" {
+  tab = open_after(rotated_weeks(4))
+  tab.resize(360, 740)
+  pair_up(tab, [("Sage", "Quince"), ("Ginger", "Quince"), ("Ruby", "Ginger"), ("Quince", "Ginger")])
+  expect not tab.overflows_horizontally(css("html"))
+    and not tab.overflows_horizontally(css(".nests"))
+  tab.click("Change mothers")
+  tab.focus("Breed from Quince")
+  tab.click("Choose their mates")
+  expect 0.0 <= tab.bounding_box("Mate for Sage").y < 600.0
+  tab.click("Mate for Quince")
+  for box in tab.bounding_boxes(css("[role=option], .prompt button")) {
+    expect box.x >= 0.0 and box.x + box.width <= 360.0
+  }
+
+  tab.click(cockerel("Plum"))
+  refusal = tab.bounding_box(css(".refusal"))
+  expect refusal.y + refusal.height <= tab.bounding_box(css(".prompt .buttons")).y
+}
