@@ -1,10 +1,11 @@
 .nests { align-self: start; outline: none; }
-ul { display: grid; grid-template-columns: 1fr 1fr; gap: 14px 18px; list-style: none; padding: 0; margin: 0; }
+ul { display: grid; grid-template-columns: 1fr 1fr; gap: 8px 18px; list-style: none; padding: 0; margin: 0 0 10px; }
 li { display: grid; justify-items: center; align-content: start; gap: 4px; margin: 0; text-align: center; }
-li > svg { width: min(200px, 100%); }
+li > svg { width: min(170px, 100%); }
 li > :global(button) { width: min(200px, 100%); min-height: 44px; }
 h3 { font-size: 1.1rem; }
-.refusal { margin: 0; font-size: 0.85rem; line-height: 1.3; color: var(--restless); }
+li p { margin: 0; min-height: 1.3em; font-size: 0.9rem; line-height: 1.3; }
+.refusal { color: var(--restless); }
 
 .cockerel-row { display: flex; align-items: center; gap: 8px; flex: 1; white-space: nowrap; }
 .cockerel-row small { margin-left: auto; padding-left: 10px; color: var(--soft-ink); }

@@ -1,8 +1,10 @@
 // The four mothers, each with a list of cockerels to choose her mate from.
 import widgets/menus
 import ./flock { Cockerel, Mothers, family_of }
+import ./forecast { forecast }
 import ./mating { Bar }
 import ./names { twin_name }
+import ./outlook { Outlook, about_forecasts }
 import ./play
 import ./quail { Couple, Portrait }
 import ./seating { HenId, all_hens }
@@ -35,6 +37,7 @@ pub view Nests(mothers: Mothers) {
     <ul>
       for mother in mothers { <Nest mother={mother}/> }
     </ul>
+    <p class="note">{about_forecasts}</p>
   </section>
 }
 
@@ -67,6 +70,11 @@ view Nest(mother: HenId) {
         </menus.Option>
       }
     </menus.Select>
+    <p role="status">
+      if @mate is some(cockerel) {
+        <Outlook forecast={forecast(play.readings, mother, cockerel)} generation={play.generation}/>
+      }
+    </p>
     // A toast would cover the nests on a phone. This goes once he's no longer barred.
     if @refused is some(cockerel) and play.mates.bar_to(mother, cockerel) is some(bar) {
       <p class="refusal" role="alert">{refusal(bar, mother, cockerel)}</p>

@@ -2,7 +2,10 @@ import json
 import test_tabs { BrowserTab, css, open_tab }
 import ./flock { Parents }
 import ./game { Turn }
-import ./page_helpers { cockerel, give, go_to_mates, open_after, pair_up, pass_week, rotated_weeks }
+import ./page_helpers {
+  cockerel, give, go_to_mates, open_after, pair_up, pass_week, rotated_weeks, season_by_family,
+  season_with_a_pair,
+}
 import ./play { Save }
 
 with test_tabs
@@ -10,6 +13,8 @@ with test_tabs
 const no_mate = "No mate yet"
 
 fn mates_in(tab: BrowserTab) -> List<Text> { tab.texts(css(".nests li > button")) }
+
+fn forecasts_in(tab: BrowserTab) -> List<Text> { tab.texts(css(".nests .forecast")) }
 
 fn open_at_first_pairing() -> BrowserTab {
   tab = open_after(rotated_weeks(4))
@@ -55,7 +60,9 @@ test "a mother is refused the cockerels of her own family, and keeps the mate th
 test "a cockerel with two mates is refused a third until one of them has another" {
   tab = open_at_first_pairing()
   give(tab, "Sage", "Pearl")
+  expect forecasts_in(tab) == ["Forecast +0.4"]
   give(tab, "Ginger", "Pearl")
+  expect forecasts_in(tab) == ["Forecast +0.4", "Forecast +0.5"]
   saved = tab.stored(:local, "quail")
   give(tab, "Quince", "Pearl")
   expect tab.is_visible(
@@ -69,6 +76,43 @@ test "a cockerel with two mates is refused a third until one of them has another
   expect mates_in(tab) == ["Pearl’s twin", "Thyme’s twin", no_mate, "Pearl’s twin"]
   expect tab.is_disabled("Hatch their chicks")
   give(tab, "Ruby", "Thyme")
+  expect tab.is_enabled("Hatch their chicks")
+  expect forecasts_in(tab) == ["Forecast +0.4", "Forecast −0.4", "Forecast −0.8", "Forecast +0.7"]
+}
+
+test "a forecast is the average of two figures, with its yardstick and no verdict" {
+  tab = open_after(rotated_weeks(4))
+  pair_up(tab, [("Sage", "Ginger"), ("Ginger", "Ruby"), ("Ruby", "Quince"), ("Quince", "Sage")])
+  expect forecasts_in(tab) == ["Forecast +0.5", "Forecast +0.2", "Forecast +0.4", "Forecast +0.7"]
+  expect tab.has_text(
+    css(".nests"),
+    "next to an average hen of the parents’ flock. Sisters will differ.",
+  )
+  expect not ["soothes", "steals", "unclear"].any(word => tab.has_text(css(".nests"), word))
+}
+
+test "a hen who was never parted has a forecast only with the twin of her own companion" {
+  tab = open_after(season_with_a_pair())
+  tab.click("Basil")
+  expect tab.has_text(css(".finding"), "Between them, it comes to +0.2 eggs")
+  tab.click("Close")
+  go_to_mates(tab, ["Basil", "Opal", "Ruby", "Quince"])
+  (mother, twin, expected) = each(
+    ("Basil", "Clove", "Forecast +0.1"),
+    ("Basil", "Quince", "No forecast. Basil can’t be told apart from Clove."),
+    ("Quince", "Basil", "No forecast. Basil can’t be told apart from Clove."),
+    ("Quince", "Clove", "No forecast. Clove can’t be told apart from Basil."),
+  )
+  give(tab, mother, twin)
+  expect forecasts_in(tab) == [expected] and mates_in(tab).has("{twin}’s twin")
+}
+
+test "with no regrouping there's no forecast, but the chicks can be hatched" {
+  tab = open_after(season_by_family())
+  pair_up(tab, [("Sage", "Ginger"), ("Ginger", "Ruby"), ("Ruby", "Quince"), ("Quince", "Sage")])
+  expect tab.texts(css(".forecast b")) == List.filled(4, "No forecast")
+  expect forecasts_in(tab)[0]
+    == "No forecast. Sage can’t be told apart from Basil and Thyme. Ginger can’t be told apart from Clove and Mace."
   expect tab.is_enabled("Hatch their chicks")
 }
 
@@ -112,6 +156,7 @@ test "the mates outlast a reload, and dropping a mother frees only hers" {
   expect tab.texts(css(".nests h3")) == [mother, "Ginger", "Ruby", "Quince"]
   expect mates_in(tab) == [no_mate, "Thyme’s twin", "Thyme’s twin", "Pearl’s twin"]
   give(tab, mother, "Pearl")
+  expect forecasts_in(tab)[0] == "Forecast +0.4"
   expect mates_in(tab)[0] == "Pearl’s twin" and tab.is_enabled("Hatch their chicks")
 }
 

@@ -13,6 +13,17 @@ pub fn rotated_weeks(count: Int) -> List<Turn> {
   rotation[..count].map(order => Turn.week(seated(order)))
 }
 
+// The same season, but Clove takes a place beside Basil in every week.
+pub fn season_with_a_pair() -> List<Turn> {
+  List.filled_by(4, week => {
+    var seating = seated(rotation[week])
+    seating.swap(3, [1, 3, 4, 8][week])
+    Turn.week(seating)
+  })
+}
+
+pub fn season_by_family() -> List<Turn> { List.filled(4, Turn.week(Seating.by_family())) }
+
 pub fn up_to_the_fair() -> List<Turn> {
   season = rotated_weeks(4) + [Turn.hatch(Parents { mothers: [1, 4, 8, 11], mates: [4, 8, 11, 1] })]
   season + season + season + season

@@ -1,0 +1,26 @@
+// A forecast, as the page words it.
+import ./forecast { Forecast, Unparted }
+import ./names { hen_name }
+import ./wording { listed, signed_tenths }
+
+pub const about_forecasts = "A forecast is the influence to expect of a brood, next to an average hen of the parents’ flock. Sisters will differ."
+
+pub fn headline(forecast: Forecast) -> Text {
+  match forecast {
+    :expected(tenths) => "Forecast {signed_tenths(tenths)}"
+    :unknown(_) => "No forecast"
+  }
+}
+
+fn excuse(unparted: Unparted, generation: Int) -> Text {
+  others = listed(unparted.others.map(other => hen_name(generation, other)))
+  "{hen_name(generation, unparted.hen)} can’t be told apart from {others}."
+}
+
+// The `generation` is the parents'.
+pub view Outlook(forecast: Forecast, generation: Int) {
+  <span class="forecast">
+    <b>{headline(forecast)}</b>
+    if forecast is :unknown(hens) { ". {hens.map(it => excuse(it, generation)).join(" ")}" }
+  </span>
+}
