@@ -1,13 +1,32 @@
-// The influence to expect of a brood. It's given the notebook's readings, and no genes.
-import ./flock { Cockerel }
-import ./influence { Reading }
+// The influence to expect of a brood. It's given the notebook, and no genes.
+import ./flock { Cockerel, Parents, family_count }
+import ./influence { Reading, read_flock }
 import ./seating { HenId, flock_size }
+import ./week { Entry }
 
 // A hen with no figure of her own, and those whom she can't be told apart from.
 pub data Unparted { hen: HenId, others: List<HenId> }
 
 // The tenths are of an egg a week, next to an average hen of the parents' flock.
 pub type Forecast = expected(tenths: Int) | unknown(List<Unparted>)
+
+pub data Brood { mother: HenId, mate: Cockerel, forecast: Forecast }
+
+// One for each family. The `entries` are the notebook of the parents' season.
+pub fn broods_of(parents: Parents, entries: [Entry]) -> List<Brood> {
+  claim result.size == family_count
+  claim every family, brood in result {
+    brood.mother == parents.mothers[family]
+      and brood.mate == parents.mates[family]
+      and brood.forecast == forecast(read_flock(entries), brood.mother, brood.mate)
+  }
+
+  readings = read_flock(entries)
+  List.filled_by(family_count, family => {
+    (mother, mate) = (parents.mothers[family], parents.mates[family])
+    Brood { mother, mate, forecast: forecast(readings, mother, mate) }
+  })
+}
 
 pub fn forecast(readings: [Reading], mother: HenId, mate: Cockerel) -> Forecast {
   require readings.size == flock_size

@@ -2,6 +2,7 @@
 import json { Json }
 import random { Rng }
 import ./flock { Flock, Mothers, Parents, are_top_layers, descends_from, in_a_ring, top_layers }
+import ./forecast { Brood, broods_of }
 import ./mating { Pairing }
 import ./seating { Seating }
 
@@ -59,6 +60,21 @@ pub fn Game.phase(self) -> Phase {
 }
 
 pub fn Game.seasons(self) -> List<Season> { @past + [@now] }
+
+// The broods that make up the player's flock in a generation. The first has none, and nor has one
+// that hasn't hatched.
+pub fn Game.broods(self, generation: Int) -> List<Brood> {
+  claim if 1 <= generation <= @past.size {
+    @seasons()[generation].mine.parents is some(parents)
+      and result == broods_of(parents, @past[generation - 1].mine.entries())
+  } else {
+    result.is_empty()
+  }
+
+  if not (1 <= generation <= @past.size) { return [] }
+  chicks = @past.get(generation) else @now
+  broods_of(chicks.mine.parents else panic("chicks have parents"), @past[generation - 1].mine.entries())
+}
 
 // The neighbor pens his hens any old how. Out of turn, this does nothing.
 pub fn Game.live_week(edit self, seating: Seating) {

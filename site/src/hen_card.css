@@ -8,3 +8,5 @@ li b { grid-row: span 2; display: flex; align-items: center; gap: 5px; }
 .bar { height: 10px; border-radius: 0 5px 5px 0; background: #cfc6b2; }
 .beside { color: var(--ink); }
 .beside .bar { background: var(--yolk); }
+.family { margin: 4px 0; }
+.family + .note { margin-bottom: 14px; }

@@ -4,6 +4,7 @@ import ./evidence { Testimony, testimonies }
 import ./flock { family_of }
 import ./influence { Estimate, Reading, Verdict }
 import ./names { hen_name, twin_name }
+import ./outlook { Outlook, about_forecasts }
 import ./pen { days_in_week }
 import ./play
 import ./quail { Portrait }
@@ -38,10 +39,9 @@ fn finding(reading: Reading) -> Text {
 }
 
 fn parentage(hen: HenId) -> Text {
-  parents = play.game.now.mine.parents else return "One of your first hens"
-  (elders, family) = (play.generation - 1, family_of(hen))
-  mother = hen_name(elders, parents.mothers[family])
-  "Daughter of {mother} and {twin_name(elders, parents.mates[family])}"
+  brood = play.broods.get(family_of(hen)) else return "One of your first hens"
+  elders = play.generation - 1
+  "Daughter of {hen_name(elders, brood.mother)} and {twin_name(elders, brood.mate)}"
 }
 
 pub view HenCard(hen: HenId, on.close) {
@@ -58,6 +58,11 @@ pub view HenCard(hen: HenId, on.close) {
       </div>
     </div>
     <p class="finding">{finding(play.readings[hen])}</p>
+    if play.broods.get(family_of(hen)) is some(brood) {
+      <h3>"Her family"</h3>
+      <p class="family"><Outlook forecast={brood.forecast} generation={play.generation - 1}/></p>
+      if brood.forecast is :expected(_) { <p class="note">{about_forecasts}</p> }
+    }
     if not @witnesses.is_empty() {
       <h3>"Her companions’ eggs, in an average week"</h3>
       <ul>

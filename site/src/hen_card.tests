@@ -2,7 +2,9 @@ import test_tabs { css, wait }
 import ./game { Turn, replay }
 import ./helpers { seated }
 import ./influence { read_flock }
-import ./page_helpers { open_after, rotated_weeks, test_seed, up_to_the_fair }
+import ./page_helpers {
+  open_after, rotated_weeks, season_by_family, test_seed, turns_so_far, up_to_the_fair,
+}
 
 with test_tabs
 
@@ -86,4 +88,22 @@ test "a hen's page that's open when the fair ends doesn't come back in the next 
   wait(10s)
   tab.click("Play again with a new flock")
   expect tab.count(css("dialog")) == 0
+}
+
+test "a daughter's page names both parents and gives their forecast, watched or not" {
+  tab = open_after(turns_so_far(each(5, 9)))
+  (name, parents, figure) =
+    each(("Daisy", "Sage and Ginger’s twin", "+0.5"), ("Rye", "Quince and Sage’s twin", "+0.7"))
+  tab.click(name)
+  expect tab.has_text(css(".title .note"), "Daughter of {parents} ·")
+  expect tab.texts(css(".forecast")) == ["Forecast {figure}"]
+  expect tab.has_text(css("dialog"), "average hen of the parents’ flock. Sisters will differ.")
+}
+
+test "a daughter's page says why her family has no forecast" {
+  tab = open_after(season_by_family() + turns_so_far(5)[4..])
+  tab.click("Cocoa")
+  expect tab.texts(css(".forecast")) == [
+    "No forecast. Ginger can’t be told apart from Clove and Mace. Ruby can’t be told apart from Opal and Pearl.",
+  ]
 }

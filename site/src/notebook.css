@@ -21,6 +21,7 @@
 .soothes { color: var(--calm); }
 .steals { color: var(--restless); }
 .unclear { color: var(--soft-ink); }
+.unwatched { flex-wrap: wrap; gap: 0 8px; line-height: 1.15; }
 .tangled { color: var(--tangle); font-size: 0.75rem; line-height: 1.1; white-space: normal; }
 .verdict { flex: none; width: 5.9em; text-align: start; }
 .soothes .verdict, .steals .verdict { font-weight: 600; }

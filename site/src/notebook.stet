@@ -3,9 +3,11 @@ import fields
 import icons { Icon }
 import extra/data_table
 import ./flock { family_of }
+import ./forecast { Forecast }
 import ./game { weeks_in_season }
 import ./hen_card { HenCard }
 import ./influence { Estimate, Reading }
+import ./outlook { about_forecasts, headline }
 import ./play
 import ./quail { Portrait }
 import ./seating { HenId, all_hens }
@@ -46,6 +48,9 @@ pub view Notebook() {
     <b>"Worth"</b>
     " is her own laying above the average, plus her influence on two companions. Pick a name to see the evidence."
   </p>
+  if play.entries.is_empty() and not play.broods.is_empty() {
+    <p class="note">{about_forecasts}</p>
+  }
   if play.opened is some(hen) { <HenCard hen={hen} on.close={play.close_page()}/> }
 }
 
@@ -54,7 +59,10 @@ view Cell(row: Row, field: Str) {
     "name" => <Name row={row}/>
     "weeks" => <WeeklyEggs hen={row.hen}/>
     "eggs" => <b class="egg-count">"{row.eggs}"</b>
-    "influence" => <Influence reading={play.readings[row.hen]}/>
+    "influence" => <Influence
+      reading={play.readings[row.hen]}
+      forecast={play.broods.get(family_of(row.hen))?.forecast}
+    />
     else => <span class="worth">{row.worth.map(it => signed_tenths(it)) else "?"}</span>
   }
 }
@@ -89,9 +97,12 @@ view WeeklyEggs(hen: HenId) {
   </span>
 }
 
-view Influence(reading: Reading) {
+view Influence(reading: Reading, forecast: Forecast?) {
   match reading {
-    :unwatched => <span class="influence unclear">"Not watched yet"</span>
+    :unwatched => <span class="influence unclear unwatched">
+      "Not watched yet"
+      if forecast is some(it) { <i>" {headline(it)}"</i> }
+    </span>
     :tangled(others, _) => <span class="influence tangled">
       <Icon name={icons.link}/>
       "Can’t tell apart from {listed(play.names_of(others))}"

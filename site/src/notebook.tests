@@ -2,7 +2,10 @@ import test_tabs { css, wait }
 import ./game { Turn, replay }
 import ./helpers { seated }
 import ./influence { read_flock }
-import ./page_helpers { hen_button, number_at, open_after, pass_week, rotated_weeks, test_seed }
+import ./page_helpers {
+  hen_button, number_at, open_after, pass_week, rotated_weeks, season_by_family, test_seed,
+  turns_so_far,
+}
 
 with test_tabs
 
@@ -114,4 +117,31 @@ test "every heading lines up with every cell of its column" {
       }
     }
   }
+}
+
+test "a daughter's row has her family's forecast until she's watched, and then only her own weeks" {
+  tab = open_after(turns_so_far(5))
+  unwatched = ["+0.5", "+0.2", "+0.4", "+0.7"].flat_map(
+    figure => List.filled(3, "Not watched yet Forecast {figure}")
+  )
+  expect tab.texts(css(".influence")) == unwatched and tab.count(css(".interval")) == 0
+  expect tab.has_text(css("main"), "Sisters will differ.")
+  tab.click("Watch the week")
+  expect tab.texts(css(".influence")) == unwatched
+  tab.click("Skip")
+  expect tab.texts(css(".influence"))[0] == "Can’t tell apart from Iris and Poppy"
+  expect not tab.has_text(css(".notebook"), "Forecast")
+  expect open_after(turns_so_far(9)).texts(css(".verdict"))[1] == "−0.4 unclear"
+}
+
+test "at the fair, the rows have the forecasts that were made from the fourth season's figures" {
+  figures = open_after(turns_so_far(19)).texts(css(".verdict"))
+  expect [1, 4, 8, 11].map(hen => figures[hen].cut(' ').0) == ["−0.4", "+1.0", "+1.0", "−0.8"]
+  expect open_after(turns_so_far(20)).texts(css(".influence i"))
+    == ["+0.3", "+1.0", "+0.1", "−0.6"].flat_map(figure => List.filled(3, "Forecast {figure}"))
+}
+
+test "the daughters of hens who were never regrouped have no forecast" {
+  tab = open_after(season_by_family() + turns_so_far(5)[4..])
+  expect tab.texts(css(".influence")) == List.filled(12, "Not watched yet No forecast")
 }

@@ -70,6 +70,7 @@ pub live generation = @game.past.size
 pub live entries = @game.now.mine.entries()
 pub live egg_counts = @game.now.mine.egg_counts()
 pub live readings = read_flock(@entries)
+pub live broods = @game.broods(@generation)
 pub live is_between_weeks = not @is_watching and @phase is :grouping | :fair
 
 // Sorting them means that the order of the clicks has no say in who founds which family.
