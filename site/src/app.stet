@@ -9,6 +9,7 @@ import ./hatching { Hatching }
 import ./nests { Nests }
 import ./notebook { Notebook }
 import ./prompt { Prompt }
+import ./stud_book { StudBook }
 import ./yard { Yard }
 import ./play
 
@@ -38,6 +39,7 @@ view Page() {
       </div>
     </main>
     if play.is_hatching { <Hatching/> }
+    if play.book_page is some(generation) { <StudBook generation={generation}/> }
     <Notices status class="sheet notices"/>
     <toasts.ToastList/>
     <dialog.ConfirmDialog/>

@@ -1,4 +1,4 @@
-// The title, how far the game has got, and the buttons for help and for starting over.
+// The title, how far the game has got, and the buttons for the stud book, help and starting over.
 import widgets/dialog
 import ./game { season_count, weeks_in_season }
 import ./help { Help }
@@ -35,6 +35,7 @@ pub view Masthead() {
         <Stage number={season_count} label="Fair" weeks={1}/>
       </ol>
       <div class="buttons">
+        <button class="ghost" on.click={play.open_book(play.generation)}>"Stud book"</button>
         <button class="ghost" on.click={@shows_help = true}>"How to play"</button>
         <button class="ghost" on.click={ask_to_start_over()}>"Start over"</button>
       </div>

@@ -7,6 +7,7 @@ import ./forecast { Forecast }
 import ./game { weeks_in_season }
 import ./hen_card { HenCard }
 import ./influence { Estimate, Reading }
+import ./names { hen_name }
 import ./outlook { about_forecasts, headline }
 import ./play
 import ./quail { Portrait }
@@ -16,17 +17,19 @@ import ./wording { listed, plain_tenths, signed_tenths }
 pub data Row { hen: HenId, name: Text, eggs: Int, influence: Int?, worth: Int? }
 pub Row is fields.Fields
 
-live rows = all_hens().map(hen => row_of(hen))
+live rows = rows_of(play.generation, play.egg_counts, play.readings)
 
-fn row_of(hen: HenId) -> Row {
-  measure = play.readings[hen].measure()
-  Row {
-    hen,
-    name: play.name_of(hen),
-    eggs: play.egg_counts[hen],
-    influence: measure.map(it => it.influence.tenths),
-    worth: measure?.worth(),
-  }
+pub fn rows_of(generation: Int, egg_counts: [Int], readings: [Reading]) -> List<Row> {
+  all_hens().map(hen => {
+    measure = readings[hen].measure()
+    Row {
+      hen,
+      name: hen_name(generation, hen),
+      eggs: egg_counts[hen],
+      influence: measure.map(it => it.influence.tenths),
+      worth: measure?.worth(),
+    }
+  })
 }
 
 pub view Notebook() {

@@ -93,3 +93,18 @@ test "a game that was saved with four mothers ticked opens with them, and no mat
   expect tab.texts(css(".nests li > button")) == List.filled(4, "No mate yet")
   expect tab.is_disabled("Hatch their chicks")
 }
+
+test "an old save's stud book has the matings that it made, even between siblings" with test_tabs {
+  tab = open_blank_tab()
+  tab.store(:local, "quail", old_text())
+  tab.visit("/")
+  expect tab.count(css(".lost-save")) == 0
+  tab.click("Stud book")
+  tab.click(css("[role=tab]", text: "Season 2"))
+  expect tab.texts(css(".matings h4")) == [
+    "Daisy and Poppy’s twin",
+    "Poppy and Cocoa’s twin",
+    "Cocoa and Mocha’s twin",
+    "Mocha and Daisy’s twin",
+  ]
+}

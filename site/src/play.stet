@@ -47,6 +47,9 @@ pub var held: HenId? = none
 // The hen whose page of the notebook is open.
 pub var opened: HenId? = none
 
+// The generation at which the stud book is open.
+pub var book_page: Int? = none
+
 pub var is_hatching = false
 
 live seed = @save.value.seed
@@ -155,6 +158,10 @@ pub fn open_page(hen: HenId) { @opened = hen }
 
 pub fn close_page() { @opened = none }
 
+pub fn open_book(generation: Int) { @book_page = generation }
+
+pub fn close_book() { @book_page = none }
+
 pub fn toggle_pick(hen: HenId) {
   if not @is_picking { return }
   if @picks.has(hen) {
@@ -202,4 +209,5 @@ fn stop_everything() {
   skip_to_weekend()
   put_down()
   close_page()
+  close_book()
 }

@@ -92,7 +92,12 @@ test "in a tab that's up to date, every move is saved" {
 }
 
 // Whatever a player can be in the middle of.
-type Pastime = holding_a_hen | watching_a_week | reading_a_page | seeing_the_chicks
+type Pastime =
+  | holding_a_hen
+  | watching_a_week
+  | reading_a_page
+  | reading_the_book
+  | seeing_the_chicks
 
 fn open_in_the_middle_of(pastime: Pastime) -> BrowserTab {
   tab = open_after(turns_so_far(if pastime == :seeing_the_chicks { 4 } else { 2 }))
@@ -100,6 +105,7 @@ fn open_in_the_middle_of(pastime: Pastime) -> BrowserTab {
     :holding_a_hen => hen_button(0)
     :watching_a_week => "Watch the week"
     :reading_a_page => "Basil"
+    :reading_the_book => "Stud book"
     :seeing_the_chicks => lead_up_to(:hatch, tab)
   }
 

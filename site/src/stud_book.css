@@ -1,0 +1,33 @@
+.stud-book { width: min(760px, 100vw); max-width: none; }
+header { display: flex; align-items: center; justify-content: space-between; }
+h2 { font-size: 1.8rem; }
+h3 { margin: 16px 0 6px; font-size: 1.1rem; }
+h4, p { margin: 0; }
+ul { list-style: none; padding: 0; margin: 0; }
+li { margin: 0; }
+.note { margin-top: 8px; }
+
+.pens, .matings { display: grid; grid-template-columns: repeat(4, 1fr); gap: 8px; font-size: 0.9rem; }
+.matings { grid-template-columns: 1fr 1fr; }
+.pens > div, .matings li { padding: 6px 10px; border-radius: 10px; background: #f8f0da; }
+.pens li, h4, .who { display: flex; align-items: center; gap: 5px; }
+.pens span { margin-left: auto; white-space: nowrap; }
+
+.hens { border: 0; border-radius: 0; background: none; }
+.hens :global(td), .hens :global(th) { padding: 2px 5px; height: 31px; background: var(--paper); border-color: #efe6d0; }
+.hens :global(th button) { margin: 0; padding-inline: 2px; gap: 2px; }
+.hens :global(tr > :nth-child(3)) { text-align: start; white-space: normal; padding-left: 14px; }
+.hens :global(th:nth-child(3) button) { flex-direction: row; }
+.soothes { color: var(--calm); }
+.steals { color: var(--restless); }
+.tangled { color: var(--tangle); }
+
+@media (max-width: 620px) {
+  .stud-book { padding-inline: 10px; }
+  .seasons { gap: 0; justify-content: space-between; }
+  .seasons :global([role="tab"]) { font-size: 0.85rem; }
+  .pens { grid-template-columns: 1fr 1fr; }
+  .matings { grid-template-columns: 1fr; }
+  .hens :global(td), .hens :global(th) { padding-inline: 2px; font-size: 0.8rem; line-height: 1.2; }
+  .hens :global(tr > :nth-child(3)) { padding-left: 8px; }
+}

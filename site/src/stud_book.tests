@@ -1,0 +1,154 @@
+import test_tabs { BrowserTab, css, open_tab, role, wait }
+import ./game { replay }
+import ./page_helpers {
+  hen_button, open_after, pair_up, rotated_weeks, season_by_family, season_with_a_pair, test_seed,
+  turns_so_far,
+}
+
+with test_tabs
+
+const nothing_yet = "Nothing has been recorded yet. Each week is written down as it ends."
+
+fn open_book_at(tab: BrowserTab, page: Str) {
+  tab.click("Stud book")
+  tab.click(role(:tab, page))
+}
+
+fn row_in(tab: BrowserTab, hen: HenId) -> List<Text> {
+  tab.texts(css(".hens tr:nth-child({hen + 1}) td"))
+}
+
+test "the book opens on the current season, and has a page for each so far" {
+  (turns, pages) = each((0, 1), (4, 1), (5, 2), (12, 3), (20, 5), (21, 5))
+  tab = open_after(turns_so_far(turns))
+  titles: List<Text> = ["Season 1", "Season 2", "Season 3", "Season 4", "Fair"]
+  open_book_at(tab, "Season 1")
+  tab.click("Close")
+  tab.click("Stud book")
+  expect tab.texts(role(:tab)) == titles[..pages]
+  expect tab.texts(css("[role=tab][aria-selected=true]")) == [titles[pages - 1]]
+}
+
+test "in season 3, the first page has season 1's pens, hens and matings" {
+  tab = open_after(turns_so_far(12))
+  open_book_at(tab, "Season 1")
+  expect tab.texts(css("[data-week='2'] h4"))[0] == "Orchard 12 eggs"
+  expect tab.texts(css("[data-week='2'] li"))[..3] == ["Basil 5", "Clove 3", "Opal 4"]
+  expect row_in(tab, 2) == ["Thyme", "19", "−1.3 give or take 0.4, steals", "−1.7"]
+  expect tab.texts(css(".matings li")) == [
+    "Sage and Ginger’s twin Forecast +0.5 Daughters: Daisy, Iris and Poppy",
+    "Ginger and Ruby’s twin Forecast +0.2 Daughters: Cocoa, Mocha and Toffee",
+    "Ruby and Quince’s twin Forecast +0.4 Daughters: Misty, Rain and Snow",
+    "Quince and Sage’s twin Forecast +0.7 Daughters: Barley, Oat and Rye",
+  ]
+  expect tab.count(css(".matings li:last-child .cockerel.plumage-0")) == 1
+}
+
+test "every page has each week's pens as they were, and their totals add up" {
+  tab = open_after(turns_so_far(21))
+  tab.click("Stud book")
+  for generation, season in replay(test_seed, turns_so_far(21)).seasons() {
+    tab.click(role(:tab, title_of(generation)))
+    var hens = List<Text>(), totals = List<Text>()
+    for entry in season.mine.entries() {
+      for pen, name in ["Orchard", "Pond", "Bramble", "Meadow"] {
+        penned = entry.seating.hens_in(pen)
+        hens.append(penned.map(hen => "{hen_name(generation, hen)} {entry.eggs[hen]}"))
+        totals.push("{name} {penned.sum(hen => entry.eggs[hen])} eggs")
+      }
+    }
+
+    expect tab.texts(css(".pens li")) == hens and tab.texts(css(".pens h4")) == totals
+    expect tab.count(css(".matings li")) == if generation < 4 { 4 } else { 0 }
+  }
+}
+
+test "every hen's row is as the notebook last had it" {
+  season = each(0..4)
+  notebook = open_after(turns_so_far(5 * season + 4))
+  (names, eggs) = (notebook.texts(css(".who button")), notebook.texts(css(".egg-count")))
+  (verdicts, worths) = (notebook.texts(css(".verdict")), notebook.texts(css(".worth")))
+  margins = List.filled_by(12, hen => {
+    notebook.attribute(css("tr:nth-child({hen + 1}) .interval"), "aria-label") else ""
+  })
+
+  tab = open_after(turns_so_far(20))
+  open_book_at(tab, "Season {season + 1}")
+  for hen in 0..12 {
+    influence = verdicts[hen].replace(" ", " {margins[hen].lower_ascii()}, ")
+    expect row_in(tab, hen) == [names[hen], eggs[hen], influence, worths[hen]]
+  }
+}
+
+test "hens who weren't parted are named by their own season's names, and have no forecast" {
+  hatching = turns_so_far(5)[4..]
+  tab = open_after(season_with_a_pair() + hatching + season_by_family() + hatching)
+  open_book_at(tab, "Season 1")
+  expect row_in(tab, 0)[2..]
+    == ["Can’t tell apart from Clove. Together, +0.2 give or take 0.6", "?"]
+  tab.click(role(:tab, "Season 2"))
+  expect row_in(tab, 0)[2..] == ["Can’t tell apart from Iris and Poppy", "?"]
+  expect tab.texts(css(".matings .forecast"))[0]
+    == "No forecast. Iris can’t be told apart from Daisy and Poppy. Mocha can’t be told apart from Cocoa and Toffee."
+}
+
+test "a week isn't in the book until it has been watched" {
+  weeks = each(0, 1)
+  tab = open_after(rotated_weeks(weeks))
+  tab.click("Stud book")
+  before = tab.texts(role(:tabpanel))
+  tab.click("Close")
+  tab.click("Watch the week")
+  tab.click("Stud book")
+  wait(9s)
+  expect tab.texts(role(:tabpanel)) == before and tab.count(css(".pens")) == weeks
+  expect tab.is_visible(nothing_yet) == (weeks == 0)
+  wait(1s)
+  expect tab.count(css(".pens")) == weeks + 1 and not tab.is_visible(nothing_yet)
+}
+
+test "matings aren't in the book until they've hatched" {
+  tab = open_after(rotated_weeks(4))
+  pair_up(tab, [("Sage", "Pearl"), ("Ginger", "Thyme"), ("Ruby", "Thyme"), ("Quince", "Pearl")])
+  tab.click("Stud book")
+  expect tab.count(css(".pens")) == 4 and tab.count(css(".matings")) == 0
+  for target in ["Close", "Hatch their chicks", "Raise them"] { tab.click(target) }
+  open_book_at(tab, "Season 1")
+  expect tab.texts(css(".matings h4"))[2] == "Ruby and Thyme’s twin"
+  expect tab.texts(css(".matings .forecast"))[2] == "Forecast −0.8"
+}
+
+test "the book can be read by the keyboard, and changes nothing, not even the hen in hand" {
+  tab = open_after(turns_so_far(7))
+  tab.click(hen_button(0))
+  tab.focus("Stud book")
+  (saved, screen) = (tab.stored(:local, "quail"), tab.screen())
+  for key in ["enter", "tab", "left"] { tab.press(key) }
+  expect row_in(tab, 0)[0] == "Basil"
+  tab.press("escape")
+  expect tab.is_focused("Stud book")
+  expect tab.stored(:local, "quail") == saved and tab.screen() == screen
+}
+
+test "starting over empties the book, in every tab" {
+  (tab, other) = (open_after(turns_so_far(12)), open_tab("/"))
+  other.click("Stud book")
+  for target in ["Start over", "Get a new flock"] { tab.click(target) }
+  for it in [tab, other] {
+    it.click("Stud book")
+    expect it.is_visible(nothing_yet) and it.texts(role(:tab)) == ["Season 1"]
+  }
+}
+
+test "the book fits a phone at its fullest" {
+  hatching = turns_so_far(5)[4..]
+  tab = open_after(season_with_a_pair() + hatching + season_by_family() + turns_so_far(21)[9..])
+  tab.resize(each(360, 621), 740)
+  tab.click("Stud book")
+  for generation in 0..5 {
+    tab.click(role(:tab, title_of(generation)))
+    for part in ["html", ".stud-book", ".seasons", ".hens"] {
+      expect not tab.overflows_horizontally(css(part))
+    }
+  }
+}
