@@ -3,7 +3,7 @@ import ./flock { Flock, family_of }
 import ./names { hen_name }
 import ./seating { HenId, all_hens }
 
-table Nature | sign: Str | label: Str {
+pub table Nature | sign: Str | label: Str {
   tyrant     | "−−"      | "Stole a lot"
   bully      | "−"       | "Stole"
   mild       | ""        | "Made little difference"
@@ -11,7 +11,7 @@ table Nature | sign: Str | label: Str {
   saint      | "++"      | "Soothed a lot"
 }
 
-fn nature_of(sway: Int) -> Nature {
+pub fn nature_of(sway: Int) -> Nature {
   if sway <= -80 { return :tyrant }
   if sway <= -25 { return :bully }
   if sway < 25 { return :mild }

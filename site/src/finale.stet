@@ -1,4 +1,4 @@
-// The result at the county fair. This is the only place where the hens' genes are shown.
+// The result at the county fair. Only now are the hens' genes shown, here and in the stud book.
 import icons { Icon }
 import ./medals { judgment, medal_for }
 import ./family_tree { FamilyTree, Legend }

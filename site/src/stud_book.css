@@ -18,6 +18,7 @@ li { margin: 0; }
 .hens :global(th button) { margin: 0; padding-inline: 2px; gap: 2px; }
 .hens :global(tr > :nth-child(3)) { text-align: start; white-space: normal; padding-left: 14px; }
 .hens :global(th:nth-child(3) button) { flex-direction: row; }
+.nature { white-space: normal; font-weight: 600; }
 .soothes { color: var(--calm); }
 .steals { color: var(--restless); }
 .tangled { color: var(--tangle); }
@@ -30,4 +31,5 @@ li { margin: 0; }
   .matings { grid-template-columns: 1fr; }
   .hens :global(td), .hens :global(th) { padding-inline: 2px; font-size: 0.8rem; line-height: 1.2; }
   .hens :global(tr > :nth-child(3)) { padding-left: 8px; }
+  .hens :global(.portrait) { display: none; }
 }

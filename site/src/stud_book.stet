@@ -2,6 +2,7 @@
 import extra/data_table
 import widgets/dialog
 import widgets/tabs
+import ./family_tree { nature_of }
 import ./flock { Flock, family_of, hens_of }
 import ./forecast { Brood }
 import ./game { season_count }
@@ -110,8 +111,9 @@ view Hens(flock: Flock, generation: Int) {
     data_table.column("name", "Hen"),
     data_table.column("eggs", "Eggs"),
     data_table.column("influence", "Influence"),
+    data_table.column("nature", "Real nature", has_data: false),
     data_table.column("worth", "Worth"),
-  ]
+  ].filter(column => column.field != "nature" or play.phase == :over)
   live rows = rows_of(generation, flock.egg_counts(), @readings)
   live table = data_table.table(@rows, row => row.name, @columns)
 
@@ -121,12 +123,16 @@ view Hens(flock: Flock, generation: Int) {
         "name" => <b class="who"><Portrait family={family_of(row.hen)}/>{row.name}</b>
         "eggs" => "{row.eggs}"
         "influence" => <Finding reading={@readings[row.hen]} generation={generation}/>
+        "nature" => <span class="nature">{nature_of(flock.genes[row.hen].sway).label}</span>
         else => <span>{row.worth.map(it => signed_tenths(it)) else "?"}</span>
       }
     }
   </data_table.Table>
   <p class="note">
     "Influence is the eggs a week that she adds to each companion, next to an average hen of her own flock."
+    if play.phase == :over {
+      " Natures use one scale for all generations, so in a gentle flock, a hen who soothed can still be below average."
+    }
   </p>
 }
 

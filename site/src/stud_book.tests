@@ -118,6 +118,42 @@ test "matings aren't in the book until they've hatched" {
   expect tab.texts(css(".matings .forecast"))[2] == "Forecast −0.8"
 }
 
+fn shows_a_nature(tab: BrowserTab) -> Bool {
+  ["Stole", "Soothed", "Made little", "ature"].any(word => tab.has_text(css("body"), word))
+}
+
+test "no real nature is anywhere on the page until the fair has been watched" {
+  tab = open_after(turns_so_far(each(12, 20)))
+  is_fair = tab.is_visible("The county fair")
+  tab.click("Watch the week")
+  tab.click("Stud book")
+  for page in tab.texts(role(:tab)).reversed() {
+    tab.click(role(:tab, page))
+    expect not shows_a_nature(tab)
+  }
+
+  // The book stays open at season 1 as the week ends.
+  wait(10s)
+  expect shows_a_nature(tab) == is_fair
+    and tab.count(css(".nature")) == if is_fair { 12 } else { 0 }
+}
+
+test "after the fair, each hen's real nature is beside her estimate" {
+  tab = open_after(turns_so_far(21))
+  open_book_at(tab, "Season 1")
+  expect row_in(tab, 2) == ["Thyme", "19", "−1.3 give or take 0.4, steals", "Stole a lot", "−1.7"]
+  tab.click(role(:tab, "Season 2"))
+  expect row_in(tab, 1)[2].starts_with("−0.4 give") and row_in(tab, 1)[3] == "Soothed"
+  expect tab.has_text(
+    role(:tabpanel),
+    "of her own flock. Natures use one scale for all generations",
+  )
+  for generation, season in replay(test_seed, turns_so_far(21)).seasons() {
+    tab.click(role(:tab, title_of(generation)))
+    expect tab.texts(css(".nature")) == season.mine.genes.map(it => "{nature_of(it.sway).label}")
+  }
+}
+
 test "the book can be read by the keyboard, and changes nothing, not even the hen in hand" {
   tab = open_after(turns_so_far(7))
   tab.click(hen_button(0))
