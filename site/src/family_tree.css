@@ -1,5 +1,12 @@
 .tree { width: 100%; }
+
+/* At this width, a name is just over 11 pixels. */
+.scroller .tree { min-width: 560px; }
+.scroller { overflow-x: auto; }
+
 .descent { fill: none; stroke: #cdb98e; stroke-width: 1.2; }
+.dashed { fill: none; stroke: #27548f; stroke-width: 1.3; stroke-dasharray: 4 3; }
+.brood { fill: #e3ebf5; }
 text { text-anchor: middle; }
 .name { font-size: 11.5px; fill: var(--soft-ink); }
 
@@ -14,4 +21,4 @@ text { text-anchor: middle; }
 
 .legend { display: flex; flex-wrap: wrap; justify-content: center; gap: 4px 20px; list-style: none; padding: 0; margin: 0; font-size: 0.85rem; }
 .legend li { display: flex; align-items: center; gap: 5px; margin: 0; }
-.legend svg { width: 28px; }
+.legend svg { flex: none; width: 28px; }

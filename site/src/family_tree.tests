@@ -1,4 +1,5 @@
-import test_tabs { css }
+import test_tabs { becomes_true, css }
+import ./flock { Parents }
 import ./game { Turn, replay }
 import ./page_helpers { open_after, rotated_weeks, test_seed }
 
@@ -107,4 +108,60 @@ test "no line of descent touches any name" with test_tabs {
   (lines, names) = (tab.bounding_boxes(css(".descent")), tab.bounding_boxes(css(".tree .name")))
   expect lines.size == 96 and names.size == 60
   expect names.count(name => lines.any(line => line.overlaps(name))) == 0
+}
+
+// Some of these twins are mothers and some aren't, and some cockerels have two broods.
+const chosen_parents = [
+  Parents { mothers: [1, 4, 8, 11], mates: [7, 2, 2, 7] },
+  Parents { mothers: [0, 2, 9, 10], mates: [11, 9, 0, 4] },
+  Parents { mothers: [3, 5, 6, 7], mates: [1, 6, 3, 10] },
+  Parents { mothers: [1, 2, 4, 11], mates: [5, 5, 11, 0] },
+]
+
+fn game_with_chosen_mates() -> List<Turn> {
+  chosen_parents.flat_map(it => rotated_weeks(4) + [Turn.hatch(it)]) + rotated_weeks(1)
+}
+
+test "in my tree alone, a dashed line runs to each brood from its father's twin" with test_tabs {
+  tab = open_after(game_with_chosen_mates())
+  expect tab.count(css(".tree .dashed")) == 16
+    and tab.count(css(".entrant:nth-child(2) .dashed")) == 0
+  expect tab.texts(css(".legend li:has(.dashed)")) == ["Dashed line: her twin fathered that brood"]
+  for season, parents in chosen_parents {
+    for family, mate in parents.mates {
+      line = ".fathering:nth-of-type({4 * season + family + 1})"
+      path = tab.attribute(css("{line} .dashed"), "d") else ""
+      expect path.starts_with("M{columns[mate]} {rows[season] + 35}V")
+
+      // It ends on a band that holds just those three sisters.
+      (middle, top) = (columns[3 * family + 1], rows[season + 1] - 17)
+      expect [middle - 22, middle + 22].any(x => path.ends_with("H{x}V{top}"))
+      expect ["x", "y", "width"].map(it => tab.attribute(css("{line} .brood"), it) else "")
+        == ["{middle - 65}", "{top}", "132"]
+    }
+  }
+}
+
+test "no dashed line touches any name, and no name is under 11 pixels" with test_tabs {
+  tab = open_after(game_with_chosen_mates())
+  tab.resize(each(360, 1000, 1280), 800)
+  (lines, names) =
+    (tab.bounding_boxes(css(".tree .dashed")), tab.bounding_boxes(css(".tree .name")))
+  expect lines.size == 16 and names.size == 60
+  expect names.count(name => lines.any(line => line.overlaps(name))) == 0
+
+  // A name is 11.5 of the drawing's 580 units.
+  expect 11.5 * tab.bounding_box(css(".scroller .tree")).width / 580.0 >= 11.0
+  expect not tab.overflows_horizontally(css("html"))
+}
+
+test "on a phone, the keyboard scrolls my tree in its own box" with test_tabs {
+  tab = open_after(game_with_chosen_mates())
+  tab.resize(360, 740)
+  quince = css(".tree .name", text: "Quince")
+  expect tab.bounding_box(quince).x > 360.0
+  tab.press("tab")
+  expect tab.is_focused(css(".scroller"))
+  for _ in 0..10 { tab.press("right") }
+  expect becomes_true(5s, () => tab.bounding_box(quince).x < 330.0)
 }

@@ -1,7 +1,8 @@
-.finale { display: grid; gap: 10px; justify-items: center; text-align: center; padding-block: 20px; }
+.finale { display: grid; grid-template-columns: minmax(0, 1fr); gap: 10px; justify-items: center; text-align: center; padding-block: 20px; }
 h2 { font-size: 2.3rem; outline: none; }
 p { margin: 0; max-width: 44rem; }
-.entrants { display: grid; grid-template-columns: repeat(auto-fit, minmax(min(420px, 100%), 1fr)); gap: 16px 56px; width: 100%; max-width: 1200px; }
+.entrants { display: grid; grid-template-columns: repeat(auto-fit, minmax(min(560px, 100%), 1fr)); gap: 16px 56px; width: 100%; max-width: 1200px; }
+.entrant { min-width: 0; }
 h3 { display: flex; align-items: center; justify-content: center; gap: 10px; height: 52px; font-size: 1.35rem; }
 .ribbon { width: 34px; }
 button { min-height: 44px; padding-inline: 22px; }
