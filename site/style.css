@@ -26,6 +26,9 @@ h2 { font-size: 1.35rem; }
 html:has(.farm :focus) { scroll-padding-block: 150px 72px; }
 
 dialog { background: var(--paper); color: var(--ink); }
+
+/* A long dialog starts with the focus on its heading, or it would open scrolled to its last button. */
+dialog h2:focus { outline: none; }
 dialog > button, dialog > h2 + p { margin-top: 14px; }
 
 .sheet {

@@ -16,8 +16,19 @@ test "the help opens and closes" {
   tab.click("How to play")
   expect tab.count(css("dialog")) == 1
   expect tab.has_text(css("dialog"), "a ruffle tells you about the pen, and not about the hen")
+  for topic in ["twin brother", "forecast", "dashed line", "stud book"] {
+    expect tab.has_text(css("dialog"), topic)
+  }
+
   tab.click("Back to the pens")
   expect tab.count(css("dialog")) == 0
+}
+
+test "on a phone, the help and a daughter's page open at their top" {
+  tab = open_after(turns_so_far(9))
+  tab.resize(360, 640)
+  tab.click(each("How to play", "Daisy"))
+  expect tab.bounding_box(css("dialog h2")).y > 0.0
 }
 
 test "starting over asks first, and works in the middle of a week" {

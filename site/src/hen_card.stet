@@ -51,7 +51,7 @@ pub view HenCard(hen: HenId, on.close) {
     <div class="title">
       <Portrait family={family_of(hen)}/>
       <div>
-        <h2>{play.name_of(hen)}</h2>
+        <h2 tabindex="-1" autofocus>{play.name_of(hen)}</h2>
         <p class="note">
           "{parentage(hen)} · {play.egg_counts[hen].with_noun("egg", "eggs")} so far"
         </p>
