@@ -63,7 +63,7 @@ test "the game can be played even if it can't be saved" {
 }
 
 test "every stage fits a phone" {
-  tab = open_after(turns_so_far(each(1, 4, 21)))
+  tab = open_after(turns_so_far(each(1, 4, 5, 21)))
   tab.resize(360, 740)
   expect not tab.overflows_horizontally(css("html"))
   expect not tab.overflows_horizontally(css(".notebook, .finale"))

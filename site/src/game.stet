@@ -73,7 +73,10 @@ pub fn Game.broods(self, generation: Int) -> List<Brood> {
 
   if not (1 <= generation <= @past.size) { return [] }
   chicks = @past.get(generation) else @now
-  broods_of(chicks.mine.parents else panic("chicks have parents"), @past[generation - 1].mine.entries())
+  broods_of(
+    chicks.mine.parents else panic("chicks have parents"),
+    @past[generation - 1].mine.entries(),
+  )
 }
 
 // The neighbor pens his hens any old how. Out of turn, this does nothing.

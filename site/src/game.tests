@@ -1,6 +1,7 @@
 import ./helpers { rotation, seated }
 import ./influence { read_flock }
 import ./medals { medal_for }
+import ./seating { HenId }
 
 type Method = by_worth | by_eggs
 
@@ -56,7 +57,26 @@ test "a turn that comes at the wrong time is ignored" {
   expect replay(1, [week, week, week, week, week]).now.mine.weeks.size == 4
   expect replay(1, [week, week, week, week, breed, breed]).past.size == 1
 
+  hatch = Turn.hatch(Parents { mothers: [0, 1, 2, 3], mates: [5, 5, 9, 0] })
+  expect replay(1, [week, hatch]).seasons() == replay(1, [week]).seasons()
+  expect replay(1, [week, week, week, week, hatch, hatch]).past.size == 1
+
   var game = play(1, :by_eggs)
   game.live_week(Seating.by_family())
   expect game.phase() == :over and game.now.mine.weeks.size == 1
+}
+
+test "no choice of mates changes the neighbor's flock" (seed: u8, mates: [HenId; 4]) {
+  var one = Game(seed), other = Game(seed)
+  for _ in 0..2 {
+    for order in rotation {
+      one.live_week(seated(order))
+      other.live_week(seated(order))
+    }
+
+    one.breed(in_a_ring([1, 4, 8, 11]))
+    other.breed(Parents { mothers: [1, 4, 8, 11], mates })
+  }
+
+  expect one.seasons().map(it => it.neighbor) == other.seasons().map(it => it.neighbor)
 }

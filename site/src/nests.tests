@@ -215,3 +215,38 @@ test "on a phone, the nests come into view, and they, their lists and the button
   refusal = tab.bounding_box(css(".refusal"))
   expect refusal.y + refusal.height <= tab.bounding_box(css(".prompt .buttons")).y
 }
+
+test "with mothers and mates from the same places every season, the game ends 61 to 40" {
+  set_time_limit(120s)
+  tab = open_after(rotated_weeks(4))
+  for season in 0..4 {
+    names = tab.texts(css(".who button"))
+    pair_up(tab, [(1, 4), (4, 8), (8, 11), (11, 1)].map(((hen, twin)) => (names[hen], names[twin])))
+    tab.click("Hatch their chicks")
+
+    // The weeks are added to what the page saved, which is quicker than dragging the hens about.
+    var save = json.decode<Save>(tab.stored(:local, "quail") else "")
+    save.turns.append(rotated_weeks(if season < 3 { 4 } else { 1 }))
+    tab.store(:local, "quail", json.encode(save))
+  }
+
+  expect tab.texts(css(".entrant h3")) == ["Your flock: 61 eggs", "Mr. Tally’s: 40 eggs"]
+}
+
+test "the keyboard never stops on a mate that the prompt covers" {
+  tab = open_with_four_mates()
+  (width, bar) = each((360, ".prompt .buttons"), (761, ".prompt"))
+  tab.resize(width, 400)
+  tab.focus("Mate for Sage")
+  for key in List.filled(3, "tab") + List.filled(3, "shift+tab") {
+    tab.press(key)
+    expect not tab.bounding_box(css(":focus")).overlaps(tab.bounding_box(css(bar)))
+  }
+}
+
+test "the pairing isn't upset by clicking at random" {
+  set_time_limit(120s)
+  tab = open_with_four_mates()
+  tab.run_random_steps(40)
+  expect tab.count(css(".lost-save")) == 0 and tab.count(css(".notebook tbody tr")) == 12
+}
