@@ -33,21 +33,24 @@ If the saved game can't be read, a new one takes its place, and a notice says so
 | Apart from her egg count, watching tells you nothing about a hen. | What's kept of a pen's week is the same whoever really made each gesture, felt each mood or laid on each day, so long as the pen as a whole felt the same and the egg counts and the dice agree. The scenes are made from that alone. They have the ruffles, stretches and signs that were kept, and end on the notebook's egg counts. | That the gestures and the pen's mood are kept as they really were. That the dice favor no hen. On both sides of the hedge, no gesture, face or timing of an egg picks the worse of two hens who laid alike more often than a coin would. That one hen gestures at a time, and that her companions' faces follow. |
 | Moods pass only within a pen. | Whoever is in the other pens, every gesture, mood and egg in a pen's week is the same, and so is what's shown of it. Every week of a game, on either side of the hedge, is such a week of that flock's own hens. Yours is in the seating that you gave, and how you group the other nine hens doesn't even change a pen's luck. In the step that passes a mood on, a ruffle never calms and a stretch never upsets. | That moods do spread, and change the laying, and that a hen lays at most an egg a day. That each hen acts on her own genes, and lays in her own nest. |
 | A pen's total is the sum of its hens' eggs. | It holds after every gesture, and for the counts that go in the notebook. Every hen has exactly one perch, her count is what's in its nest when the week ends, and the flock's total is the sum of its twelve hens' eggs. After a regrouping, a pen keeps its eggs exactly when it has the same three hens, and each has her own beneath her. | That her face moves with her too. |
-| Chosen families are bred onward. | In every generation of both flocks, each chick is near halfway between her own mother and the next hen who was chosen from that flock. Near is within 170 of 1,200 for laying, and 110 of 500 for influence, which is as far as the dice reach. Your mothers are the hens that you gave. | That each parent gives exactly half, that other hens give nothing, and that the dice lean neither way. |
-| The neighbor selects on each hen's own eggs alone. | He starts with the same hens as you, always keeps four different ones, and never passes over a hen for one who laid less. No seating or choice of mothers that you make changes his flock or his dice. | Who wins a tie. |
+| Chosen families are bred onward. | In every generation of both flocks, each chick is near halfway between her own mother and her father's twin. Near is within 170 of 1,200 for laying, and 110 of 500 for influence, which is as far as the dice reach. Your mothers and their mates are the ones that you gave. | That each parent gives exactly half, that other hens give nothing, that the luck is the same whoever is chosen, and that the dice lean neither way. |
+| No mother takes a cockerel of her own family, and none fathers more than two broods. | The mates chosen so far always keep both rules. A choice is barred exactly when it would break one, and then changes nothing. Choosing or freeing one mother's mate leaves the others alone. There's a pairing to hatch exactly when all four mothers have mates, and it has just those couples. | That the page hatches only such pairings, since a saved game's older matings are replayed without these rules. That dropping a mother frees her mate, and that a save with a barred pairing can't be read. |
+| A forecast comes from the notebook alone. | With two figures, it's their average, rounded as above, and lies between them. For a never-parted pair it's half of their figure. Otherwise there's none, and it lists each of the two who wasn't parted, with her companions. A hatched brood's forecast is that of its own parents, from their own season's notebook. Estimates still come from the weeks' comparisons alone, so no forecast changes one. | That the forecast shown while you choose is for that mother and mate. Nothing checks how near the chicks come to it. |
+| The neighbor selects on each hen's own eggs alone. | He starts with the same hens as you, always keeps four different ones, and never passes over a hen for one who laid less. He gives each mother the next one's twin. No seating, mother or mate that you choose changes his flock or his dice. | Who wins a tie. |
 | Nobody is accused on thin evidence. | A hen "soothes" or "steals" exactly when her margin leaves out zero. | The margins, as described below. |
 
-The proofs are about the rules' files, and about calls that return. That the page hands your clicks to those rules, and shows their answers, is only tested. So are saving, the calendar, the medals and the game's balance. The compiler checks that every save goes through the one function that turns away a tab that slept, and what that function does is tested. That a week has all its gestures, and that an estimate is a finite number, is checked on every call.
+The proofs are about the rules' files, and about calls that return. That the page hands your clicks to those rules, and shows their answers, is only tested. So are saving, the stud book, keeping the real natures hidden until the fair is over, the calendar, the medals and the game's balance. The compiler checks that every save goes through the one function that turns away a tab that slept, and what that function does is tested. That a week has all its gestures, and that an estimate is a finite number, is checked on every call.
 
-**The margins** are measured in all four seasons, after two, three and four weeks, for two ways of breeding and three of regrouping. The truth comes from 400 more weeks of the same hens. Over 200 games of each kind, a hen's margin held it 86% to 90% of the time in the first flock, and 88% to 99% in later ones. A pair's held it about 96% of the time, and about one verdict in a hundred had the wrong sign. The test plays 50 games of each kind, and asks for 83% for a hen, 90% for a pair, and at most two wrong signs in a hundred. Other play can do worse, since the margins assume that a flock is about as varied as the first. With the two best and two worst hens as mothers, and one swap a season, they held 77% to 81% of the time in the fourth flock.
+**The margins** are measured in all four seasons, after two, three and four weeks, for two ways of choosing mothers and three of regrouping, with mates given as Mr. Tally gives them. The truth comes from 400 more weeks of the same hens. Over 200 games of each kind, a hen's margin held it 86% to 90% of the time in the first flock, and 88% to 99% in later ones. A pair's held it about 96% of the time, and about one verdict in a hundred had the wrong sign. The test plays 50 games of each kind, and asks for 83% for a hen, 90% for a pair, and at most two wrong signs in a hundred. Other play can do worse, since the margins assume that a flock is about as varied as the first. With the two best and two worst hens as mothers, and one swap a season, they held 77% to 81% of the time in the fourth flock.
 
-**The figures and drawings** are read back from the page: the pens' tallies, eggs and moods, the hens' colors, the notebook's figures, dots, bars and headings, a hen's page, the chart's dots and lines, hatching day, the fair, and every hen and line in the family trees. A color is checked by its class, and no test judges how the pictures or the animations look.
+**The figures and drawings** are read back from the page: the pens' tallies, eggs and moods, the hens' colors, the notebook's figures, dots, bars and headings, a hen's page, the chart's dots and lines, the mates and forecasts, hatching day, the stud book, the fair, and every hen and line in the family trees. A color is checked by its class, and no test judges how the pictures or the animations look.
 
 ## Choices where the brief is silent
 
 - Families are in their mothers' order in the flock, whatever order you picked them in.
 - Mr. Tally gives each mother the twin of the next one in his flock's order, and the last gets the first's, even if they're sisters. Your matings were made that way before you could choose them, and those in a saved game stand.
 - The cockerels take the pens' place on the page while you choose mates, and the mothers can't be changed until you go back. A barred cockerel stays in the list, and choosing him says why he's barred.
+- The stud book gives a never-parted pair's shared figure too, since a forecast may come from it.
 - A season's page in the stud book has the matings of its own hens, so their daughters are on the next page. A move in another tab closes the book, as it does a hen's page.
 - A week is acted out from its outline. Dice choose who's seen to make each of the pen's gestures, and the faces follow from that. A hen's eggs appear at an even pace, since even the days on which she really laid hint at her influence.
 - The family trees show every hen's real influence, parted or not, since by then there's no choice left to make.
@@ -58,8 +61,8 @@ The proofs are about the rules' files, and about calls that return. That the pag
 
 ## The code
 
-It's all in site/src. The rules have no vars or views, and read best in this order: seating, genes, pen, scenes, week, evidence, fit, influence, flock, game and medals. play.stet has the state, and the rest are words and views. Who really did what in a pen is private to pen.stet, so a view can't show it. The longer proofs are in site/src/proofs.
+It's all in site/src. The rules have no vars or views, and read best in this order: seating, genes, pen, scenes, week, evidence, fit, influence, flock, mating, forecast, game and medals. play.stet has the state, and the rest are words and views. Who really did what in a pen is private to pen.stet, so a view can't show it. The longer proofs are in site/src/proofs.
 
-A save is a seed and the player's turns, which are replayed. So a change to the simulation, or to the order in which it rolls its dice, changes the games that are under way. old_save.tests fails if that happens to one whole game that the first version saved, and package.stet rules out the dice that a later Stet may roll differently.
+A save is a seed and the player's turns, which are replayed. So a change to the simulation, or to the order in which it rolls its dice, changes the games that are under way. old_save.tests fails if that happens to one whole game that the first version saved, and package.stet rules out the dice that a later Stet may roll differently. A save from before mates could be chosen has turns with only mothers, which are replayed as they were. That version can't read a game once chosen mates have hatched in it.
 
-It uses Stet's look, data table, dialogs, toasts, notices and icons, and the drag gesture from extra/sortable. It leaves that package's board, which inserts a row into a list, because a pen always has three hens and a move has to be a swap. The notice of an unreadable save isn't a toast, since it has to cover nothing and go at the first move. It leaves tabs and tooltips, since everything fits on one page with its explanation in sight, and shortcuts, since the only one is Escape.
+It uses Stet's look, data table, dialogs, tabs, select, toasts, notices and icons, and the drag gesture from extra/sortable. It leaves that package's board, which inserts a row into a list, because a pen always has three hens and a move has to be a swap. The notice of an unreadable save isn't a toast, since it has to cover nothing and go at the first move. Nor is the reason for a barred mate, since on a phone a toast covers the list that it's about. The stud book's pens are short lists, as they have nothing to sort. It leaves extra/zoomable, which starts by fitting the whole family tree, when its names have to be legible at once. It leaves tooltips, since every explanation is in sight, and shortcuts, since the only one is Escape.
