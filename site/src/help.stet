@@ -15,7 +15,9 @@ pub view Help(on.close) {
         <b>"Regroup."</b>
         " When a hen lays differently in new company, you learn about who came and went. Hens who are never parted can’t be told apart."
       </li>
-      <li><b>"Choose mothers."</b> " After four weeks, choose four hens to found the next families."</li>
+      <li>
+        <b>"Choose mothers."</b> " After four weeks, choose four hens to found the next families."
+      </li>
       <li>
         <b>"Choose their mates."</b>
         " Every hen has a twin brother with her genes, so judge him by her row in the notebook. No mother takes a cockerel of her own color, and none serves more than two. A brood’s forecast is the average of the two figures, next to an average hen of the parents’ flock. Sisters will differ, and there’s no forecast without figures."
@@ -26,7 +28,9 @@ pub view Help(on.close) {
       </li>
     </ol>
     <p>
-      "The " <b>"stud book"</b> " keeps every season’s weeks, estimates and matings. After the fair, it adds each hen’s real nature."
+      "The "
+      <b>"stud book"</b>
+      " keeps every season’s weeks, estimates and matings. After the fair, it adds each hen’s real nature."
     </p>
     <p class="note">
       "The idea comes from William Muir’s experiments on real quail. The numbers here are made up."

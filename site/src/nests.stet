@@ -57,7 +57,7 @@ view Nest(mother: HenId) {
       <Couple hers={family_of(mother)} his={@mate.map(it => family_of(it))}/>
     </svg>
     <h3>{play.name_of(mother)}</h3>
-    <menus.Select aria-label="Mate for {play.name_of(mother)}" popup_class="cockerels">
+    <menus.Select aria-label="Mate for {play.name_of(mother)}">
       view label() { {@mate.map(it => name_of(it)) else "No mate yet"} }
       for cockerel in all_hens() {
         bar = play.mates.bar_to(mother, cockerel)

@@ -46,7 +46,13 @@ pub view Prompt() {
       <p role="status">{hint()}</p>
     </div>
     <div class="buttons">
-      if play.is_pairing { <MateButtons/> } else if play.is_picking { <MotherButtons/> } else { <WeekButtons/> }
+      if play.is_pairing {
+        <MateButtons/>
+      } else if play.is_picking {
+        <MotherButtons/>
+      } else {
+        <WeekButtons/>
+      }
     </div>
   </section>
 }

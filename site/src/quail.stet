@@ -12,7 +12,12 @@ pub fn demeanor_of(mood: Int) -> Demeanor {
 
 expect [-600, -120, 0, 120, 600].map(mood => demeanor_of(mood)) == Demeanor.all
 
-pub view Quail(family: Int, demeanor: Demeanor = :settled, gesture: Gesture? = none, is_cockerel: Bool = false) {
+pub view Quail(
+  family: Int,
+  demeanor: Demeanor = :settled,
+  gesture: Gesture? = none,
+  is_cockerel: Bool = false,
+) {
   <g
     class="quail plumage-{family} is-{demeanor.name}"
     class.cockerel={is_cockerel}
@@ -73,12 +78,17 @@ view Plumes() {
 
 view Face(demeanor: Demeanor, is_cockerel: Bool) {
   if is_cockerel {
-    <path class="comb" d="M6-36C-4-44 3-54 10-48 8-62 22-64 23-52 29-62 41-55 34-46 42-45 41-37 34-35Q20-47 6-36Z"/>
+    <path
+      class="comb"
+      d="M6-36C-4-44 3-54 10-48 8-62 22-64 23-52 29-62 41-55 34-46 42-45 41-37 34-35Q20-47 6-36Z"
+    />
   } else {
     <path class="topknot" d="M20-40C16-52 22-63 31-61 38-59 35-50 29-52 24-53 22-47 22-40Z"/>
   }
   <path class="belly" d="M14-27C15-37 33-38 36-27 38-19 33-12 26-13 18-13 13-19 14-27Z"/>
-  if is_cockerel { <path class="comb" d="M37-22C46-14 44-4 38-4 31-4 30-14 37-22Z"/> }
+  if is_cockerel {
+    <path class="comb" d="M37-22C46-14 44-4 38-4 31-4 30-14 37-22Z"/>
+  }
   <path class="beak" d="M36-29Q44-28 47-23L37-21Z"/>
   <circle class="cheek" cx="22" cy="-19" r="3.5"/>
   match demeanor {
