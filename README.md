@@ -16,6 +16,8 @@ It's HTML and SVG, written in Stet. Stet's pages are experimental, and this one 
 4. **Choose their mates.** Every hen has a twin brother with her genes, who's known only by her row in the notebook. A mother may take any hen's twin outside her own family, which is the three of her color, and no cockerel serves more than two mothers. Until you hatch the chicks you can change a mate, or go back and change mothers. Dropping a mother frees her mate, and the others keep theirs.
 5. **Go to the fair.** After four seasons, one week's eggs decide the ribbon and the medals. Then the family trees show what every hen was really like. In yours, a dashed line runs to each brood from the hen whose twin fathered it.
 
+**A headline** names the hens with the notebook's highest and lowest influence, once a season's fourth week has been watched: "Quince soothes the most (+1.0). Thyme steals the most (−1.3)." It goes by the figures as shown, to the tenth, and names all who tie, in the flock's order. It's above the notebook's table until the chicks hatch, and at the top of that season's page in the stud book for good. The fair has none.
+
 **A forecast** is the influence to expect of a brood, next to an average hen of its parents' flock. Sisters will differ, and it gets no verdict. It's the average of the notebook's figures for the mother and the cockerel's twin, to the nearest tenth, with halves rounded away from zero. If either has no figure of her own there's no forecast, unless those two are a never-parted pair, and then it's half of the pair's figure. It shows as soon as a mate is chosen, on each daughter's page, and in her row of the notebook until she has been watched.
 
 **The stud book** keeps each season and the fair: every finished week's pens, what the notebook last said of each hen, and the matings once they've hatched. After the fair it adds each hen's real nature.
@@ -50,6 +52,8 @@ The proofs are about the rules' files, and about calls that return. That the pag
 - Families are in their mothers' order in the flock, whatever order you picked them in.
 - Mr. Tally gives each mother the twin of the next one in his flock's order, and the last gets the first's, even if they're sisters. Your matings were made that way before you could choose them, and those in a saved game stand.
 - The cockerels take the pens' place on the page while you choose mates, and the mothers can't be changed until you go back. A barred cockerel stays in the list, and choosing him says why he's barred.
+- A headline accuses nobody on thin evidence either. If the notebook doesn't give every hen in a sentence that verdict, it reads "Iris and Misty have the lowest influence (−0.4), but the evidence is thin", in the color for unclear. If only some of a tie are in doubt, it ends "thin for Iris".
+- A headline leaves out hens who can't be told apart, since they have no figures of their own. A season in which no hen has one gets no headline.
 - The stud book gives a never-parted pair's shared figure too, since a forecast may come from it.
 - A season's page in the stud book has the matings of its own hens, so their daughters are on the next page. A move in another tab closes the book, as it does a hen's page.
 - A week is acted out from its outline. Dice choose who's seen to make each of the pen's gestures, and the faces follow from that. A hen's eggs appear at an even pace, since even the days on which she really laid hint at her influence.
