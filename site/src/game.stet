@@ -3,8 +3,10 @@ import json { Json }
 import random { Rng }
 import ./flock { Flock, Mothers, Parents, are_top_layers, descends_from, in_a_ring, top_layers }
 import ./forecast { Brood, broods_of }
+import ./influence { read_flock }
 import ./mating { Pairing }
 import ./seating { Seating }
+import ./standouts { Standouts, standouts_of }
 
 part proofs/game
 
@@ -77,6 +79,16 @@ pub fn Game.broods(self, generation: Int) -> List<Brood> {
     chicks.mine.parents else panic("chicks have parents"),
     @past[generation - 1].mine.entries(),
   )
+}
+
+// Whom a generation's headline names. A season that's under way has none, and nor has the fair.
+pub fn Game.standouts(self, generation: Int) -> Standouts? {
+  if generation == @past.size and @phase() == :choosing {
+    return standouts_of(read_flock(@now.mine.entries()))
+  }
+
+  season = try @past.get(generation)
+  standouts_of(read_flock(season.mine.entries()))
 }
 
 // The neighbor pens his hens any old how. Out of turn, this does nothing.

@@ -1,6 +1,7 @@
 import ./helpers { rotation, seated }
 import ./influence { read_flock }
 import ./medals { medal_for }
+import ./page_helpers { test_seed, turns_so_far }
 import ./seating { HenId }
 
 type Method = by_worth | by_eggs
@@ -79,4 +80,16 @@ test "no choice of mates changes the neighbor's flock" (seed: u8, mates: [HenId;
   }
 
   expect one.seasons().map(it => it.neighbor) == other.seasons().map(it => it.neighbor)
+}
+
+test "a season has its standouts from its fourth week on, and the fair never does" {
+  turns = each(0..=21)
+  (game, ended) = (replay(test_seed, turns_so_far(turns)), replay(test_seed, turns_so_far(21)))
+  for generation in -1..=5 {
+    if 0 <= generation < 4 and turns >= 5 * generation + 4 {
+      expect game.standouts(generation) is some(found) and ended.standouts(generation) == found
+    } else {
+      expect game.standouts(generation) is none
+    }
+  }
 }
