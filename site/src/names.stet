@@ -1,5 +1,6 @@
 // What everyone is called. Sisters' names have a theme, so that a family is easy to remember.
 import ./seating { HenId, PenId }
+import ./wording { listed }
 
 const generations: List<Text> = [
   "Basil Sage Thyme Clove Ginger Mace Opal Pearl Ruby Fig Plum Quince",
@@ -12,6 +13,10 @@ const generations: List<Text> = [
 const pens: List<Text> = ["Orchard", "Pond", "Bramble", "Meadow"]
 
 pub fn hen_name(generation: Int, hen: HenId) -> Text { generations[generation].words().list()[hen] }
+
+pub fn names_in(generation: Int, hens: [HenId]) -> Text {
+  listed(hens.map(hen => hen_name(generation, hen)))
+}
 
 pub fn twin_name(generation: Int, hen: HenId) -> Text { "{hen_name(generation, hen)}’s twin" }
 

@@ -11,6 +11,7 @@ import ./names { hen_name }
 import ./outlook { about_forecasts, headline }
 import ./play
 import ./quail { Portrait }
+import ./season_headline { SeasonHeadline }
 import ./seating { HenId, all_hens }
 import ./wording { listed, plain_tenths, signed_tenths }
 
@@ -42,6 +43,7 @@ pub view Notebook() {
   ]
   live table = data_table.table(@rows, row => row.name, @columns)
 
+  <SeasonHeadline generation={play.generation}/>
   <data_table.Table table={@table} label="Your hens" class="notebook" cards={false}>
     view cell(row, field) { <Cell row={row} field={field}/> }
   </data_table.Table>

@@ -38,9 +38,9 @@ pub fn save_after(turns: List<Turn>, seed: u32 = test_seed) -> Text {
 }
 
 // Opens the page on a saved game that has had these turns.
-pub fn open_after(turns: List<Turn>) -> BrowserTab {
+pub fn open_after(turns: List<Turn>, seed: u32 = test_seed) -> BrowserTab {
   tab = open_blank_tab()
-  tab.store(:local, "quail", save_after(turns))
+  tab.store(:local, "quail", save_after(turns, seed: seed))
   tab.visit("/")
   tab
 }

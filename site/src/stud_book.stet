@@ -7,21 +7,18 @@ import ./flock { Flock, family_of, hens_of }
 import ./forecast { Brood }
 import ./game { season_count }
 import ./influence { Estimate, Reading, read_flock }
-import ./names { hen_name, pen_name, twin_name }
+import ./names { hen_name, names_in, pen_name, twin_name }
 import ./notebook { rows_of }
 import ./outlook { Outlook, about_forecasts }
 import ./play
 import ./quail { Portrait }
-import ./seating { HenId, pen_count }
+import ./season_headline { SeasonHeadline }
+import ./seating { pen_count }
 import ./week { Week }
-import ./wording { listed, plain_tenths, signed_tenths }
+import ./wording { plain_tenths, signed_tenths }
 
 fn title_of(generation: Int) -> Text {
   if generation == season_count { "Fair" } else { "Season {generation + 1}" }
-}
-
-fn names_in(generation: Int, hens: [HenId]) -> Text {
-  listed(hens.map(hen => hen_name(generation, hen)))
 }
 
 fn with_margin(estimate: Estimate) -> Text {
@@ -66,6 +63,7 @@ pub view StudBook(generation: Int) {
 view Record(flock: Flock, generation: Int) {
   live broods = play.game.broods(generation + 1)
 
+  <SeasonHeadline generation={generation}/>
   for at, week in flock.weeks key at {
     <h3>
       if generation == season_count { "The fair’s week" } else { "Week {at + 1}" }

@@ -4,6 +4,7 @@ import ./page_helpers {
   hen_button, open_after, pair_up, rotated_weeks, season_by_family, season_with_a_pair, test_seed,
   turns_so_far,
 }
+import ./seating { HenId }
 
 with test_tabs
 
