@@ -31,5 +31,7 @@ li { margin: 0; }
   .matings { grid-template-columns: 1fr; }
   .hens :global(td), .hens :global(th) { padding-inline: 2px; font-size: 0.8rem; line-height: 1.2; }
   .hens :global(tr > :nth-child(3)) { padding-left: 8px; }
+  /* The fourth column is Real nature after the fair. Until then it's Worth, which is the last. */
+  .hens :global(tr > :nth-child(4):not(:last-child)) { padding-left: 10px; }
   .hens :global(.portrait) { display: none; }
 }

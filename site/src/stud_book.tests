@@ -189,3 +189,17 @@ test "the book fits a phone at its fullest" {
     }
   }
 }
+
+test "on a phone, there's a clear gap between every hen's influence and her real nature" {
+  tab = open_after(turns_so_far(21))
+  tab.resize(360, 740)
+  tab.click("Stud book")
+  for generation in 0..5 {
+    tab.click(role(:tab, title_of(generation)))
+    findings = tab.bounding_boxes(css(".hens td:nth-child(3) > span"))
+    natures = tab.bounding_boxes(css(".nature"))
+    expect findings.size == 12 and natures.size == 12
+    for hen, finding in findings { expect natures[hen].x - (finding.x + finding.width) >= 10.0 }
+    expect not tab.overflows_horizontally(css(".hens"))
+  }
+}
