@@ -39,13 +39,14 @@ If the saved game can't be read, a new one takes its place, and a notice says so
 | No mother takes a cockerel of her own family, and none fathers more than two broods. | The mates chosen so far always keep both rules. A choice is barred exactly when it would break one, and then changes nothing. Choosing or freeing one mother's mate leaves the others alone. There's a pairing to hatch exactly when all four mothers have mates, and it has just those couples. | That the page hatches only such pairings, since a saved game's older matings are replayed without these rules. That dropping a mother frees her mate, and that a save with a barred pairing can't be read. |
 | A forecast comes from the notebook alone. | With two figures, it's their average, rounded as above, and lies between them. For a never-parted pair it's half of their figure. Otherwise there's none, and it lists each of the two who wasn't parted, with her companions. A hatched brood's forecast is that of its own parents, from their own season's notebook. Estimates still come from the weeks' comparisons alone, so no forecast changes one. | That the forecast shown while you choose is for that mother and mate. Nothing checks how near the chicks come to it. |
 | The neighbor selects on each hen's own eggs alone. | He starts with the same hens as you, always keeps four different ones, and never passes over a hen for one who laid less. He gives each mother the next one's twin. No seating, mother or mate that you choose changes his flock or his dice. | Who wins a tie. |
-| Nobody is accused on thin evidence. | A hen "soothes" or "steals" exactly when her margin leaves out zero. | The margins, as described below. |
+| Nobody is accused on thin evidence. | A hen "soothes" or "steals" exactly when her margin leaves out zero. A hen in a headline is marked as in doubt exactly when she lacks the verdict for her sentence. | The margins, as described below. That a sentence with a hen in doubt is worded without the verdict. |
+| A headline's figures are the notebook's own, and never change. | They're the highest and lowest of that season's figures for single hens, and each comes with just the hens who have it, in the flock's order. A season has them exactly when it's finished and some hen has a figure of her own. No later week or hatching changes them. | The words and colors, that a week isn't counted until it has been watched, and that the fair has none. |
 
 The proofs are about the rules' files, and about calls that return. That the page hands your clicks to those rules, and shows their answers, is only tested. So are saving, the stud book, keeping the real natures hidden until the fair is over, the calendar, the medals and the game's balance. The compiler checks that every save goes through the one function that turns away a tab that slept, and what that function does is tested. That a week has all its gestures, and that an estimate is a finite number, is checked on every call.
 
 **The margins** are measured in all four seasons, after two, three and four weeks, for two ways of choosing mothers and three of regrouping, with mates given as Mr. Tally gives them. The truth comes from 400 more weeks of the same hens. Over 200 games of each kind, a hen's margin held it 86% to 90% of the time in the first flock, and 88% to 99% in later ones. A pair's held it about 96% of the time, and about one verdict in a hundred had the wrong sign. The test plays 50 games of each kind, and asks for 83% for a hen, 90% for a pair, and at most two wrong signs in a hundred. Other play can do worse, since the margins assume that a flock is about as varied as the first. With the two best and two worst hens as mothers, and one swap a season, they held 77% to 81% of the time in the fourth flock.
 
-**The figures and drawings** are read back from the page: the pens' tallies, eggs and moods, the hens' colors, the notebook's figures, dots, bars and headings, a hen's page, the chart's dots and lines, the mates and forecasts, hatching day, the stud book, the fair, and every hen and line in the family trees. A color is checked by its class, and no test judges how the pictures or the animations look.
+**The figures and drawings** are read back from the page: the pens' tallies, eggs and moods, the hens' colors, the notebook's figures, dots, bars and headings, a hen's page, the chart's dots and lines, the headlines, the mates and forecasts, hatching day, the stud book, the fair, and every hen and line in the family trees. A color is checked by its class, and no test judges how the pictures or the animations look.
 
 ## Choices where the brief is silent
 
@@ -65,7 +66,7 @@ The proofs are about the rules' files, and about calls that return. That the pag
 
 ## The code
 
-It's all in site/src. The rules have no vars or views, and read best in this order: seating, genes, pen, scenes, week, evidence, fit, influence, flock, mating, forecast, game and medals. play.stet has the state, and the rest are words and views. Who really did what in a pen is private to pen.stet, so a view can't show it. The longer proofs are in site/src/proofs.
+It's all in site/src. The rules have no vars or views, and read best in this order: seating, genes, pen, scenes, week, evidence, fit, influence, standouts, flock, mating, forecast, game and medals. play.stet has the state, and the rest are words and views. Who really did what in a pen is private to pen.stet, so a view can't show it. The longer proofs are in site/src/proofs.
 
 A save is a seed and the player's turns, which are replayed. So a change to the simulation, or to the order in which it rolls its dice, changes the games that are under way. old_save.tests fails if that happens to one whole game that the first version saved, and package.stet rules out the dice that a later Stet may roll differently. A save from before mates could be chosen has turns with only mothers, which are replayed as they were. That version can't read a game once chosen mates have hatched in it.
 

@@ -83,6 +83,15 @@ pub fn Game.broods(self, generation: Int) -> List<Brood> {
 
 // Whom a generation's headline names. A season that's under way has none, and nor has the fair.
 pub fn Game.standouts(self, generation: Int) -> Standouts? {
+  spec has_just_ended = generation == @past.size
+    and generation < season_count
+    and @now.mine.weeks.size >= weeks_in_season
+  claim if 0 <= generation < @past.size or has_just_ended {
+    result == standouts_of(read_flock(@seasons()[generation].mine.entries()))
+  } else {
+    result is none
+  }
+
   if generation == @past.size and @phase() == :choosing {
     return standouts_of(read_flock(@now.mine.entries()))
   }

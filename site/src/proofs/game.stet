@@ -56,3 +56,15 @@ pub proof fn no_choice_reaches_the_neighbor(a: Game, b: Game, one: Parents, othe
   require are_alike_over_the_hedge(a, b)
   claim are_alike_over_the_hedge(a.after_breeding(one), b.after_breeding(other))
 }
+
+// Once a season has a headline, no turn changes it.
+pub proof fn headlines_stand(game: Game, generation: Int, seating: Seating, parents: Parents) {
+  require game.standouts(generation) is not none
+  claim if game.after_week(seating).standouts(generation) returns later {
+    later == game.standouts(generation)
+  }
+
+  claim if game.after_breeding(parents).standouts(generation) returns later {
+    later == game.standouts(generation)
+  }
+}
