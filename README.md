@@ -28,21 +28,23 @@ If the saved game can't be read, a new one takes its place, and a notice says so
 
 ## The rules that it keeps
 
+The proofs are about the rules, and not the page. **That your moves reach those rules, and that the page shows their answers, is only tested.** That includes replaying your saved moves, which is how every seating, mother and mate gets into the game. Most of the proofs also take it that the code finishes without a panic.
+
 | Rule | Proved | Only tested |
 |-|-|-|
-| Influence is estimated only from weeks with different companions. | Two weeks of a hen are compared just once if her companions differed, and otherwise never. Each comparison has the change in eggs and company that the notebook recorded. Every influence and margin comes from those comparisons and the number of weeks, so two notebooks with the same seatings give the same ones whenever those changes agree. | The regression's arithmetic, and a hen's own laying and worth, which use all her eggs. They're checked against a second, plain regression on generated notebooks. |
-| Hens who are never parted can't be told apart. | Once a week has been watched, a hen has a figure of her own exactly when she has been parted from every other. Otherwise her reading names exactly the hens that she has never left. Such hens leave identical evidence. A pair gets a figure, and a whole pen gets none. | That a pair's figure and margin are for the two together, by hand and against the plain regression. |
-| Apart from her egg count, watching tells you nothing about a hen. | What's kept of a pen's week is the same whoever really made each gesture, felt each mood or laid on each day, so long as the pen as a whole felt the same and the egg counts and the dice agree. The scenes are made from that alone. They have the ruffles, stretches and signs that were kept, and end on the notebook's egg counts. | That the gestures and the pen's mood are kept as they really were. That the dice favor no hen. On both sides of the hedge, no gesture, face or timing of an egg picks the worse of two hens who laid alike more often than a coin would. That one hen gestures at a time, and that her companions' faces follow. |
-| Moods pass only within a pen. | Whoever is in the other pens, every gesture, mood and egg in a pen's week is the same, and so is what's shown of it. Every week of a game, on either side of the hedge, is such a week of that flock's own hens. Yours is in the seating that you gave, and how you group the other nine hens doesn't even change a pen's luck. In the step that passes a mood on, a ruffle never calms and a stretch never upsets. | That moods do spread, and change the laying, and that a hen lays at most an egg a day. That each hen acts on her own genes, and lays in her own nest. |
-| A pen's total is the sum of its hens' eggs. | It holds after every gesture, and for the counts that go in the notebook. Every hen has exactly one perch, her count is what's in its nest when the week ends, and the flock's total is the sum of its twelve hens' eggs. After a regrouping, a pen keeps its eggs exactly when it has the same three hens, and each has her own beneath her. | That her face moves with her too. |
-| Chosen families are bred onward. | In every generation of both flocks, each chick is near halfway between her own mother and her father's twin. Near is within 170 of 1,200 for laying, and 110 of 500 for influence, which is as far as the dice reach. Your mothers and their mates are the ones that you gave. | That each parent gives exactly half, that other hens give nothing, that the luck is the same whoever is chosen, and that the dice lean neither way. |
-| No mother takes a cockerel of her own family, and none fathers more than two broods. | The mates chosen so far always keep both rules. A choice is barred exactly when it would break one, and then changes nothing. Choosing or freeing one mother's mate leaves the others alone. There's a pairing to hatch exactly when all four mothers have mates, and it has just those couples. | That the page hatches only such pairings, since a saved game's older matings are replayed without these rules. That dropping a mother frees her mate, and that a save with a barred pairing can't be read. |
-| A forecast comes from the notebook alone. | With two figures, it's their average, rounded as above, and lies between them. For a never-parted pair it's half of their figure. Otherwise there's none, and it lists each of the two who wasn't parted, with her companions. A hatched brood's forecast is that of its own parents, from their own season's notebook. Estimates still come from the weeks' comparisons alone, so no forecast changes one. | That the forecast shown while you choose is for that mother and mate. Nothing checks how near the chicks come to it. |
-| The neighbor selects on each hen's own eggs alone. | He starts with the same hens as you, always keeps four different ones, and never passes over a hen for one who laid less. He gives each mother the next one's twin. No seating, mother or mate that you choose changes his flock or his dice. | Who wins a tie. |
-| Nobody is accused on thin evidence. | A hen "soothes" or "steals" exactly when her margin leaves out zero. A hen in a headline is marked as in doubt exactly when she lacks the verdict for her sentence. | The margins, as described below. That a sentence with a hen in doubt is worded without the verdict. |
-| A headline's figures are the notebook's own, and never change. | They're the highest and lowest of that season's figures for single hens, and each comes with just the hens who have it, in the flock's order. A season has them exactly when it's finished and some hen has a figure of her own. No later week or hatching changes them. | The words and colors, that a week isn't counted until it has been watched, and that the fair has none. |
+| Influence is estimated only from weeks with different companions. | Two of a hen's weeks are compared once if her companions differed, and otherwise never. Every influence and margin comes from the changes in eggs and company between such weeks, and from the number of weeks. | The arithmetic that turns those changes into figures, and a hen's worth, which uses all her eggs. Both are checked against a second, plain calculation. |
+| Hens who are never parted can't be told apart. | Once a week has been watched, a hen has a figure of her own exactly when she has been parted from every other. Otherwise the notebook names just the hens that she has never left. Two such hens share a figure, and three get none. | That a pair's figure and margin are for the two together. |
+| Apart from her egg count, watching a pen doesn't tell its hens apart. | A week is acted out from an outline, which has the pen's gestures and mood and each hen's egg count. The step that makes the outline leaves out who made each gesture, felt each mood or laid on each day. The acting follows the outline's gestures and mood, and ends on the notebook's egg counts. | That the outline is true to the week. That no gesture, face or timing of an egg picks the worse of two hens who laid alike more often than a coin would, on either side of the hedge. That one hen gestures at a time, and her companions' faces follow. |
+| Moods pass only within a pen. | On both sides of the hedge, every gesture, mood and egg in a pen's week is the same whoever is in the other pens. Regrouping the other nine hens doesn't even change its luck. In the step that passes a mood on, a ruffle never calms and a stretch never upsets. | That each pen shows its own gestures and moods. That moods do spread, and change the laying. That each hen acts on her own genes, and lays in her own nest, at most once a day. |
+| A pen's total is the sum of its hens' eggs. | It holds after every gesture, and in the notebook, where a hen's count is what's in her nest at the week's end. The flock's total is the sum of all twelve. After a regrouping, a pen still shows its eggs exactly when it has the same three hens, and each has her own beneath her. | That the eggs shown during a week are that pen's. That a hen's face moves with her when she changes perch. |
+| Chosen families are bred onward. | In both flocks, every chick's genes are within a fixed distance of halfway between her parents'. That distance is as far as luck can take her, so it's wide: 110 points of influence, when the whole first flock spans 165, and 170 of laying, when it spans 390. | That each parent gives exactly half, and other hens give nothing. That the luck leans neither way, and is the same whoever is chosen. |
+| No mother takes a cockerel of her own family, and none fathers more than two broods. | The mates that you've chosen always keep both rules. A choice is refused exactly when it would break one, and then changes nothing. Changing one mother's mate leaves the others alone. The four couples are ready to hatch exactly when every mother has a mate. | That the page hatches no other couples, that dropping a mother frees her mate, and that a save with barred mates can't be read. Matings saved before mates could be chosen needn't keep these rules. |
+| A forecast comes from the notebook alone. | It's worked out as "How to play" says, and lies between the two figures that it averages. If there's none, the hens who weren't parted are named. A hatched brood's forecast comes from its own parents, in their own season's notebook. No forecast changes an estimate. | That the forecast shown while you choose is for that mother and mate. No test checks how near the chicks come to it. |
+| The neighbor selects on each hen's own eggs alone. | He starts with the same hens as you, always keeps four different ones, and never passes over a hen for one who laid less. He gives each mother the next one's twin. No seating, mother or mate that you choose changes his flock or his luck. | Who wins a tie. |
+| Nobody is accused on thin evidence. | A hen's verdict is "soothes" or "steals" exactly when her margin leaves out zero. A headline counts a hen's evidence as thin exactly when she lacks the verdict for her sentence. | That the margins are wide enough, as described below. That the headline then says "the evidence is thin". |
+| A headline's figures are the notebook's own, and never change. | They're the highest and lowest among hens with figures of their own, and everyone who ties is named, in the flock's order. Hens who were never parted are left out, even if one of them must be better or worse. A season has a headline exactly when it's finished and some hen has her own figure. No later week or hatching changes it. | The words and colors, that a week isn't counted until it has been watched, and that the fair has none. |
 
-The proofs are about the rules' files, and about calls that return. That the page hands your clicks to those rules, and shows their answers, is only tested. So are saving, the stud book, keeping the real natures hidden until the fair is over, the calendar, the medals and the game's balance. The compiler checks that every save goes through the one function that turns away a tab that slept, and what that function does is tested. That a week has all its gestures, and that an estimate is a finite number, is checked on every call.
+Saving, the stud book, keeping the real natures hidden until the fair is over, the calendar, the medals and the game's balance are only tested. So is turning away a move from a tab that slept, though the compiler checks that no save can go round that check. That a week has all its gestures, and that an estimate is a finite number, is checked on every call.
 
 **The margins** are measured in all four seasons, after two, three and four weeks, for two ways of choosing mothers and three of regrouping, with mates given as Mr. Tally gives them. The truth comes from 400 more weeks of the same hens. Over 200 games of each kind, a hen's margin held it 86% to 90% of the time in the first flock, and 88% to 99% in later ones. A pair's held it about 96% of the time, and about one verdict in a hundred had the wrong sign. The test plays 50 games of each kind, and asks for 83% for a hen, 90% for a pair, and at most two wrong signs in a hundred. Other play can do worse, since the margins assume that a flock is about as varied as the first. With the two best and two worst hens as mothers, and one swap a season, they held 77% to 81% of the time in the fourth flock.
 
