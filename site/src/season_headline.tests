@@ -1,5 +1,6 @@
 import json
 import test_tabs { BrowserTab, css, role, wait }
+import ./game { Turn }
 import ./helpers { rotation, seated }
 import ./page_helpers {
   open_after, pair_up, pass_week, rotated_weeks, season_by_family, season_with_a_pair, test_seed,
@@ -104,6 +105,19 @@ test "a flock that was never regrouped has no headline" {
   expect in_notebook(tab) == [] and in_book(tab, "Season 1") == []
 }
 
+test "a headline that leaves out a pair says so, in both places and after the chicks hatch" {
+  tab = open_after(season_with_a_pair(), seed: 5)
+  headline = "Of the 10 hens who can be told apart: Fig soothes the most (+1.1). Sage steals the most (−0.6)."
+  expect in_notebook(tab) == [headline] and in_book(tab, "Season 1") == [headline]
+  expect tab.texts(css(".headline .soothes, .headline .steals"))
+    == ["Fig soothes the most (+1.1).", "Sage steals the most (−0.6)."]
+
+  pair_up(tab, [("Sage", "Ginger"), ("Ginger", "Ruby"), ("Ruby", "Quince"), ("Quince", "Sage")])
+  for target in ["Hatch their chicks", "Raise them"] { tab.click(target) }
+  tab.reload()
+  expect in_book(tab, "Season 1") == [headline]
+}
+
 // Whether the headline is within a phone's width, and just above what follows it.
 fn fits_above(tab: BrowserTab, place: Str, next: Str) -> Bool {
   (headline, below) = (tab.bounding_box(css("{place} .headline")), tab.bounding_box(css(next)))
@@ -121,4 +135,17 @@ test "a long headline fits a phone, above the notebook's table and the book's fi
   expect fits_above(tab, ".stud-book", ".stud-book h3:first-of-type")
   expect tab.texts(css(".headline"))
     == List.filled(2, "Basil, Clove and Mace soothe the most (+0.8). Pearl steals the most (−1.6).")
+}
+
+test "a headline about just two hens says so, and fits a phone" {
+  traded = Turn.week(seated([3, 1, 2, 0, 4, 5, 6, 7, 8, 9, 10, 11]))
+  tab = open_after(rotated_weeks(1) + List.filled(3, traded))
+  tab.resize(360, 740)
+  expect fits_above(tab, ".farm", ".notebook")
+  tab.click("Stud book")
+  expect fits_above(tab, ".stud-book", ".stud-book h3:first-of-type")
+  expect tab.texts(css(".headline")) == List.filled(
+    2,
+    "Of the 2 hens who can be told apart: Clove has the highest influence (+0.2), but the evidence is thin. Basil has the lowest influence (−0.2), but the evidence is thin.",
+  )
 }
