@@ -3,10 +3,11 @@ import test_tabs { BrowserTab, css, role, wait }
 import ./game { Turn }
 import ./helpers { rotation, seated }
 import ./page_helpers {
-  open_after, pair_up, pass_week, rotated_weeks, season_by_family, season_with_a_pair, test_seed,
-  turns_so_far,
+  open_after, pair_up, pass_week, rotated_weeks, save_after, season_by_family, season_with_a_pair,
+  test_seed, turns_so_far,
 }
 import ./play { Save }
+import ./seating { HenId, Seating, all_hens }
 
 with test_tabs
 
@@ -116,6 +117,42 @@ test "a headline that leaves out a pair says so, in both places and after the ch
   for target in ["Hatch their chicks", "Raise them"] { tab.click(target) }
   tab.reload()
   expect in_book(tab, "Season 1") == [headline]
+}
+
+// A week's pens are one of the rotation's, after one trade. A season that keeps to the same one
+// parts few hens or none, and one that moves on parts most or all.
+type Grouping = Int where 0 <= it < 4
+data Plan { grouping: Grouping, trade: (HenId, HenId) }
+
+fn Plan.seating(self) -> Seating {
+  var seating = seated(rotation[@grouping])
+  seating.swap(@trade.0, @trade.1)
+  seating
+}
+
+test "whatever the pens, a headline is about all twelve hens or begins with how many" (
+  plans: [Plan; 4],
+) {
+  set_time_limit(120s)
+  weeks = plans.map(it => it.seating())
+  told_apart = all_hens().count(hen => {
+    all_hens().all(other => other == hen or weeks.any(it => it.pen_of(hen) != it.pen_of(other)))
+  })
+
+  turns = weeks.map(it => Turn.week(it))
+  tab = open_after(turns)
+  shown = in_notebook(tab)
+  if told_apart == 0 {
+    expect shown == []
+  } else {
+    sentences = tab.texts(css(".headline :is(.soothes, .steals, .unclear)")).join(" ")
+    scope = if told_apart == 12 { "" } else { "Of the {told_apart} hens who can be told apart: " }
+    expect shown == [scope + sentences]
+  }
+
+  expect in_book(tab, "Season 1") == shown
+  tab.store(:local, "quail", save_after(turns + turns_so_far(6)[4..]))
+  expect in_book(tab, "Season 1") == shown
 }
 
 // Whether the headline is within a phone's width, and just above what follows it.
