@@ -16,7 +16,7 @@ It's HTML and SVG, written in Stet. Stet's pages are experimental, and this one 
 4. **Choose their mates.** Every hen has a twin brother with her genes, who's known only by her row in the notebook. A mother may take any hen's twin outside her own family, which is the three of her color, and no cockerel serves more than two mothers. Until you hatch the chicks you can change a mate, or go back and change mothers. Dropping a mother frees her mate, and the others keep theirs.
 5. **Go to the fair.** After four seasons, one week's eggs decide the ribbon and the medals. Then the family trees show what every hen was really like. In yours, a dashed line runs to each brood from the hen whose twin fathered it.
 
-**A headline** names the hens with the notebook's highest and lowest influence, once a season's fourth week has been watched: "Quince soothes the most (+1.0). Thyme steals the most (−1.3)." It goes by the figures as shown, to the tenth, and names all who tie, in the flock's order. It's above the notebook's table until the chicks hatch, and at the top of that season's page in the stud book for good. The fair has none.
+**A headline** names the hens with the notebook's highest and lowest influence, once a season's fourth week has been watched: "Quince soothes the most (+1.0). Thyme steals the most (−1.3)." It goes by the figures as shown, to the tenth, and names all who tie, in the flock's order. Hens who were never parted have no figures of their own, and one of them may be better or worse than any who's named. So a headline that leaves hens out begins with the number that it covers, in neither verdict's color: "Of the 10 hens who can be told apart:". If it would cover none, there's no headline. It's above the notebook's table until the chicks hatch, and at the top of that season's page in the stud book for good. The fair has none.
 
 **A forecast** is the influence to expect of a brood, next to an average hen of its parents' flock. Sisters will differ, and it gets no verdict. It's the average of the notebook's figures for the mother and the cockerel's twin, to the nearest tenth, with halves rounded away from zero. If either has no figure of her own there's no forecast, unless those two are a never-parted pair, and then it's half of the pair's figure. It shows as soon as a mate is chosen, on each daughter's page, and in her row of the notebook until she has been watched.
 
@@ -42,7 +42,7 @@ The proofs are about the rules, and not the page. **That your moves reach those 
 | A forecast comes from the notebook alone. | It's worked out as "How to play" says, and lies between the two figures that it averages. If there's none, the hens who weren't parted are named. A hatched brood's forecast comes from its own parents, in their own season's notebook. No forecast changes an estimate. | That the forecast shown while you choose is for that mother and mate. No test checks how near the chicks come to it. |
 | The neighbor selects on each hen's own eggs alone. | He starts with the same hens as you, always keeps four different ones, and never passes over a hen for one who laid less. He gives each mother the next one's twin. No seating, mother or mate that you choose changes his flock or his luck. | Who wins a tie. |
 | Nobody is accused on thin evidence. | A hen's verdict is "soothes" or "steals" exactly when her margin leaves out zero. A headline counts a hen's evidence as thin exactly when she lacks the verdict for her sentence. | That the margins are wide enough, as described below. That the headline then says "the evidence is thin". |
-| A headline's figures are the notebook's own, and never change. | They're the highest and lowest among hens with figures of their own, and everyone who ties is named, in the flock's order. Hens who were never parted are left out, even if one of them must be better or worse. A season has a headline exactly when it's finished and some hen has her own figure. No later week or hatching changes it. | The words and colors, that a week isn't counted until it has been watched, and that the fair has none. |
+| A headline's figures are the notebook's own, and never change. | They're the highest and lowest among hens with figures of their own, and everyone who ties is named, in the flock's order. The hens with such figures are counted, and the count is twelve exactly when nobody is left out. A season has a headline exactly when it's finished and some hen has her own figure. No later week or hatching changes it. | The words and colors, that a count under twelve is shown, that a week isn't counted until it has been watched, and that the fair has none. |
 
 Saving, the stud book, keeping the real natures hidden until the fair is over, the calendar, the medals and the game's balance are only tested. So is turning away a move from a tab that slept, though the compiler checks that no save can go round that check. That a week has all its gestures, and that an estimate is a finite number, is checked on every call.
 
@@ -56,7 +56,6 @@ Saving, the stud book, keeping the real natures hidden until the fair is over, t
 - Mr. Tally gives each mother the twin of the next one in his flock's order, and the last gets the first's, even if they're sisters. Your matings were made that way before you could choose them, and those in a saved game stand.
 - The cockerels take the pens' place on the page while you choose mates, and the mothers can't be changed until you go back. A barred cockerel stays in the list, and choosing him says why he's barred.
 - A headline accuses nobody on thin evidence either. If the notebook doesn't give every hen in a sentence that verdict, it reads "Iris and Misty have the lowest influence (−0.4), but the evidence is thin", in the color for unclear. If only some of a tie are in doubt, it ends "thin for Iris".
-- A headline leaves out hens who can't be told apart, since they have no figures of their own. A season in which no hen has one gets no headline.
 - The stud book gives a never-parted pair's shared figure too, since a forecast may come from it.
 - A season's page in the stud book has the matings of its own hens, so their daughters are on the next page. A move in another tab closes the book, as it does a hen's page.
 - A week is acted out from its outline. Dice choose who's seen to make each of the pen's gestures, and the faces follow from that. A hen's eggs appear at an even pace, since even the days on which she really laid hint at her influence.

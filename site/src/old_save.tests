@@ -118,7 +118,7 @@ test "an old save's past seasons have their headlines" with test_tabs {
     "Clove soothes the most (+0.8). Sage steals the most (−0.9).",
     "Cocoa has the highest influence (+0.7), but the evidence is thin. Rye steals the most (−0.9).",
     "Amber soothes the most (+0.6). Rowan has the lowest influence (−0.5), but the evidence is thin.",
-    "Delta soothes the most (+0.6). Moss steals the most (−0.8).",
+    "Of the 10 hens who can be told apart: Delta soothes the most (+0.6). Moss steals the most (−0.8).",
   ] {
     tab.click(css("[role=tab]", text: "Season {at + 1}"))
     expect tab.texts(css(".headline")) == [headline]

@@ -2,6 +2,7 @@
 import ./influence { Verdict }
 import ./names { names_in }
 import ./play
+import ./seating { flock_size }
 import ./standouts { Standout }
 import ./wording { signed_tenths }
 
@@ -33,6 +34,7 @@ pub view SeasonHeadline(generation: Int) {
 
   if @standouts is some(standouts) {
     <p class="headline">
+      if standouts.among < flock_size { "Of the {standouts.among} hens who can be told apart: " }
       <Sentence standout={standouts.highest} end={:highest} generation={generation}/>
       " "
       <Sentence standout={standouts.lowest} end={:lowest} generation={generation}/>

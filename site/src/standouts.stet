@@ -5,7 +5,8 @@ import ./seating { HenId, all_hens, flock_size }
 // The `hens` share a figure. Those who are `in_doubt` haven't earned the verdict for their end.
 pub data Standout { tenths: Int, hens: List<HenId>, in_doubt: List<HenId> }
 
-pub data Standouts { highest: Standout, lowest: Standout }
+// They stand out `among` this many hens, who are those with figures of their own.
+pub data Standouts { among: Int, highest: Standout, lowest: Standout }
 
 // Only a hen with a figure of her own can stand out, so there may be none.
 pub fn standouts_of(readings: [Reading]) -> Standouts? {
@@ -22,6 +23,15 @@ pub fn standouts_of(readings: [Reading]) -> Standouts? {
     }
   }
 
+  claim if result is some(found) {
+    found.among == readings.count(reading => reading is :measured(_))
+  }
+
+  // Some of the flock is never passed off as all of it.
+  claim if result is some(found) {
+    (found.among == flock_size) == every hen: HenId { readings[hen] is :measured(_) }
+  }
+
   // No hen is praised or blamed outright while her margin still reaches zero.
   claim every hen: HenId {
     if result is some(found) and readings[hen] is :measured(measure) {
@@ -33,6 +43,7 @@ pub fn standouts_of(readings: [Reading]) -> Standouts? {
 
   figures = readings.filter_map(reading => reading.measure()?.influence.tenths)
   Standouts {
+    among: figures.size,
     highest: standout(readings, try figures.max(), :soothes),
     lowest: standout(readings, try figures.min(), :steals),
   }

@@ -17,6 +17,7 @@ fn notebook_with(figures: [(HenId, Int, Int)]) -> List<Reading> {
 test "the highest and lowest figures stand out, with all who tie, and no pair does" {
   readings = notebook_with([(0, 7, 1), (2, 8, 4), (5, -9, 4), (7, 8, 7), (9, -8, 1), (11, 8, 2)])
   expect standouts_of(readings) == Standouts {
+    among: 6,
     highest: Standout { tenths: 8, hens: [2, 7, 11], in_doubt: [] },
     lowest: Standout { tenths: -9, hens: [5], in_doubt: [] },
   }
@@ -25,6 +26,7 @@ test "the highest and lowest figures stand out, with all who tie, and no pair do
 test "a hen whose margin reaches zero is in doubt, even if she ties with one who isn't" {
   readings = notebook_with([(1, 5, 5), (3, -4, 4), (4, -3, 1), (8, 5, 4)])
   expect standouts_of(readings) == Standouts {
+    among: 4,
     highest: Standout { tenths: 5, hens: [1, 8], in_doubt: [1] },
     lowest: Standout { tenths: -4, hens: [3], in_doubt: [3] },
   }
