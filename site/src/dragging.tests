@@ -76,3 +76,40 @@ test "a hen who's half under the prompt takes a drop only on the half that shows
   expect pens(tab)
     == ["Basil Sage Thyme", "Ginger Mace Fig", "Opal Pearl Ruby", "Clove Plum Quince"]
 }
+
+test "a dragged hen stays with the mouse as the page scrolls, and trades with who's there then" {
+  tab = week_two(1024, 600)
+  lift(tab, basil)
+  tab.hover(hen_button(clove))
+  before = tab.bounding_box(hen_button(basil))
+  expect lit_up(tab) == ["Clove"]
+
+  tab.scroll_by(hen_button(clove), 0.0, 360.0)
+  wait(100ms)
+  after = tab.bounding_box(hen_button(basil))
+  expect (after.x - before.x).abs() < 1.0 and (after.y - before.y).abs() < 1.0
+  expect lit_up(tab) == ["Fig"]
+  tab.pointer_up()
+  expect pens(tab)
+    == ["Sage Thyme Fig", "Clove Ginger Mace", "Opal Pearl Ruby", "Basil Plum Quince"]
+}
+
+test "a hen who was picked up by a click isn't left lit up while another is dragged" {
+  tab = week_two(1024, 600)
+  tab.click(hen_button(1))
+  expect lit_up(tab) == ["Sage"]
+  lift(tab, basil)
+  tab.hover(hen_button(clove))
+  expect lit_up(tab) == ["Clove"]
+}
+
+test "nobody is lit up once a week starts in the middle of a drag, since nobody can trade" {
+  tab = week_two(1024, 600)
+  lift(tab, basil)
+  tab.hover(hen_button(clove))
+  tab.press_in("Watch the week", "enter")
+  wait(100ms)
+  expect tab.is_visible("Skip") and lit_up(tab) == []
+  tab.pointer_up()
+  expect pens(tab) == by_family
+}
