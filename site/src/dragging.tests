@@ -1,5 +1,6 @@
 // Where a dragged hen lands, in a window too small to show every pen.
-import test_tabs { BrowserTab, css, open_blank_tab, wait }
+import random
+import test_tabs { BoundingBox, BrowserTab, css, open_blank_tab, wait }
 import ./page_helpers { hen_button, names_in, rotated_weeks, save_after }
 
 with test_tabs
@@ -28,10 +29,10 @@ fn week_two(width: Int, height: Int, has_touch: Bool = false) -> BrowserTab {
 }
 
 // Presses the mouse on a hen, and moves it far enough to lift her.
-fn lift(tab: BrowserTab, hen: Int) {
-  tab.point_at(hen_button(hen), 40.0, 40.0)
+fn lift(tab: BrowserTab, hen: Str) {
+  tab.point_at(hen, 40.0, 40.0)
   tab.pointer_down()
-  tab.point_at(hen_button(hen), 50.0, 40.0)
+  tab.point_at(hen, 50.0, 40.0)
 }
 
 // Moves the mouse to a point of the window.
@@ -62,14 +63,14 @@ test "a hen who's half under the prompt takes a drop only on the half that shows
   (middle, edge) = (hen.x + hen.width / 2.0, bar.y + bar.height)
   expect hen.y < edge - 10.0
 
-  lift(tab, fig)
+  lift(tab, hen_button(fig))
   move_to(tab, middle, edge - 10.0)
   expect lit_up(tab) == []
   tab.pointer_up()
   expect pens(tab) == by_family
 
   wait(1s)
-  lift(tab, fig)
+  lift(tab, hen_button(fig))
   tab.point_at(css("#hen-{clove} .name-tag"), 20.0, 10.0)
   expect lit_up(tab) == ["Clove"]
   tab.pointer_up()
@@ -79,7 +80,7 @@ test "a hen who's half under the prompt takes a drop only on the half that shows
 
 test "a dragged hen stays with the mouse as the page scrolls, and trades with who's there then" {
   tab = week_two(1024, 600)
-  lift(tab, basil)
+  lift(tab, hen_button(basil))
   tab.hover(hen_button(clove))
   before = tab.bounding_box(hen_button(basil))
   expect lit_up(tab) == ["Clove"]
@@ -98,18 +99,72 @@ test "a hen who was picked up by a click isn't left lit up while another is drag
   tab = week_two(1024, 600)
   tab.click(hen_button(1))
   expect lit_up(tab) == ["Sage"]
-  lift(tab, basil)
+  lift(tab, hen_button(basil))
   tab.hover(hen_button(clove))
   expect lit_up(tab) == ["Clove"]
 }
 
 test "nobody is lit up once a week starts in the middle of a drag, since nobody can trade" {
   tab = week_two(1024, 600)
-  lift(tab, basil)
+  lift(tab, hen_button(basil))
   tab.hover(hen_button(clove))
   tab.press_in("Watch the week", "enter")
   wait(100ms)
   expect tab.is_visible("Skip") and lit_up(tab) == []
   tab.pointer_up()
   expect pens(tab) == by_family
+}
+
+// The hen whose box has this point, unless the prompt, its buttons or a notice is in front of her.
+fn showing_at(tab: BrowserTab, x: F64, y: F64) -> List<Text> {
+  point = BoundingBox { x, y, width: 0.01, height: 0.01 }
+  covers = tab.bounding_boxes(css(".prompt, .prompt .buttons, .notices"))
+  if covers.any(it => it.overlaps(point)) { return [] }
+  others = css(".hen:not(.carried)")
+  at = tab.bounding_boxes(others).find_where(it => it.overlaps(point)) else return []
+  [tab.texts(others)[at]]
+}
+
+// Each hen's name, perch by perch.
+fn seats(tab: BrowserTab) -> List<Text> {
+  List.filled_by(12, seat => tab.texts(css(".hen.pen-{seat / 3}.perch-{seat % 3}"))[0])
+}
+
+test "wherever the pointer goes and the page scrolls, the hen who shows there is lit, and trades" {
+  set_time_limit(180s)
+  (width, height) = each((360, 640), (700, 450), (1024, 500), (1280, 450))
+  tab = week_two(width, height)
+  var rng = random.new(u32(width)), trades = 0
+
+  // The first trade can't be saved, which brings up a notice.
+  tab.set_storage_full(true)
+  for _ in 0..6 {
+    before = seats(tab)
+    columns = tab.bounding_boxes(css(".hen")).map(it => it.x + it.width / 2.0)
+    lift(tab, css(".pen-0.perch-0"))
+    for _ in 0..4 {
+      (x, y) = (columns[rng.below(12)], F64(20 + rng.below(height - 30)))
+      move_to(tab, x, y)
+      tab.scroll_by(css(".yard"), 0.0, F64(rng.below(240) - 80))
+      wait(50ms)
+      carried = tab.bounding_box(css(".carried"))
+      expect (carried.x + 40.0 - x).abs() < 1.0 and (carried.y + 40.0 - y).abs() < 1.0
+
+      // The browser rounds a point that's on an edge.
+      expect [y - 1.0, y + 1.0].any(it => lit_up(tab) == showing_at(tab, x, it))
+    }
+
+    var expected = copy before
+    if lit_up(tab) is [name] {
+      expected.swap(0, before.find(name) else panic("every hen has a seat"))
+      trades += 1
+    }
+
+    tab.pointer_up()
+    expect seats(tab) == expected
+    tab.press("home")
+    wait(1s)
+  }
+
+  expect 0 < trades < 6
 }
