@@ -94,8 +94,8 @@ test "a drag that misses, or is called off, moves nobody" {
   tab = open_tab("/")
   tab.point_at(hen_button(0), 40.0, 40.0)
   tab.pointer_down()
-  tab.point_at(hen_button(4), 40.0, 40.0)
-  expect tab.count(css(".carried")) == 1
+  for x in [30.0, 40.0] { tab.point_at(hen_button(4), x, 40.0) }
+  expect tab.count(css(".carried")) == 1 and tab.texts(css(".target")) == ["Ginger"]
   if each(true, false) { tab.press("escape") } else { tab.point_at(css("h1"), 5.0, 5.0) }
   tab.pointer_up()
   expect names_in(tab, 0) == ["Basil", "Sage", "Thyme"] and tab.count(css(".carried")) == 0
