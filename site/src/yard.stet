@@ -77,6 +77,13 @@ pub view Yard() {
     if dropped.over is some(other) { play.swap(dropped.hen, other) }
   }
 
+  task call_off_at_escape {
+    run while @carry is not none
+
+    await Window.wait_for_key("Escape")
+    @carry = none
+  }
+
   <section
     class="yard"
     aria-label="Your pens"
