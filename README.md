@@ -16,6 +16,8 @@ It's HTML and SVG, written in Stet. Stet's pages are experimental, and this one 
 4. **Choose their mates.** Every hen has a twin brother with her genes, who's known only by her row in the notebook. A mother may take any hen's twin outside her own family, which is the three of her color, and no cockerel serves more than two mothers. Until you hatch the chicks you can change a mate, or go back and change mothers. Dropping a mother frees her mate, and the others keep theirs.
 5. **Go to the fair.** After four seasons, one week's eggs decide the ribbon and the medals. Then the family trees show what every hen was really like. In yours, a dashed line runs to each brood from the hen whose twin fathered it.
 
+**A drag** trades a hen only with the one who shows under the pointer when you let go, and that hen alone is lit up until then. If the buttons, the prompt or a notice cover her there, nobody moves, and Escape calls the drag off. The dragged hen stays with the pointer as the page scrolls, and a hen that you'd picked up by a click is put down.
+
 **A headline** names the hens with the notebook's highest and lowest influence, once a season's fourth week has been watched: "Quince soothes the most (+1.0). Thyme steals the most (−1.3)." It goes by the figures as shown, to the tenth, and names all who tie, in the flock's order. Hens who were never parted have no figures of their own, and one of them may be better or worse than any who's named. So a headline that leaves hens out begins with the number that it covers, in neither verdict's color: "Of the 10 hens who can be told apart:". If it would cover none, there's no headline. It's above the notebook's table until the chicks hatch, and at the top of that season's page in the stud book for good. The fair has none.
 
 **A forecast** is the influence to expect of a brood, next to an average hen of its parents' flock. Sisters will differ, and it gets no verdict. It's the average of the notebook's figures for the mother and the cockerel's twin, to the nearest tenth, with halves rounded away from zero. If either has no figure of her own there's no forecast, unless those two are a never-parted pair, and then it's half of the pair's figure. It shows as soon as a mate is chosen, on each daughter's page, and in her row of the notebook until she has been watched.
@@ -44,7 +46,7 @@ The proofs are about the rules, and not the page. **That your moves reach those 
 | Nobody is accused on thin evidence. | A hen's verdict is "soothes" or "steals" exactly when her margin leaves out zero. A headline counts a hen's evidence as thin exactly when she lacks the verdict for her sentence. | That the margins are wide enough, as described below. That the headline then says "the evidence is thin". |
 | A headline's figures are the notebook's own, and never change. | They're the highest and lowest among hens with figures of their own, and everyone who ties is named, in the flock's order. The hens with such figures are counted, and the count is twelve exactly when nobody is left out. A season has a headline exactly when it's finished and some hen has her own figure. No later week or hatching changes it. | The words and colors, that a count under twelve is shown, that a week isn't counted until it has been watched, and that the fair has none. |
 
-Saving, the stud book, keeping the real natures hidden until the fair is over, the calendar, the medals and the game's balance are only tested. So is turning away a move from a tab that slept, though the compiler checks that no save can go round that check. That a week has all its gestures, and that an estimate is a finite number, is checked on every call.
+Dragging, saving, the stud book, keeping the real natures hidden until the fair is over, the calendar, the medals and the game's balance are only tested. So is turning away a move from a tab that slept, though the compiler checks that no save can go round that check. That a week has all its gestures, and that an estimate is a finite number, is checked on every call.
 
 **The margins** are measured in all four seasons, after two, three and four weeks, for two ways of choosing mothers and three of regrouping, with mates given as Mr. Tally gives them. The truth comes from 400 more weeks of the same hens. Over 200 games of each kind, a hen's margin held it 86% to 90% of the time in the first flock, and 88% to 99% in later ones. A pair's held it about 96% of the time, and about one verdict in a hundred had the wrong sign. The test plays 50 games of each kind, and asks for 83% for a hen, 90% for a pair, and at most two wrong signs in a hundred. Other play can do worse, since the margins assume that a flock is about as varied as the first. With the two best and two worst hens as mothers, and one swap a season, they held 77% to 81% of the time in the fourth flock.
 

@@ -25,6 +25,9 @@ h2 { font-size: 1.35rem; }
 /* Whatever takes the focus in the farm is scrolled clear of the prompt, which stays in view. */
 html:has(.farm :focus) { scroll-padding-block: 150px 72px; }
 
+/* Or a hen who's carried over the page's edge would give it further to scroll, and then further. */
+.page:has(.carried) { overflow: clip; }
+
 dialog { background: var(--paper); color: var(--ink); }
 
 /* A long dialog starts with the focus on its heading, or it would open scrolled to its last button. */

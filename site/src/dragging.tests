@@ -168,3 +168,17 @@ test "wherever the pointer goes and the page scrolls, the hen who shows there is
 
   expect 0 < trades < 6
 }
+
+test "a hen who's carried to the window's corner doesn't make the page any larger" {
+  tab = week_two(1024, 600)
+  lift(tab, hen_button(basil))
+  move_to(tab, 1000.0, 590.0)
+  for _ in 0..3 {
+    tab.scroll_by(css(".yard"), 0.0, 3000.0)
+    wait(100ms)
+  }
+
+  whole = tab.bounding_box(css(".page"))
+  expect whole.y < -500.0 and whole.y + whole.height > 599.0
+  expect not tab.overflows_horizontally(css("html"))
+}

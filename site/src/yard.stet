@@ -1,4 +1,5 @@
 // The player's four pens. The hens are laid over them, so that one can walk from pen to pen.
+import browser
 import icons { Icon }
 import page
 import extra/sortable/dragging { Point }
@@ -42,9 +43,10 @@ fn in_yard(pointer: Point) -> Point {
   Point { x: pointer.x - yard.x, y: pointer.y - yard.y }
 }
 
-fn is_under(hen: HenId, pointer: Point) -> Bool {
-  box = page.rect("#hen-{hen}") else return false
-  box.x <= pointer.x <= box.x + box.width and box.y <= pointer.y <= box.y + box.height
+// The browser knows what's on top. It looks through the carried hen, who takes no pointer events.
+fn hen_showing_at(pointer: Point) -> HenId? {
+  top = try document.element_from_point(pointer.x, pointer.y)
+  all_hens().first_where(hen => top.closest("#hen-{hen}") is not none)
 }
 
 pub view Yard() {
@@ -64,15 +66,28 @@ pub view Yard() {
   }
 
   fn follow() {
+    // A hen who's been picked up by a click is lit up too, and would look like the one to trade.
+    play.put_down()
     pointer = @drag.pointer
+    under = if play.is_between_weeks { hen_showing_at(pointer) } else { none }
     if edit @carry is some(carry) {
-      carried = carry.hen
       carry.to = in_yard(pointer)
-      carry.over = all_hens().first_where(hen => hen != carried and is_under(hen, pointer))
+      carry.over = if under == carry.hen { none } else { under }
+    }
+  }
+
+  // Under a pointer that's held still, the page may scroll, a hen walk by or a notice come up.
+  task keep_following {
+    run while @carry is not none
+
+    loop {
+      _ = await Window.next_frame()
+      follow()
     }
   }
 
   fn set_down() {
+    follow()
     dropped = @carry.take() else return
     if dropped.over is some(other) { play.swap(dropped.hen, other) }
   }
