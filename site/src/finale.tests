@@ -1,7 +1,7 @@
-import test_tabs { css }
+import test_tabs { css, role }
 import ./game { Turn, replay }
 import ./page_helpers {
-  cockerel, names_in, open_after, pass_week, rotated_weeks, test_seed, up_to_the_fair,
+  cockerel, names_in, open_after, pass_week, rotated_weeks, test_seed, turns_so_far, up_to_the_fair,
 }
 
 test "the verdict names the winner, or calls a tie" {
@@ -82,4 +82,30 @@ test "a whole game can be won by following the notebook, and then played again" 
   expect tab.has_text(css(".finale h2"), "You win by")
   tab.click("Play again with a new flock")
   expect tab.is_visible("Week 1 of 4") and names_in(tab, 0) == ["Basil", "Sage", "Thyme"]
+}
+
+test "playing again asks first, and Cancel or Escape leaves the game as it was" with test_tabs {
+  tab = open_after(turns_so_far(21))
+  (saved, shown) = (tab.stored(:local, "quail"), tab.screen())
+  tab.click("Play again with a new flock")
+  expect tab.stored(:local, "quail") == saved
+  if each(true, false) { tab.click("Cancel") } else { tab.press("escape") }
+  expect tab.screen() == shown and tab.is_focused("Play again with a new flock")
+
+  tab.reload()
+  expect tab.stored(:local, "quail") == saved
+  expect tab.texts(css(".entrant h3")) == ["Your flock: 61 eggs", "Mr. Tally’s: 40 eggs"]
+  tab.click("Stud book")
+  expect tab.texts(role(:tab)) == ["Season 1", "Season 2", "Season 3", "Season 4", "Fair"]
+  tab.click("Close")
+
+  for target in ["Play again with a new flock", "Get a new flock"] { tab.click(target) }
+  expect tab.texts(css(".calendar [aria-current='true'], .prompt h2"))
+    == ["Season 1", "Week 1 of 4"]
+}
+
+test "both ways to a new flock warn that the stud book will go" with test_tabs {
+  tab = open_after(turns_so_far(21))
+  tab.click(each("Start over", "Play again with a new flock"))
+  expect tab.has_text(css("dialog"), "the stud book will be gone for good")
 }
