@@ -16,6 +16,9 @@ import ./play
 // Nothing is saved without the check that this tab has seen the newest game.
 claim never uses Storage.set except [play.save_move]
 
+// No game is given up for a new one unless the player has been asked, and has said yes.
+claim before play.start_over() { dialog.confirm returned true }
+
 view Page() {
   <div class="page light" on.keydown.escape={play.put_down()}>
     <Masthead/>
