@@ -22,7 +22,7 @@ It's HTML and SVG, written in Stet. Stet's pages are experimental, and this one 
 
 **A forecast** is the influence to expect of a brood, next to an average hen of its parents' flock. Sisters will differ, and it gets no verdict. It's the average of the notebook's figures for the mother and the cockerel's twin, to the nearest tenth, with halves rounded away from zero. If either has no figure of her own there's no forecast, unless those two are a never-parted pair, and then it's half of the pair's figure. It shows as soon as a mate is chosen, on each daughter's page, and in her row of the notebook until she has been watched.
 
-**The stud book** keeps each season and the fair: every finished week's pens, what the notebook last said of each hen, and the matings once they've hatched. After the fair it adds each hen's real nature.
+**The stud book** keeps each season and the fair: every finished week's pens, what the notebook last said of each hen, and the matings once they've hatched. After the fair it adds each hen's real nature. It goes with the game, so "Start over" and "Play again with a new flock" both say so and ask first. If another tab begins a game while you're asked about playing again, the question goes.
 
 The game is saved in the browser as you go, and all your tabs share it. If a tab has slept through moves in another, it drops your next move, says so, and catches up. A browser that's killed can lose the last minute of play.
 

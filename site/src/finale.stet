@@ -26,6 +26,16 @@ fn verdict(lead: Int) -> (Text, Text) {
 }
 
 pub view Finale() {
+  var is_asking = false
+
+  // A task stops when its view goes, so a yes can't erase a game that another tab has begun since.
+  task ask_to_play_again {
+    run while @is_asking
+
+    await play.offer_new_flock("Play again?")
+    @is_asking = false
+  }
+
   my_eggs = play.game.now.mine.weeks.last()?.total() else return
   his_eggs = play.game.now.neighbor.weeks.last()?.total() else return
   (headline, remark) = verdict(my_eggs - his_eggs)
@@ -49,7 +59,7 @@ pub view Finale() {
       </Entrant>
     </div>
     <Legend/>
-    <button class="primary" on.click={play.start_over()}>"Play again with a new flock"</button>
+    <button class="primary" on.click={@is_asking = true}>"Play again with a new flock"</button>
   </section>
 }
 

@@ -80,7 +80,7 @@ test "a whole game can be won by following the notebook, and then played again" 
 
   pass_week(tab)
   expect tab.has_text(css(".finale h2"), "You win by")
-  tab.click("Play again with a new flock")
+  for target in ["Play again with a new flock", "Get a new flock"] { tab.click(target) }
   expect tab.is_visible("Week 1 of 4") and names_in(tab, 0) == ["Basil", "Sage", "Thyme"]
 }
 

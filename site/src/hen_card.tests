@@ -86,7 +86,7 @@ test "a hen's page that's open when the fair ends doesn't come back in the next 
   tab.click("Acorn")
   expect tab.texts(css("dialog h2")) == ["Acorn"]
   wait(10s)
-  tab.click("Play again with a new flock")
+  for target in ["Play again with a new flock", "Get a new flock"] { tab.click(target) }
   expect tab.count(css("dialog")) == 0
 }
 

@@ -1,5 +1,4 @@
 // The title, how far the game has got, and the buttons for the stud book, help and starting over.
-import widgets/dialog
 import ./game { season_count, weeks_in_season }
 import ./help { Help }
 import ./play
@@ -10,15 +9,7 @@ live weeks_done = play.generation * weeks_in_season + play.entries.size
 action ask_to_start_over() {
   skip if running
 
-  detail = "This flock and its notebook will be gone for good."
-  if await dialog.confirm(
-    "Start over?",
-    detail: detail,
-    accept: "Get a new flock",
-    is_destructive: true,
-  ) {
-    play.start_over()
-  }
+  await play.offer_new_flock("Start over?")
 }
 
 pub view Masthead() {

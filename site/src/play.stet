@@ -2,6 +2,7 @@
 import json { Json }
 import random
 import storage
+import widgets/dialog
 import widgets/toasts
 import ./flock { Cockerel, Mothers, family_count }
 import ./game { Turn, replay }
@@ -199,7 +200,19 @@ pub fn hatch() {
 
 pub fn finish_hatching() { @is_hatching = false }
 
-pub fn start_over() {
+pub fn offer_new_flock(question: Str) {
+  detail = "This flock, its notebook and the stud book will be gone for good."
+  if await dialog.confirm(
+    question,
+    detail: detail,
+    accept: "Get a new flock",
+    is_destructive: true,
+  ) {
+    start_over()
+  }
+}
+
+fn start_over() {
   stop_everything()
   save_move(it => it = new_save())
 }

@@ -10,8 +10,17 @@ test "playing again in a tab that slept doesn't erase the game that was begun me
   tab = open_after(turns_so_far(21))
   newer = save_after(turns_so_far(7), seed: 9)
   tab.store(:local, "quail", newer, is_heard: false)
-  tab.click("Play again with a new flock")
+  for target in ["Play again with a new flock", "Get a new flock"] { tab.click(target) }
   expect tab.stored(:local, "quail") == newer
+}
+
+test "the question about playing again goes once another tab has begun a game" {
+  tab = open_after(turns_so_far(21))
+  tab.click("Play again with a new flock")
+  expect tab.is_visible("Play again?")
+  newer = save_after(turns_so_far(2), seed: 9)
+  tab.store(:local, "quail", newer)
+  expect tab.count(css("dialog")) == 0 and tab.stored(:local, "quail") == newer
 }
 
 test "mothers who were chosen in a tab that slept don't stand in for a later season's" {
@@ -55,7 +64,7 @@ fn lead_up_to(move: Move, tab: BrowserTab) -> Text {
     :go_back => to_mates + ["Change mothers"]
     :hatch => to_mates + matings + ["Hatch their chicks"]
     :start_over => ["Start over", "Get a new flock"]
-    :play_again => ["Play again with a new flock"]
+    :play_again => ["Play again with a new flock", "Get a new flock"]
   }
 
   for target in presses[..presses.size - 1] { tab.press_in(target, "space") }
@@ -120,6 +129,9 @@ test "nothing that was begun with one flock carries over to another" {
   // Another tab goes on to a later flock, starts over, or plays to the end.
   count = each(11, 0, 21)
   tab.store(:local, "quail", save_after(turns_so_far(count)))
-  if count == 21 { tab.click("Play again with a new flock") }
+  if count == 21 {
+    for target in ["Play again with a new flock", "Get a new flock"] { tab.click(target) }
+  }
+
   expect tab.screen() == open_tab("/").screen()
 }
