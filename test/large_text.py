@@ -23,7 +23,12 @@ def game(turns, **rest):
 
 
 # Lists the matches that run out of the window, out of a box that they're in, or out of themselves.
-CUT_OFF = """selector => {
+CUT_OFF = """async selector => {
+  // An open list finds its place in the frames after a resize, so long as its button is in sight.
+  const opener = document.querySelector("[aria-expanded=true]")
+  opener?.scrollIntoView({ block: "center" })
+  for (let frame = 0; opener && frame < 3; frame++) await new Promise(requestAnimationFrame)
+
   const is_cut_off = element => {
     const { left, right } = element.getBoundingClientRect()
     if (left < -0.5 || right > document.documentElement.clientWidth + 0.5) return true
@@ -41,6 +46,48 @@ CUT_OFF = """selector => {
   return shown.filter(is_cut_off).map(it => it.textContent.trim().slice(0, 24))
 }"""
 
+# A layout has least room in the narrowest window that gets it, just past one of the style sheets'
+# breakpoints. This gives those widths, in pixels.
+TIGHTEST_WIDTHS = """(() => {
+  const conditions = rules => [...rules].flatMap(it => [it.media?.mediaText, ...conditions(it.cssRules ?? [])])
+  const em = parseFloat(getComputedStyle(document.documentElement).fontSize)
+  const all = [...document.styleSheets].flatMap(it => conditions(it.cssRules)).join(" ")
+  return [...all.matchAll(/([0-9.]+)(px|r?em)/g)]
+    .map(([, number, unit]) => Math.floor(number * (unit == "px" ? 1 : em)) + 1)
+})()"""
+
+# Lists what would be behind the buttons along the bottom, once the page is scrolled to its end.
+BEHIND_THE_BAR = """(() => {
+  const bar = document.querySelector(".prompt .buttons")
+  if (bar == null || getComputedStyle(bar).position != "fixed") return []
+  scrollTo(0, document.documentElement.scrollHeight)
+  return [...document.querySelectorAll(".farm, .notices, .toasts button")]
+    .filter(it => it.getBoundingClientRect().bottom > bar.getBoundingClientRect().top)
+    .map(it => it.className)
+})()"""
+
+SMALLEST_TEXT = """Math.min(...[...document.querySelectorAll(".calendar li, .buttons button, .verdict, .worth")]
+  .map(it => parseFloat(getComputedStyle(it).fontSize)))"""
+
+# Each screen has a save, what to press, and something that shows once it's there.
+MATES = {"chosen": [{1: 4, 4: 11, 8: 2, 11: 1}.get(hen) for hen in range(12)]}
+PAIRING = game(4, picks=MOTHERS, is_pairing=True, mates=MATES)
+SCREENS = {
+    "a save that can't be read": ("nonsense", [], ".lost-save"),
+    "week 2": (game(1), [], ".tangled"),
+    "a week under way": (game(1), ["Watch the week"], ".days"),
+    "a fifth mother": (game(4, picks=MOTHERS), ["Breed from Basil"], ".toasts button"),
+    "the mates": (PAIRING, [], ".nests .forecast"),
+    "the list of cockerels": (PAIRING, ["Mate for Ginger"], "[role=option]"),
+    "hatching day": (PAIRING, ["Hatch their chicks"], ".hatching"),
+    "a new flock's forecasts": (game(5), [], ".unwatched i"),
+    "a hen's page": (game(9), ["Daisy"], "dialog li"),
+    "the help": (game(1), ["How to play"], "dialog ol"),
+    "the results": (game(21), [], ".finale"),
+    "playing again": (game(21), ["Play again with a new flock"], "dialog"),
+    "the stud book": (game(21), ["Stud book", "Season 1"], ".matings"),
+}
+
 faults = []
 
 
@@ -57,7 +104,7 @@ def check_the_notebook_on_a_laptop(tab):
     tab.resize(1280, 720)
     tab.open_game(game(4))
     assert tab.run("document.querySelectorAll('.verdict')[11].textContent") == "+1.0 soothes"
-    expect_whole(tab, "on a laptop", ".notebook, .verdict, .worth")
+    expect_whole(tab, "on a laptop", ".notebook, th, td")
 
 
 def check_the_bars_on_a_phone(tab):
@@ -69,8 +116,47 @@ def check_the_bars_on_a_phone(tab):
         expect_whole(tab, situation, ".calendar li, .masthead button, .prompt button")
 
 
+def check_every_width(tab, situation, text_size):
+    for width in sorted({360, 1280, *(it for it in tab.run(TIGHTEST_WIDTHS) if it > 360)}):
+        tab.resize(width, 720)
+        where = f"in {situation}, {width} wide"
+
+        # The smallest of these, the calendar, is 0.78 of the size that was asked for.
+        if tab.run(SMALLEST_TEXT) < 0.779 * text_size:
+            faults.append(f"{where}, some text has shrunk")
+
+        # In a narrow window, a table may scroll in its own box.
+        expect_whole(tab, where, ".calendar li, dialog, button:not(table *), .days li")
+        if width >= 1280 and tab.run("document.querySelector('table') != null"):
+            expect_whole(tab, where, "th, td")
+        if hidden := tab.run(BEHIND_THE_BAR):
+            faults.append(f"{where}, these are behind the buttons: {hidden}")
+
+
+def check_every_screen(tab, text_size, has_touch):
+    tab.set_text_size(text_size)
+    tab.send("Emulation.setTouchEmulationEnabled", enabled=has_touch)
+    for name, (save, presses, sign) in SCREENS.items():
+        tab.resize(360, 720)
+        tab.open_game(save)
+        for label in presses:
+            tab.click(label)
+        tab.wait_for(sign)
+        check_every_width(tab, f"{name}, with text at {text_size}", text_size)
+
+    tab.open_game(game(1))
+    tab.run("Storage.prototype.setItem = () => { throw new DOMException('', 'QuotaExceededError') }")
+    tab.click("Shuffle")
+    tab.wait_for(".notices")
+    check_every_width(tab, f"full storage, with text at {text_size}", text_size)
+
+
 with Tab(os.environ["SITE"]) as tab:
+    # Otherwise the hens would still be walking to their places after a resize.
+    tab.send("Emulation.setEmulatedMedia", features=[{"name": "prefers-reduced-motion", "value": "reduce"}])
     check_the_notebook_on_a_laptop(tab)
     check_the_bars_on_a_phone(tab)
+    for text_size, has_touch in [(16, False), (20, True), (24, False), (24, True)]:
+        check_every_screen(tab, text_size, has_touch)
 
 sys.exit("\n".join(faults) or None)
