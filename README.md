@@ -4,6 +4,7 @@ A game about breeding quail for the effect that they have on their companions. Y
 
     stet run --watch    # serves the page, and prints its address
     stet test           # runs the tests, some of them in Chromium
+    stet test --scripts # also tries large text, which needs Python
     stet release        # writes the site to site/dist
 
 It's HTML and SVG, written in Stet. Stet's pages are experimental, and this one has only been tried in Chromium.
@@ -18,11 +19,13 @@ It's HTML and SVG, written in Stet. Stet's pages are experimental, and this one 
 
 **A drag** trades a hen only with the one who shows under the pointer when you let go, and that hen alone is lit up until then. If the buttons, the prompt or a notice cover her there, nobody moves, and Escape calls the drag off. The dragged hen stays with the pointer as the page scrolls, and a hen that you'd picked up by a click is put down.
 
-**A headline** names the hens with the notebook's highest and lowest influence, once a season's fourth week has been watched: "Quince soothes the most (+1.0). Thyme steals the most (−1.3)." It goes by the figures as shown, to the tenth, and names all who tie, in the flock's order. Hens who were never parted have no figures of their own, and one of them may be better or worse than any who's named. So a headline that leaves hens out begins with the number that it covers, in neither verdict's color: "Of the 10 hens who can be told apart:". If it would cover none, there's no headline. It's above the notebook's table until the chicks hatch, and at the top of that season's page in the stud book for good. The fair has none.
+**A headline** names the hens with the notebook's highest and lowest influence, once a season's fourth week has been watched: "Quince soothes the most (+1.0). Thyme steals the most (−1.3)." It goes by the figures as shown, to the tenth, and names all who tie, in the flock's order. Hens who were never parted have no figures of their own, and one of them may be better or worse than any who's named. So a headline that leaves hens out begins with the number that it covers, in neither verdict's color: "Of the 10 hens who can be told apart:". If it would cover none, there's no headline. A headline is above the notebook's table until the chicks hatch, and at the top of that season's page in the stud book for good. The fair has none.
 
 **A forecast** is the influence to expect of a brood, next to an average hen of its parents' flock. Sisters will differ, and it gets no verdict. It's the average of the notebook's figures for the mother and the cockerel's twin, to the nearest tenth, with halves rounded away from zero. If either has no figure of her own there's no forecast, unless those two are a never-parted pair, and then it's half of the pair's figure. It shows as soon as a mate is chosen, on each daughter's page, and in her row of the notebook until she has been watched.
 
 **The stud book** keeps each season and the fair: every finished week's pens, what the notebook last said of each hen, and the matings once they've hatched. After the fair it adds each hen's real nature. It goes with the game, so "Start over" and "Play again with a new flock" both say so and ask first. If another tab begins a game while you're asked about playing again, the question goes.
+
+**Large text,** of up to 24 pixels, never makes the page scroll sideways in a window of 360 pixels or more. The calendar and the buttons wrap, and show whole. The notebook moves below the pens when it needs the room, so from 1,280 pixels its verdicts and Worth are all in sight. In a narrow window, a table or a family tree may scroll in its own box. Words inside a drawing, such as a hen's name tag, are sized with the drawing.
 
 The game is saved in the browser as you go, and all your tabs share it. If a tab has slept through moves in another, it drops your next move, says so, and catches up. A browser that's killed can lose the last minute of play.
 
@@ -46,7 +49,7 @@ The proofs are about the rules, and not the page. **That your moves reach those 
 | Nobody is accused on thin evidence. | A hen's verdict is "soothes" or "steals" exactly when her margin leaves out zero. A headline counts a hen's evidence as thin exactly when she lacks the verdict for her sentence. | That the margins are wide enough, as described below. That the headline then says "the evidence is thin". |
 | A headline's figures are the notebook's own, and never change. | They're the highest and lowest among hens with figures of their own, and everyone who ties is named, in the flock's order. The hens with such figures are counted, and the count is twelve exactly when nobody is left out. A season has a headline exactly when it's finished and some hen has her own figure. No later week or hatching changes it. | The words and colors, that a count under twelve is shown, that a week isn't counted until it has been watched, and that the fair has none. |
 
-Dragging, saving, the stud book, keeping the real natures hidden until the fair is over, the calendar, the medals and the game's balance are only tested. So is turning away a move from a tab that slept, though the compiler checks that no save can go round that check. That a week has all its gestures, and that an estimate is a finite number, is checked on every call.
+The step that starts over is proved to run only once you've said yes, by a kind of claim that's experimental in Stet. That both buttons go through it, and what they ask, is only tested. So are dragging, large text, saving, the stud book, keeping the real natures hidden until the fair is over, the calendar, the medals and the game's balance, and so is turning away a move from a tab that slept, though the compiler checks that no save can go round that check. That a week has all its gestures, and that an estimate is a finite number, is checked on every call.
 
 **The margins** are measured in all four seasons, after two, three and four weeks, for two ways of choosing mothers and three of regrouping, with mates given as Mr. Tally gives them. The truth comes from 400 more weeks of the same hens. Over 200 games of each kind, a hen's margin held it 86% to 90% of the time in the first flock, and 88% to 99% in later ones. A pair's held it about 96% of the time, and about one verdict in a hundred had the wrong sign. The test plays 50 games of each kind, and asks for 83% for a hen, 90% for a pair, and at most two wrong signs in a hundred. Other play can do worse, since the margins assume that a flock is about as varied as the first. With the two best and two worst hens as mothers, and one swap a season, they held 77% to 81% of the time in the fourth flock.
 
@@ -69,7 +72,7 @@ Dragging, saving, the stud book, keeping the real natures hidden until the fair 
 
 ## The code
 
-It's all in site/src. The rules have no vars or views, and read best in this order: seating, genes, pen, scenes, week, evidence, fit, influence, standouts, flock, mating, forecast, game and medals. play.stet has the state, and the rest are words and views. Who really did what in a pen is private to pen.stet, so a view can't show it. The longer proofs are in site/src/proofs.
+It's all in site/src. The rules have no vars or views, and read best in this order: seating, genes, pen, scenes, week, evidence, fit, influence, standouts, flock, mating, forecast, game and medals. play.stet has the state, and the rest are words and views. Who really did what in a pen is private to pen.stet, so a view can't show it. The longer proofs are in site/src/proofs. A page test can't set the size of the browser's text, so test/large_text.py drives Chromium itself.
 
 A save is a seed and the player's turns, which are replayed. So a change to the simulation, or to the order in which it rolls its dice, changes the games that are under way. old_save.tests fails if that happens to one whole game that the first version saved, and package.stet rules out the dice that a later Stet may roll differently. A save from before mates could be chosen has turns with only mothers, which are replayed as they were. That version can't read a game once chosen mates have hatched in it.
 

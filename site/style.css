@@ -13,6 +13,10 @@
   --restless: #b9431f;
   --tangle: #74519f;
   --yolk: #e9ac2f;
+
+  /* Room for text is the larger of a size in pixels and the same in ems, here and in breakpoints. */
+  --page-width: max(1400px, 87.5rem);
+  --room-for-buttons: max(72px, 4.5rem);
 }
 
 body { background: #f6eed9; }
@@ -20,10 +24,10 @@ h1, h2, h3 { font-family: var(--font-heading); color: var(--ink); letter-spacing
 h2 { font-size: 1.35rem; }
 
 .page { color: var(--ink); background: #f6eed9; min-height: 100dvh; }
-.page > main { max-width: 1400px; margin: 0 auto; padding: 12px 20px 48px; display: grid; gap: 14px; grid-template-columns: minmax(0, 1fr); }
+.page > main { max-width: var(--page-width); margin: 0 auto; padding: 12px 20px 48px; display: grid; gap: 14px; grid-template-columns: minmax(0, 1fr); }
 
 /* Whatever takes the focus in the farm is scrolled clear of the prompt, which stays in view. */
-html:has(.farm :focus) { scroll-padding-block: 150px 72px; }
+html:has(.farm :focus) { scroll-padding-block: max(150px, 9.375rem) var(--room-for-buttons); }
 
 /* Or a hen who's carried over the page's edge would give it further to scroll, and then further. */
 .page:has(.carried) { overflow: clip; }
@@ -51,9 +55,14 @@ dialog > button, dialog > h2 + p { margin-top: 14px; }
 
 .note { margin: 0; color: var(--soft-ink); font-size: 0.85rem; line-height: 1.45; }
 
-@media (max-width: 560px) {
+@media (max-width: 560px), (max-width: 35em) {
   .page > main { padding-inline: 10px; }
   .sheet { padding-inline: 12px; }
+}
+
+/* Only large text makes a phone this narrow. */
+@media (max-width: 19.9em) {
+  .page dialog { padding-inline: 12px; }
 }
 
 @media (prefers-reduced-motion: reduce) {

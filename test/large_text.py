@@ -156,7 +156,7 @@ with Tab(os.environ["SITE"]) as tab:
     tab.send("Emulation.setEmulatedMedia", features=[{"name": "prefers-reduced-motion", "value": "reduce"}])
     check_the_notebook_on_a_laptop(tab)
     check_the_bars_on_a_phone(tab)
-    for text_size, has_touch in [(16, False), (20, True), (24, False), (24, True)]:
+    for text_size, has_touch in [(16, True), (20, False), (24, False), (24, True)]:
         check_every_screen(tab, text_size, has_touch)
 
 sys.exit("\n".join(faults) or None)

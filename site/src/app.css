@@ -1,4 +1,4 @@
-.farm { display: grid; grid-template-columns: minmax(0, 1fr) clamp(550px, 41%, 570px); gap: 14px; }
+.farm { display: grid; grid-template-columns: minmax(0, 1fr) max(clamp(550px, 41%, 570px), 34.375rem); gap: 14px; }
 .full-width { grid-column: 1 / -1; }
 
 .notices { position: fixed; inset: auto 1rem 1rem auto; z-index: 6; margin-left: 1rem; border: 2px solid var(--restless); }
@@ -6,17 +6,17 @@
 .lost-save p { margin: 0; }
 .lost-save button { flex: none; }
 
-@media (min-width: 1151px) {
+@media (min-width: 1151px) and (min-width: 71.9375em) {
   .full-width { --hutches-across: 4; }
 }
 
-@media (max-width: 1150px) {
+@media (max-width: 1150px), (max-width: 71.875em) {
   .farm { grid-template-columns: minmax(0, 1fr); }
 }
 
 /* Here the prompt's buttons are along the bottom of the window. */
-@media (max-width: 760px) {
-  .page > main { padding-bottom: 72px; }
-  .page :global(.toasts) { --toasts-inset: auto 1rem 72px auto; }
-  .notices { bottom: 72px; }
+@media (max-width: 760px), (max-width: 47.5em) {
+  .page > main { padding-bottom: var(--room-for-buttons); }
+  .page :global(.toasts) { --toasts-inset: auto 1rem var(--room-for-buttons) auto; }
+  .notices { bottom: var(--room-for-buttons); }
 }

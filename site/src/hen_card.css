@@ -10,3 +10,8 @@ li b { grid-row: span 2; display: flex; align-items: center; gap: 5px; }
 .beside .bar { background: var(--yolk); }
 .family { margin: 4px 0; }
 .family + .note { margin-bottom: 14px; }
+
+@media (max-width: 19.9em) {
+  .title { font-size: 1.6rem; }
+  li { grid-template-columns: 1fr; }
+}

@@ -1,4 +1,4 @@
-.notebook { border: 0; border-radius: 0; background: none; }
+.notebook { margin-inline: -10px; padding-inline: 10px; border: 0; border-radius: 0; background: none; }
 .notebook :global(tr) { --row-background: var(--paper); }
 .notebook :global(tbody tr:hover) { --row-background: #f8f0da; }
 .notebook :global(td), .notebook :global(th) { padding: 0 5px; height: 31px; background: var(--row-background); border-color: #efe6d0; }
@@ -14,7 +14,7 @@
 .who button { display: flex; align-items: center; gap: 5px; text-decoration: underline dotted #b5a37c; text-underline-offset: 3px; }
 .who button:hover { color: var(--calm); }
 .weekly { display: flex; gap: 2px; }
-.weekly span { width: 18px; height: 22px; line-height: 22px; text-align: center; font-size: 0.78rem; border: 1px dashed var(--rule); border-radius: 50% 50% 50% 50% / 60% 60% 40% 40%; }
+.weekly span { width: max(18px, 1.125rem); height: max(22px, 1.375rem); line-height: max(22px, 1.375rem); text-align: center; font-size: 0.78rem; border: 1px dashed var(--rule); border-radius: 50% 50% 50% 50% / 60% 60% 40% 40%; }
 .weekly .laid { border: 1px solid #d5c194; background: #faefd2; }
 
 .influence { display: flex; align-items: center; gap: 5px; font-size: 0.85rem; }
@@ -29,7 +29,12 @@
 .axis { stroke: #d5c8a8; }
 .doubt { stroke: currentColor; stroke-width: 9; opacity: 0.3; }
 
-@media (max-width: 620px) {
+/* A touch screen's text and checkboxes are larger, which would push Worth out of its column. */
+@media (pointer: coarse) and (min-width: 1151px) {
+  .notebook:has(input) .interval { width: 74px; }
+}
+
+@media (max-width: 620px), (max-width: 38.75em) {
   .notebook :global(tr > :nth-child(2)) { display: none; }
   .notebook :global(td), .notebook :global(th) { padding-inline: 2px; height: 38px; }
   .influence:has(.interval) { flex-direction: column-reverse; align-items: start; gap: 0; }

@@ -1,4 +1,4 @@
-.stud-book { width: min(760px, 100vw); max-width: none; }
+.stud-book { width: min(max(760px, 47.5rem), 100%); max-width: none; }
 header { display: flex; align-items: center; justify-content: space-between; }
 h2 { font-size: 1.8rem; }
 h3 { margin: 16px 0 6px; font-size: 1.1rem; }
@@ -13,7 +13,7 @@ li { margin: 0; }
 .pens li, h4, .who { display: flex; align-items: center; gap: 5px; }
 .pens span { margin-left: auto; white-space: nowrap; }
 
-.hens { border: 0; border-radius: 0; background: none; }
+.hens { margin-inline: -10px; padding-inline: 10px; border: 0; border-radius: 0; background: none; }
 .hens :global(td), .hens :global(th) { padding: 2px 5px; height: 31px; background: var(--paper); border-color: #efe6d0; }
 .hens :global(th button) { margin: 0; padding-inline: 2px; gap: 2px; }
 .hens :global(tr > :nth-child(3)) { text-align: start; white-space: normal; padding-left: 14px; }
@@ -23,9 +23,9 @@ li { margin: 0; }
 .steals { color: var(--restless); }
 .tangled { color: var(--tangle); }
 
-@media (max-width: 620px) {
+@media (max-width: 620px), (max-width: 38.75em) {
   .stud-book { padding-inline: 10px; }
-  .seasons { gap: 0; justify-content: space-between; }
+  .seasons { flex-wrap: wrap; gap: 0 0.5rem; justify-content: space-between; }
   .seasons :global([role="tab"]) { font-size: 0.85rem; }
   .pens { grid-template-columns: 1fr 1fr; }
   .matings { grid-template-columns: 1fr; }
@@ -34,4 +34,9 @@ li { margin: 0; }
   /* The fourth column is Real nature after the fair. Until then it's Worth, which is the last. */
   .hens :global(tr > :nth-child(4):not(:last-child)) { padding-left: 10px; }
   .hens :global(.portrait) { display: none; }
+}
+
+@media (max-width: 19.9em) {
+  .seasons { justify-content: start; column-gap: 1rem; }
+  .pens { grid-template-columns: 1fr; }
 }
