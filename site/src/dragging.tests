@@ -182,3 +182,12 @@ test "a hen who's carried to the window's corner doesn't make the page any large
   expect whole.y < -500.0 and whole.y + whole.height > 599.0
   expect not tab.overflows_horizontally(css("html"))
 }
+
+test "a drag that's called off over the hen's own perch doesn't pick her up" {
+  tab = week_two(1024, 600)
+  lift(tab, hen_button(basil))
+  tab.press("escape")
+  wait(1s)
+  tab.pointer_up()
+  expect lit_up(tab) == [] and pens(tab) == by_family
+}

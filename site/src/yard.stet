@@ -96,6 +96,9 @@ pub view Yard() {
     run while @carry is not none
 
     await Window.wait_for_key("Escape")
+
+    // She goes back to her perch, where letting go of the mouse would count as a click on her.
+    if document.query_selector(".yard")?.as<HTMLElement>() is some(yard) { @drag.capture_in(yard) }
     @carry = none
   }
 
