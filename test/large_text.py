@@ -2,6 +2,7 @@
 """With the browser's text at up to 24 pixels, nothing that a player needs is cut off."""
 import os
 import sys
+from concurrent.futures import ThreadPoolExecutor
 
 sys.dont_write_bytecode = True
 from chromium import Tab
@@ -151,12 +152,24 @@ def check_every_screen(tab, text_size, has_touch):
     check_every_width(tab, f"full storage, with text at {text_size}", text_size)
 
 
-with Tab(os.environ["SITE"]) as tab:
-    # Otherwise the hens would still be walking to their places after a resize.
-    tab.send("Emulation.setEmulatedMedia", features=[{"name": "prefers-reduced-motion", "value": "reduce"}])
-    check_the_notebook_on_a_laptop(tab)
-    check_the_bars_on_a_phone(tab)
-    for text_size, has_touch in [(16, True), (20, False), (24, False), (24, True)]:
-        check_every_screen(tab, text_size, has_touch)
+def run(check, *settings):
+    with Tab(os.environ["SITE"]) as tab:
+        # Otherwise the hens would still be walking to their places after a resize.
+        still = {"name": "prefers-reduced-motion", "value": "reduce"}
+        tab.send("Emulation.setEmulatedMedia", features=[still])
+        check(tab, *settings)
 
-sys.exit("\n".join(faults) or None)
+
+CHECKS = [
+    (check_every_screen, 16, True),
+    (check_every_screen, 20, False),
+    (check_every_screen, 24, False),
+    (check_every_screen, 24, True),
+    (check_the_notebook_on_a_laptop,),
+    (check_the_bars_on_a_phone,),
+]
+
+with ThreadPoolExecutor(4) as browsers:
+    list(browsers.map(lambda it: run(*it), CHECKS))
+
+sys.exit("\n".join(sorted(faults)) or None)
