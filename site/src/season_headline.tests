@@ -1,4 +1,5 @@
 import json
+import random
 import test_tabs { BrowserTab, css, role, wait }
 import ./game { Turn }
 import ./helpers { rotation, seated }
@@ -7,7 +8,7 @@ import ./page_helpers {
   test_seed, turns_so_far,
 }
 import ./play { Save }
-import ./seating { HenId, Seating, all_hens }
+import ./seating { Seating, all_hens }
 
 with test_tabs
 
@@ -119,26 +120,34 @@ test "a headline that leaves out a pair says so, in both places and after the ch
   expect in_book(tab, "Season 1") == [headline]
 }
 
-// A week's pens are one of the rotation's, after one trade. A season that keeps to the same one
-// parts few hens or none, and one that moves on parts most or all.
-type Grouping = Int where 0 <= it < 4
-data Plan { grouping: Grouping, trade: (HenId, HenId) }
+// The higher the seed, the more trades there are between weeks, and so the more hens are parted.
+fn drawn_season(seed: Int) -> List<Seating> {
+  var rng = random.new(u32(seed)), seating = Seating.by_family(), weeks = List<Seating>()
+  for _ in 0..4 {
+    weeks.push(seating)
+    for _ in 0..rng.below(2 + seed / 3) { seating.swap(rng.below(12), rng.below(12)) }
+  }
 
-fn Plan.seating(self) -> Seating {
-  var seating = seated(rotation[@grouping])
-  seating.swap(@trade.0, @trade.1)
-  seating
+  weeks
 }
 
-test "whatever the pens, a headline is about all twelve hens or begins with how many" (
-  plans: [Plan; 4],
-) {
-  set_time_limit(120s)
-  weeks = plans.map(it => it.seating())
-  told_apart = all_hens().count(hen => {
+fn count_told_apart(weeks: [Seating]) -> Int {
+  all_hens().count(hen => {
     all_hens().all(other => other == hen or weeks.any(it => it.pen_of(hen) != it.pen_of(other)))
   })
+}
 
+const drawn_seasons = 24
+
+test "the drawn seasons tell apart no hens, some and all" {
+  counts = List.filled_by(drawn_seasons, seed => count_told_apart(drawn_season(seed)))
+  expect counts.has(0) and counts.has(12) and Set.of(counts).size >= 6
+}
+
+test "whatever the pens, a headline is about all twelve hens or begins with how many" {
+  set_time_limit(120s)
+  weeks = drawn_season(each(0..drawn_seasons))
+  told_apart = count_told_apart(weeks)
   turns = weeks.map(it => Turn.week(it))
   tab = open_after(turns)
   shown = in_notebook(tab)
