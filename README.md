@@ -23,7 +23,7 @@ It's HTML and SVG, written in Stet. Stet's pages are experimental, and this one 
 
 **A forecast** is the influence to expect of a brood, next to an average hen of its parents' flock. Sisters will differ, and it gets no verdict. It's the average of the notebook's figures for the mother and the cockerel's twin, to the nearest tenth, with halves rounded away from zero. If either has no figure of her own there's no forecast, unless those two are a never-parted pair, and then it's half of the pair's figure. It shows as soon as a mate is chosen, on each daughter's page, and in her row of the notebook until she has been watched.
 
-**The stud book** keeps each season and the fair: every finished week's pens, what the notebook last said of each hen, and the matings once they've hatched. After the fair it adds each hen's real nature. It goes with the game, so "Start over" and "Play again with a new flock" both say so and ask first. If another tab begins a game while you're asked about playing again, the question goes.
+**The stud book** keeps each season and the fair: every finished week's pens, what the notebook last said of each hen, and the matings once they've hatched. After the fair it adds each hen's real nature. It goes with the game, so "Start over" and "Play again with a new flock" both say so and ask first. If another tab begins a game while you're asked about playing again, the question goes. "Start over?" stays open when another tab moves, and a yes then erases the newer game.
 
 **Large text,** of up to 24 pixels, never makes the page scroll sideways in a window of 360 pixels or more. The calendar and the buttons wrap, and show whole. The notebook moves below the pens when it needs the room, so from 1,280 pixels its verdicts and Worth are all in sight. In a narrow window, a table or a family tree may scroll in its own box. Words inside a drawing, such as a hen's name tag, are sized with the drawing.
 
