@@ -11,6 +11,7 @@ const by_family: List<Text> = [
 
 const basil = 0
 const clove = 3
+const ginger = 4
 const fig = 9
 
 fn pens(tab: BrowserTab) -> List<Text> { List.filled_by(4, pen => names_in(tab, pen).join(" ")) }
@@ -39,6 +40,18 @@ fn lift(tab: BrowserTab, hen: Str) {
 fn move_to(tab: BrowserTab, x: F64, y: F64) {
   yard = tab.bounding_box(css(".yard"))
   tab.point_at(css(".yard"), x - yard.x, y - yard.y)
+}
+
+test "a finger that rests on a hen lifts her, and trades her with the hen that it leaves" {
+  tab = week_two(360, 900, has_touch: true)
+  tab.finger_down(hen_button(basil), 40.0, 40.0)
+  wait(1s)
+  tab.finger_move(hen_button(ginger), 40.0, 40.0)
+  tab.finger_up()
+  traded: List<Text> = ["Sage Thyme Ginger", "Basil Clove Mace"]
+  expect pens(tab)[..2] == traded
+  tab.reload()
+  expect pens(tab)[..2] == traded
 }
 
 test "a hen who's dropped on a phone's buttons trades with nobody, and presses nothing" {

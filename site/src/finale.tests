@@ -51,6 +51,13 @@ test "a player who breeds from thieves loses the ribbon, and gets no medal" with
   expect tab.count(css(".judgment .medal")) == 0
 }
 
+test "in a dead heat, both flocks wear a ribbon" with test_tabs {
+  tab = open_after(turns_so_far(21), seed: 47)
+  expect tab.texts(css(".finale h2")) == ["A dead heat"]
+  expect tab.texts(css("h3:has(.ribbon)")) == ["Your flock: 46 eggs", "Mr. Tally’s: 46 eggs"]
+  expect tab.has_text(css(".finale"), "You and Mr. Tally will have to share the ribbon.")
+}
+
 test "a whole game can be won by following the notebook, and then played again" with test_tabs {
   set_time_limit(120s)
   tab = open_after([])

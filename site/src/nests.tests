@@ -80,6 +80,19 @@ test "a cockerel with two mates is refused a third until one of them has another
   expect forecasts_in(tab) == ["Forecast +0.4", "Forecast −0.4", "Forecast −0.8", "Forecast +0.7"]
 }
 
+test "the list gives each cockerel's figure, or says that he has none, or two mates" {
+  tab = open_after(season_with_a_pair())
+  go_to_mates(tab, ["Sage", "Ginger", "Ruby", "Quince"])
+  for mother in ["Sage", "Ginger"] { give(tab, mother, "Pearl") }
+  tab.click("Mate for Quince")
+  expect ["Basil", "Clove", "Pearl", "Ginger"].flat_map(twin => tab.texts(cockerel(twin))) == [
+    "Basil’s twin no figure",
+    "Clove’s twin no figure",
+    "Pearl’s twin has two mates",
+    "Ginger’s twin influence +0.7",
+  ]
+}
+
 test "a forecast is the average of two figures, with its yardstick and no verdict" {
   tab = open_after(rotated_weeks(4))
   pair_up(tab, [("Sage", "Ginger"), ("Ginger", "Ruby"), ("Ruby", "Quince"), ("Quince", "Sage")])

@@ -1,8 +1,30 @@
-import test_tabs { becomes_true, css, open_tab, wait }
+import test_tabs { BrowserTab, becomes_true, css, open_tab, wait }
 import ./game { replay }
-import ./page_helpers { names_in, open_after, rotated_weeks, test_seed, turns_so_far }
+import ./page_helpers { hen_button, names_in, open_after, rotated_weeks, test_seed, turns_so_far }
 
 with test_tabs
+
+fn hint_in(tab: BrowserTab) -> List<Text> { tab.texts(css(".prompt [role=status]")) }
+
+test "the prompt says how to part the hens, and what to do with one who's picked up" {
+  tab = open_after(rotated_weeks(1))
+  how_to_part = "Who’s behind each pen’s mood? You can’t tell until they’re parted. Drag one hen onto another, or pick two, to trade their places."
+  expect hint_in(tab) == [how_to_part]
+  tab.click(hen_button(0))
+  expect hint_in(tab)
+    == ["You’ve picked up Basil. Pick a hen in another pen, and they’ll trade places."]
+  tab.press("escape")
+  expect hint_in(tab) == [how_to_part]
+}
+
+test "the prompt brings in a new flock, and the fair" {
+  expect hint_in(open_after(turns_so_far(5))) == [
+    "The chicks have grown, and each has her own temper. You have four weeks to get to know them.",
+  ]
+  expect hint_in(open_after(turns_so_far(20))) == [
+    "Four seasons of breeding come down to one week. Lay more than Mr. Tally’s flock for the ribbon, and 70 eggs for a gold medal.",
+  ]
+}
 
 test "a week plays out a day at a time, with one gesture in each pen" {
   tab = open_after([])

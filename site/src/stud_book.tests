@@ -30,6 +30,21 @@ test "the book opens on the current season, and has a page for each so far" {
   expect tab.texts(css("[role=tab][aria-selected=true]")) == [titles[pages - 1]]
 }
 
+test "a flock that has just hatched has a page that points to its parents" {
+  tab = open_after(turns_so_far(5))
+  tab.click("Stud book")
+  expect tab.texts(role(:tabpanel))
+    == ["This flock hasn’t finished a week yet. Its parents are on the page before."]
+}
+
+test "the fair's page has just its one week and its hens" {
+  tab = open_after(turns_so_far(21))
+  tab.click("Stud book")
+  expect tab.texts(css(".stud-book h3")) == ["The fair’s week", "The hens"]
+  expect tab.texts(css(".pens h4"))
+    == ["Orchard 19 eggs", "Pond 17 eggs", "Bramble 14 eggs", "Meadow 11 eggs"]
+}
+
 test "in season 3, the first page has season 1's pens, hens and matings" {
   tab = open_after(turns_so_far(12))
   open_book_at(tab, "Season 1")

@@ -69,6 +69,25 @@ test "two clicks trade two hens, clear just their pens, and outlast a reload" {
   expect tab.texts(css(".remark"))[0] == "All new company"
 }
 
+test "a sign says when two pairs in its pen have met, and names them if it's one" {
+  tab = open_after(rotated_weeks(2))
+  for sage_then_opal in [1, 6] { tab.click(hen_button(sage_then_opal)) }
+  expect tab.texts(css("[data-pen='0'] .remark")) == ["Two pairs have met"]
+  expect tab.texts(css("[data-pen='1'] .remark")) == ["Ginger and Fig have met"]
+}
+
+test "a sign says when all three hens in its pen have met" {
+  tab = open_after([])
+  for _ in 0..2 {
+    pass_week(tab)
+    for basil_then_clove in [0, 3] { tab.press_in(hen_button(basil_then_clove), "enter") }
+  }
+
+  for pen in [0, 1] {
+    expect tab.texts(css("[data-pen='{pen}'] .remark")) == ["All three have met"]
+  }
+}
+
 test "a second click, Escape or the start of a week puts a hen down" {
   tab = open_tab("/")
   tab.click(hen_button(0))
