@@ -1,6 +1,6 @@
-import test_tabs { css, open_blank_tab }
+import test_tabs { css }
 import ./page_helpers {
-  hen_button, names_in, open_after, pass_week, rotated_weeks, turns_so_far, up_to_the_fair,
+  hen_button, names_in, open_after, open_on, pass_week, rotated_weeks, turns_so_far, up_to_the_fair,
 }
 
 with test_tabs
@@ -45,10 +45,8 @@ test "starting over asks first, and works in the middle of a week" {
 }
 
 test "a save that puts one hen on every perch gives way to a new game" {
-  tab = open_blank_tab()
   zeros = "[0,0,0,0,0,0,0,0,0,0,0,0]"
-  tab.store(:local, "quail", `{"seed":1,"seating":{"seats":` + zeros + `,"hens":` + zeros + `}}`)
-  tab.visit("/")
+  tab = open_on(`{"seed":1,"seating":{"seats":` + zeros + `,"hens":` + zeros + `}}`)
   pass_week(tab)
   expect names_in(tab, 0) == ["Basil", "Sage", "Thyme"] and tab.is_visible("Week 2 of 4")
 }

@@ -1,7 +1,7 @@
 // Where a dragged hen lands, in a window too small to show every pen.
 import random
-import test_tabs { BoundingBox, BrowserTab, css, open_blank_tab, wait }
-import ./page_helpers { hen_button, names_in, rotated_weeks, save_after }
+import test_tabs { BoundingBox, BrowserTab, css, wait }
+import ./page_helpers { hen_button, names_in, open_on, rotated_weeks, save_after }
 
 with test_tabs
 
@@ -21,12 +21,7 @@ fn lit_up(tab: BrowserTab) -> List<Text> {
 }
 
 fn week_two(width: Int, height: Int, has_touch: Bool = false) -> BrowserTab {
-  tab = open_blank_tab()
-  if has_touch { tab.add_touch_screen() }
-  tab.resize(width, height)
-  tab.store(:local, "quail", save_after(rotated_weeks(1)))
-  tab.visit("/")
-  tab
+  open_on(save_after(rotated_weeks(1)), window: (width, height), has_touch: has_touch)
 }
 
 // Presses the mouse on a hen, and moves it far enough to lift her.

@@ -1,7 +1,8 @@
 import test_tabs { css, role }
 import ./game { Turn, replay }
 import ./page_helpers {
-  cockerel, names_in, open_after, pass_week, rotated_weeks, test_seed, turns_so_far, up_to_the_fair,
+  cockerel, names_in, open_after, pass_week, play_again, rotated_weeks, test_seed, turns_so_far,
+  up_to_the_fair,
 }
 
 test "the verdict names the winner, or calls a tie" {
@@ -87,7 +88,7 @@ test "a whole game can be won by following the notebook, and then played again" 
 
   pass_week(tab)
   expect tab.has_text(css(".finale h2"), "You win by")
-  for target in ["Play again with a new flock", "Get a new flock"] { tab.click(target) }
+  play_again(tab)
   expect tab.is_visible("Week 1 of 4") and names_in(tab, 0) == ["Basil", "Sage", "Thyme"]
 }
 
@@ -106,7 +107,7 @@ test "playing again asks first, and Cancel or Escape leaves the game as it was" 
   expect tab.texts(role(:tab)) == ["Season 1", "Season 2", "Season 3", "Season 4", "Fair"]
   tab.click("Close")
 
-  for target in ["Play again with a new flock", "Get a new flock"] { tab.click(target) }
+  play_again(tab)
   expect tab.texts(css(".calendar [aria-current='true'], .prompt h2"))
     == ["Season 1", "Week 1 of 4"]
 }

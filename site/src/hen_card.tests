@@ -3,7 +3,7 @@ import ./game { Turn, replay }
 import ./helpers { seated }
 import ./influence { read_flock }
 import ./page_helpers {
-  open_after, rotated_weeks, season_by_family, test_seed, turns_so_far, up_to_the_fair,
+  open_after, play_again, rotated_weeks, season_by_family, test_seed, turns_so_far, up_to_the_fair,
 }
 
 with test_tabs
@@ -86,7 +86,7 @@ test "a hen's page that's open when the fair ends doesn't come back in the next 
   tab.click("Acorn")
   expect tab.texts(css("dialog h2")) == ["Acorn"]
   wait(10s)
-  for target in ["Play again with a new flock", "Get a new flock"] { tab.click(target) }
+  play_again(tab)
   expect tab.count(css("dialog")) == 0
 }
 

@@ -2,9 +2,10 @@
 // under way. old_save.json is a whole game as the first version saved it, and the figures here are
 // what that version made of it. If they change, mend the code, or save new games under a new key.
 import json
-import test_tabs { css, open_blank_tab }
+import test_tabs { css }
 import ./flock { Flock }
 import ./game { Game, replay }
+import ./page_helpers { open_book_at, open_on }
 import ./play { Save }
 
 const old_save: [u8] = embed "old_save.json"
@@ -73,9 +74,7 @@ test "an old save replays to the same chicks" {
 
 // The tests above run as native code, and this one runs the JavaScript that players get.
 test "the page finds an old save, and ends it the same way" with test_tabs {
-  tab = open_blank_tab()
-  tab.store(:local, "quail", old_text())
-  tab.visit("/")
+  tab = open_on(old_text())
   expect tab.texts(css(".entrant h3")) == ["Your flock: 54 eggs", "Mr. Tally’s: 27 eggs"]
   expect tab.texts(css(".tally"))
     == ["6 + 5 + 3 = 14 eggs", "4 + 5 + 4 = 13 eggs", "6 + 5 + 4 = 15 eggs", "3 + 4 + 5 = 12 eggs"]
@@ -84,9 +83,7 @@ test "the page finds an old save, and ends it the same way" with test_tabs {
 test "a game that was saved with four mothers ticked opens with them, and no mates" with test_tabs {
   first_season = old_text().cut_text(",\n\{\"breed\"").0
   seating = `{"seats":[11,3,2,1,8,5,0,7,6,9,10,4],"hens":[6,3,2,1,11,5,8,7,4,9,10,0]}`
-  tab = open_blank_tab()
-  tab.store(:local, "quail", first_season + `],"seating":` + seating + `,"picks":[10,1,8,4]}`)
-  tab.visit("/")
+  tab = open_on(first_season + `],"seating":` + seating + `,"picks":[10,1,8,4]}`)
   expect tab.is_visible("4 of 4 chosen") and tab.count(css(".lost-save")) == 0
   expect ["Sage", "Ginger", "Ruby", "Plum"].all(name => tab.is_checked("Breed from {name}"))
   tab.click("Choose their mates")
@@ -95,12 +92,9 @@ test "a game that was saved with four mothers ticked opens with them, and no mat
 }
 
 test "an old save's stud book has the matings that it made, even between siblings" with test_tabs {
-  tab = open_blank_tab()
-  tab.store(:local, "quail", old_text())
-  tab.visit("/")
+  tab = open_on(old_text())
   expect tab.count(css(".lost-save")) == 0
-  tab.click("Stud book")
-  tab.click(css("[role=tab]", text: "Season 2"))
+  open_book_at(tab, "Season 2")
   expect tab.texts(css(".matings h4")) == [
     "Daisy and Poppy’s twin",
     "Poppy and Cocoa’s twin",
@@ -110,9 +104,7 @@ test "an old save's stud book has the matings that it made, even between sibling
 }
 
 test "an old save's past seasons have their headlines" with test_tabs {
-  tab = open_blank_tab()
-  tab.store(:local, "quail", old_text())
-  tab.visit("/")
+  tab = open_on(old_text())
   tab.click("Stud book")
   for at, headline in [
     "Clove soothes the most (+0.8). Sage steals the most (−0.9).",

@@ -1,5 +1,5 @@
 import json
-import test_tabs { BrowserTab, css, open_blank_tab }
+import test_tabs { BrowserTab, css, open_blank_tab, role }
 import ./flock { Parents }
 import ./game { Turn }
 import ./helpers { rotation, seated }
@@ -37,12 +37,19 @@ pub fn save_after(turns: List<Turn>, seed: u32 = test_seed) -> Text {
   json.encode(Save { seed, turns, seating })
 }
 
-// Opens the page on a saved game that has had these turns.
-pub fn open_after(turns: List<Turn>, seed: u32 = test_seed) -> BrowserTab {
+// Opens the page with this text as the saved game. The `window` is a width and a height.
+pub fn open_on(save: Str?, window: (Int, Int)? = none, has_touch: Bool = false) -> BrowserTab {
   tab = open_blank_tab()
-  tab.store(:local, "quail", save_after(turns, seed: seed))
+  if has_touch { tab.add_touch_screen() }
+  if window is some((width, height)) { tab.resize(width, height) }
+  tab.store(:local, "quail", save)
   tab.visit("/")
   tab
+}
+
+// Opens the page on a saved game that has had these turns.
+pub fn open_after(turns: List<Turn>, seed: u32 = test_seed) -> BrowserTab {
+  open_on(save_after(turns, seed: seed))
 }
 
 pub fn names_in(tab: BrowserTab, pen: Int) -> List<Text> {
@@ -54,6 +61,16 @@ pub fn hen_button(id: Int) -> Text { css("#hen-{id}") }
 pub fn pass_week(tab: BrowserTab) {
   tab.click("Watch the week")
   tab.click("Skip")
+}
+
+pub fn open_book_at(tab: BrowserTab, page: Str) {
+  tab.click("Stud book")
+  tab.click(role(:tab, page))
+}
+
+pub fn play_again(tab: BrowserTab) {
+  tab.click("Play again with a new flock")
+  tab.click("Get a new flock")
 }
 
 pub fn go_to_mates(tab: BrowserTab, mothers: [Text]) {

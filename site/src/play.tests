@@ -1,6 +1,6 @@
 import test_tabs { BrowserTab, css, open_tab, wait }
 import ./page_helpers {
-  cockerel, hen_button, open_after, pair_up, save_after, test_seed, turns_so_far,
+  cockerel, hen_button, open_after, pair_up, play_again, save_after, test_seed, turns_so_far,
 }
 
 with test_tabs
@@ -10,7 +10,7 @@ test "playing again in a tab that slept doesn't erase the game that was begun me
   tab = open_after(turns_so_far(21))
   newer = save_after(turns_so_far(7), seed: 9)
   tab.store(:local, "quail", newer, is_heard: false)
-  for target in ["Play again with a new flock", "Get a new flock"] { tab.click(target) }
+  play_again(tab)
   expect tab.stored(:local, "quail") == newer
 }
 
@@ -129,9 +129,7 @@ test "nothing that was begun with one flock carries over to another" {
   // Another tab goes on to a later flock, starts over, or plays to the end.
   count = each(11, 0, 21)
   tab.store(:local, "quail", save_after(turns_so_far(count)))
-  if count == 21 {
-    for target in ["Play again with a new flock", "Get a new flock"] { tab.click(target) }
-  }
+  if count == 21 { play_again(tab) }
 
   expect tab.screen() == open_tab("/").screen()
 }

@@ -1,11 +1,11 @@
 import json
 import random
-import test_tabs { BrowserTab, css, role, wait }
+import test_tabs { BrowserTab, css, wait }
 import ./game { Turn }
 import ./helpers { rotation, seated }
 import ./page_helpers {
-  open_after, pair_up, pass_week, rotated_weeks, save_after, season_by_family, season_with_a_pair,
-  test_seed, turns_so_far,
+  open_after, open_book_at, pair_up, pass_week, rotated_weeks, save_after, season_by_family,
+  season_with_a_pair, test_seed, turns_so_far,
 }
 import ./play { Save }
 import ./seating { Seating, all_hens }
@@ -18,8 +18,7 @@ const third_season = "Hazel and Rust soothe the most (+0.6). Rowan steals the mo
 fn in_notebook(tab: BrowserTab) -> List<Text> { tab.texts(css(".farm .headline")) }
 
 fn in_book(tab: BrowserTab, page: Str) -> List<Text> {
-  tab.click("Stud book")
-  tab.click(role(:tab, page))
+  open_book_at(tab, page)
   found = tab.texts(css(".stud-book .headline"))
   tab.click("Close")
   found

@@ -1,19 +1,14 @@
 import test_tabs { BrowserTab, css, open_tab, role, wait }
 import ./game { replay }
 import ./page_helpers {
-  hen_button, open_after, pair_up, rotated_weeks, season_by_family, season_with_a_pair, test_seed,
-  turns_so_far,
+  hen_button, open_after, open_book_at, pair_up, rotated_weeks, season_by_family,
+  season_with_a_pair, test_seed, turns_so_far,
 }
 import ./seating { HenId }
 
 with test_tabs
 
 const nothing_yet = "Nothing has been recorded yet. Each week is written down as it ends."
-
-fn open_book_at(tab: BrowserTab, page: Str) {
-  tab.click("Stud book")
-  tab.click(role(:tab, page))
-}
 
 fn row_in(tab: BrowserTab, hen: HenId) -> List<Text> {
   tab.texts(css(".hens tr:nth-child({hen + 1}) td"))

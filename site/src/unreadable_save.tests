@@ -1,17 +1,10 @@
-import test_tabs { BrowserTab, css, open_blank_tab, wait }
-import ./page_helpers { hen_button, save_after, turns_so_far }
+import test_tabs { css, wait }
+import ./page_helpers { hen_button, open_on, save_after, turns_so_far }
 
 with test_tabs
 
 const notice = "Your saved game couldn't be read, so this is a new one."
 const cut_short = `{"seed":3,"tur`
-
-fn open_on(text: Str?) -> BrowserTab {
-  tab = open_blank_tab()
-  tab.store(:local, "quail", text)
-  tab.visit("/")
-  tab
-}
 
 test "a save that was cut short is announced until the first move, and is kept" {
   tab = open_on(cut_short)

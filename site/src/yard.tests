@@ -1,6 +1,8 @@
-import test_tabs { css, open_blank_tab, open_tab, wait }
+import test_tabs { css, open_tab, wait }
 import ./game { replay }
-import ./page_helpers { hen_button, names_in, open_after, pass_week, rotated_weeks, test_seed }
+import ./page_helpers {
+  hen_button, names_in, open_after, open_on, pass_week, rotated_weeks, test_seed,
+}
 
 with test_tabs
 
@@ -121,9 +123,7 @@ test "a drag that misses, or is called off, moves nobody" {
 }
 
 test "two taps trade two hens on a touch screen" {
-  tab = open_blank_tab()
-  tab.add_touch_screen()
-  tab.visit("/")
+  tab = open_on(none, has_touch: true)
   tab.tap(hen_button(0))
   tab.tap(hen_button(4))
   expect names_in(tab, 0) == ["Sage", "Thyme", "Ginger"]
