@@ -7,7 +7,7 @@ from concurrent.futures import ThreadPoolExecutor
 sys.dont_write_bytecode = True
 from chromium import Tab
 
-# The sample game, as in page_helpers.tests.
+# The sample game, as in sample_game.tests.
 ROTATION = [
     [0, 1, 2, 3, 4, 5, 6, 7, 8, 9, 10, 11],
     [0, 3, 6, 1, 4, 9, 2, 7, 10, 5, 8, 11],

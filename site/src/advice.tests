@@ -1,8 +1,8 @@
-import ./helpers { rotation, tidy_entry }
+import ./helpers { basil_and_clove_traded, rotation, tidy_entry }
 import ./influence { read_flock }
 
 test "the advice counts the hens who can't be told apart" {
-  entries = [tidy_entry(rotation[0]), tidy_entry([3, 1, 2, 0, 4, 5, 6, 7, 8, 9, 10, 11])]
+  entries = [tidy_entry(rotation[0]), tidy_entry(basil_and_clove_traded)]
   expect before_week(0, entries, read_flock(entries)).starts_with("10 hens have never been parted")
 }
 

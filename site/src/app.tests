@@ -1,12 +1,11 @@
 import test_tabs { css }
-import ./page_helpers {
-  hen_button, names_in, open_after, open_on, pass_week, rotated_weeks, turns_so_far, up_to_the_fair,
-}
+import ./page_helpers { hen_button, names_in, open_after, open_on, pass_week }
+import ./sample_game { end_of_season, rotated_weeks, start_of_season, up_to_the_fair, whole_game }
 
 with test_tabs
 
 test "the calendar shows the season and the weeks that are done" {
-  tab = open_after(up_to_the_fair()[..7])
+  tab = open_after(start_of_season(2) + rotated_weeks(2))
   expect tab.texts(css(".calendar [aria-current='true']")) == ["Season 2"]
   expect tab.count(css(".pips .done")) == 6
 }
@@ -25,7 +24,7 @@ test "the help opens and closes" {
 }
 
 test "on a phone, the help and a daughter's page open at their top" {
-  tab = open_after(turns_so_far(9))
+  tab = open_after(end_of_season(2))
   tab.resize(360, 640)
   tab.click(each("How to play", "Daisy"))
   expect tab.bounding_box(css("dialog h2")).y > 0.0
@@ -61,7 +60,7 @@ test "the game can be played even if it can't be saved" {
 }
 
 test "every stage fits a phone" {
-  tab = open_after(turns_so_far(each(1, 4, 5, 21)))
+  tab = open_after(each(rotated_weeks(1), end_of_season(1), start_of_season(2), whole_game()))
   tab.resize(360, 740)
   expect not tab.overflows_horizontally(css("html"))
   expect not tab.overflows_horizontally(css(".notebook, .finale"))
@@ -125,7 +124,7 @@ test "no notice covers the prompt's buttons" {
 
 test "no stage is upset by clicking at random" {
   set_time_limit(120s)
-  tab = open_after(turns_so_far(each(0, 4, 20)))
+  tab = open_after(each(start_of_season(1), end_of_season(1), up_to_the_fair()))
   tab.run_random_steps(40)
   expect tab.count(css(".hen")) == 12
 }

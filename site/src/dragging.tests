@@ -1,7 +1,8 @@
 // Where a dragged hen lands, in a window too small to show every pen.
 import random
 import test_tabs { BoundingBox, BrowserTab, css, wait }
-import ./page_helpers { hen_button, names_in, open_on, rotated_weeks, save_after }
+import ./page_helpers { hen_button, names_in, open_on, save_after }
+import ./sample_game { rotated_weeks }
 
 with test_tabs
 

@@ -1,7 +1,8 @@
 import test_tabs { becomes_true, css }
 import ./flock { Parents }
 import ./game { Turn, replay }
-import ./page_helpers { open_after, rotated_weeks, test_seed }
+import ./page_helpers { open_after }
+import ./sample_game { rotated_weeks, test_seed }
 
 test nature_of {
   -80 => :tyrant
@@ -15,7 +16,7 @@ test nature_of {
 }
 
 // Each season has other mothers, so a line that's drawn for the wrong season goes astray.
-fn whole_game() -> List<Turn> {
+fn ring_game() -> List<Turn> {
   choices = [
     Turn.breed([1, 4, 8, 11]),
     Turn.breed([0, 2, 9, 10]),
@@ -26,7 +27,7 @@ fn whole_game() -> List<Turn> {
 }
 
 fn flocks_on(side: Int) -> List<Flock> {
-  replay(test_seed, whole_game()).seasons().map(it => if side == 1 { it.mine } else { it.neighbor })
+  replay(test_seed, ring_game()).seasons().map(it => if side == 1 { it.mine } else { it.neighbor })
 }
 
 const columns = [26, 71, 116, 172, 217, 262, 318, 363, 408, 464, 509, 554]
@@ -44,7 +45,7 @@ fn look_of(sway: Int) -> (Text, Text) {
 
 test "every hen in both trees is drawn with her own nature, and mine with their names"
     with test_tabs {
-  tab = open_after(whole_game())
+  tab = open_after(ring_game())
   var looks = Set<Text>()
   for side in [1, 2] {
     for generation, flock in flocks_on(side) {
@@ -65,7 +66,7 @@ test "every hen in both trees is drawn with her own nature, and mine with their 
 }
 
 test "every hen's line comes down from her own mother" with test_tabs {
-  tab = open_after(whole_game())
+  tab = open_after(ring_game())
   for side in [1, 2] {
     expect tab.count(css(".entrant:nth-child({side}) .descent")) == 48
     for parents, flock in flocks_on(side)[1..] {
@@ -82,7 +83,7 @@ test "every hen's line comes down from her own mother" with test_tabs {
 }
 
 test "the legend explains each look, and each tree counts its last flock" with test_tabs {
-  tab = open_after(whole_game())
+  tab = open_after(ring_game())
   expect ["tyrant", "bully", "mild", "gentle", "saint"].flat_map(
     look => tab.texts(css(".legend li:has(.{look})"))
   ) == ["−− Stole a lot", "− Stole", "Made little difference", "+ Soothed", "++ Soothed a lot"]
@@ -97,13 +98,13 @@ test "the legend explains each look, and each tree counts its last flock" with t
 }
 
 test "Sage's line to her first daughter starts below her name" with test_tabs {
-  tab = open_after(whole_game())
+  tab = open_after(ring_game())
   line = tab.bounding_box(css(".entrant:nth-child(1) .descent:nth-of-type(1)"))
   expect not line.overlaps(tab.bounding_box(css(".tree .name", text: "Sage")))
 }
 
 test "no line of descent touches any name" with test_tabs {
-  tab = open_after(whole_game())
+  tab = open_after(ring_game())
   tab.resize(each(360, 1280), 800)
   (lines, names) = (tab.bounding_boxes(css(".descent")), tab.bounding_boxes(css(".tree .name")))
   expect lines.size == 96 and names.size == 60

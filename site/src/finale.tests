@@ -1,9 +1,7 @@
 import test_tabs { css, role }
 import ./game { Turn, replay }
-import ./page_helpers {
-  cockerel, names_in, open_after, pass_week, play_again, rotated_weeks, test_seed, turns_so_far,
-  up_to_the_fair,
-}
+import ./page_helpers { cockerel, names_in, open_after, pass_week, play_again }
+import ./sample_game { rotated_weeks, test_seed, up_to_the_fair, whole_game }
 
 test "the verdict names the winner, or calls a tie" {
   expect [12, 0, -1].map(lead => verdict(lead).0)
@@ -18,7 +16,7 @@ test "the fair is judged on its one week, and only then are the genes shown" wit
   tab.click("Skip")
   expect tab.count(css(".notebook, .link-badge")) == 0
 
-  game = replay(test_seed, up_to_the_fair() + rotated_weeks(1))
+  game = replay(test_seed, whole_game())
   (mine, his) = (game.now.mine.egg_counts().sum(), game.now.neighbor.egg_counts().sum())
   expect tab.texts(css(".entrant h3")) == ["Your flock: {mine} eggs", "Mr. Tally’s: {his} eggs"]
   expect tab.texts(css(".finale h2")) == [verdict(mine - his).0]
@@ -53,7 +51,7 @@ test "a player who breeds from thieves loses the ribbon, and gets no medal" with
 }
 
 test "in a dead heat, both flocks wear a ribbon" with test_tabs {
-  tab = open_after(turns_so_far(21), seed: 47)
+  tab = open_after(whole_game(), seed: 47)
   expect tab.texts(css(".finale h2")) == ["A dead heat"]
   expect tab.texts(css("h3:has(.ribbon)")) == ["Your flock: 46 eggs", "Mr. Tally’s: 46 eggs"]
   expect tab.has_text(css(".finale"), "You and Mr. Tally will have to share the ribbon.")
@@ -93,7 +91,7 @@ test "a whole game can be won by following the notebook, and then played again" 
 }
 
 test "playing again asks first, and Cancel or Escape leaves the game as it was" with test_tabs {
-  tab = open_after(turns_so_far(21))
+  tab = open_after(whole_game())
   (saved, shown) = (tab.stored(:local, "quail"), tab.screen())
   tab.click("Play again with a new flock")
   expect tab.stored(:local, "quail") == saved
@@ -113,7 +111,7 @@ test "playing again asks first, and Cancel or Escape leaves the game as it was" 
 }
 
 test "both ways to a new flock warn that the stud book will go" with test_tabs {
-  tab = open_after(turns_so_far(21))
+  tab = open_after(whole_game())
   tab.click(each("Start over", "Play again with a new flock"))
   expect tab.has_text(css("dialog"), "the stud book will be gone for good")
 }

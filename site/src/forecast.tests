@@ -1,4 +1,4 @@
-import ./helpers { rotation, tidy_entry }
+import ./helpers { basil_and_clove_traded, rotation, tidy_entry }
 import ./influence { read_flock }
 
 test half {
@@ -13,8 +13,7 @@ test half {
 
 // Hens 1 and 2 are a pair, 4 and 5 are another, and 6, 7 and 8 have kept a pen. 0 and 3 are parted.
 test "a forecast takes two figures of their own, or the one that those very two share" {
-  one_swap: [HenId; 12] = [3, 1, 2, 0, 4, 5, 6, 7, 8, 9, 10, 11]
-  readings = read_flock([tidy_entry(rotation[0]), tidy_entry(one_swap)])
+  readings = read_flock([tidy_entry(rotation[0]), tidy_entry(basil_and_clove_traded)])
   expect forecast(readings, 0, 3) == :expected(0)
   expect forecast(readings, 4, 5) == :expected(4) and forecast(readings, 2, 1) == :expected(-4)
 

@@ -1,7 +1,7 @@
 import ./helpers { rotation, seated }
 import ./influence { read_flock }
 import ./medals { medal_for }
-import ./page_helpers { test_seed, turns_so_far }
+import ./sample_game { end_of_season, test_seed, whole_game }
 import ./seating { HenId }
 
 type Method = by_worth | by_eggs
@@ -83,10 +83,10 @@ test "no choice of mates changes the neighbor's flock" (seed: u8, mates: [HenId;
 }
 
 test "a season has its standouts from its fourth week on, and the fair never does" {
-  turns = each(0..=21)
-  (game, ended) = (replay(test_seed, turns_so_far(turns)), replay(test_seed, turns_so_far(21)))
+  turns = whole_game()[..each(0..=whole_game().size)]
+  (game, ended) = (replay(test_seed, turns), replay(test_seed, whole_game()))
   for generation in -1..=5 {
-    if 0 <= generation < 4 and turns >= 5 * generation + 4 {
+    if 0 <= generation < 4 and turns.size >= end_of_season(generation + 1).size {
       expect game.standouts(generation) is some(found) and ended.standouts(generation) == found
     } else {
       expect game.standouts(generation) is none

@@ -1,8 +1,7 @@
 import test_tabs { css }
 import ./game { Turn, replay }
-import ./page_helpers {
-  hen_button, names_in, open_after, pair_up, pass_week, rotated_weeks, test_seed,
-}
+import ./page_helpers { hen_button, names_in, open_after, pair_up, pass_week }
+import ./sample_game { rotated_weeks, test_seed }
 
 with test_tabs
 

@@ -16,6 +16,9 @@ pub const rotation: [[HenId; 12]; 4] = [
   [0, 8, 9, 1, 3, 7, 2, 4, 11, 5, 6, 10],
 ]
 
+// The families' own pens, but for hens 0 and 3. Those two are then parted from all the rest.
+pub const basil_and_clove_traded: [HenId; 12] = [3, 1, 2, 0, 4, 5, 6, 7, 8, 9, 10, 11]
+
 // A week with no luck in it. Hen 0 lays 7 and costs each companion 2 eggs, hen 5 adds 2 to each,
 // and everyone else lays 4 and has no influence.
 pub fn tidy_entry(order: [HenId]) -> Entry {

@@ -2,8 +2,10 @@ import test_tabs { css, wait }
 import ./game { Turn, replay }
 import ./helpers { seated }
 import ./influence { read_flock }
-import ./page_helpers {
-  open_after, play_again, rotated_weeks, season_by_family, test_seed, turns_so_far, up_to_the_fair,
+import ./page_helpers { open_after, play_again }
+import ./sample_game {
+  end_of_season, rotated_weeks, sample_hatching, season_by_family, start_of_season, test_seed,
+  up_to_the_fair,
 }
 
 with test_tabs
@@ -91,7 +93,7 @@ test "a hen's page that's open when the fair ends doesn't come back in the next 
 }
 
 test "a daughter's page names both parents and gives their forecast, watched or not" {
-  tab = open_after(turns_so_far(each(5, 9)))
+  tab = open_after(each(start_of_season(2), end_of_season(2)))
   (name, parents, figure) =
     each(("Daisy", "Sage and Ginger’s twin", "+0.5"), ("Rye", "Quince and Sage’s twin", "+0.7"))
   tab.click(name)
@@ -101,7 +103,7 @@ test "a daughter's page names both parents and gives their forecast, watched or 
 }
 
 test "a daughter's page says why her family has no forecast" {
-  tab = open_after(season_by_family() + turns_so_far(5)[4..])
+  tab = open_after(season_by_family() + sample_hatching())
   tab.click("Cocoa")
   expect tab.texts(css(".forecast")) == [
     "No forecast. Ginger can’t be told apart from Clove and Mace. Ruby can’t be told apart from Opal and Pearl.",

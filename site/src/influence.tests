@@ -1,7 +1,5 @@
-import ./helpers { rotation, seated, tidy_entry }
+import ./helpers { basil_and_clove_traded, rotation, tidy_entry }
 import ./seating { Seating }
-
-const one_swap: [HenId; 12] = [3, 1, 2, 0, 4, 5, 6, 7, 8, 9, 10, 11]
 
 fn measure(readings: [Reading], hen: HenId) -> Measure {
   :measured(found) = readings[hen] else panic("hen {hen} has no estimate")
@@ -17,7 +15,7 @@ test "however long a pen stays together, nobody in it gets a figure" {
 }
 
 test "a pair that's never parted shares one figure" {
-  readings = read_flock([tidy_entry(rotation[0]), tidy_entry(one_swap)])
+  readings = read_flock([tidy_entry(rotation[0]), tidy_entry(basil_and_clove_traded)])
   :tangled(others, together) = readings[4] else panic("hen 4 should be tangled")
   expect others == [5] and together is not none
   expect readings[5] == :tangled([4], together)
@@ -28,13 +26,13 @@ test "a pair that's never parted shares one figure" {
 // 5. With a weight of 1 / 1.1, each of those two gets (4 / 1.1) / (2 + 8 / 1.1) = 0.39 eggs. The
 // variance of their sum is 1 / (2 + 8 / 1.1) + 1 / 2 - 1 / 6 = 0.44, which gives a margin of 1.09.
 test "a pair's figure and margin are for the two hens together" {
-  readings = read_flock([tidy_entry(rotation[0]), tidy_entry(one_swap)])
+  readings = read_flock([tidy_entry(rotation[0]), tidy_entry(basil_and_clove_traded)])
   expect readings[4] == :tangled([5], Estimate { tenths: 8, margin: 11 })
   expect readings[1] == :tangled([2], Estimate { tenths: -8, margin: 11 })
 }
 
 test "one swap shows which hen is the better company, but not whether she soothes or the other steals" {
-  readings = read_flock([tidy_entry(rotation[0]), tidy_entry(one_swap)])
+  readings = read_flock([tidy_entry(rotation[0]), tidy_entry(basil_and_clove_traded)])
   (worse, better) = (measure(readings, 0).influence, measure(readings, 3).influence)
   expect worse.tenths < 0 and better.tenths == -worse.tenths
   expect worse.verdict() == :unclear
@@ -59,7 +57,7 @@ test "a hen's own steady laying says nothing about anyone's influence" (hen: Hen
 }
 
 test "eggs laid in unchanging company move no estimate" (eggs: [u8; 6]) {
-  var entries = [tidy_entry(rotation[0]), tidy_entry(one_swap)]
+  var entries = [tidy_entry(rotation[0]), tidy_entry(basil_and_clove_traded)]
   before = read_flock(entries)
   for at, count in eggs { entries[1].eggs[6 + at] = count }
   after = read_flock(entries)

@@ -1,6 +1,7 @@
 import test_tabs { css, wait }
 import ./game { replay }
-import ./page_helpers { open_after, rotated_weeks, test_seed }
+import ./page_helpers { open_after }
+import ./sample_game { rotated_weeks, test_seed }
 
 test "the neighbor's pens show his own hens' eggs, and add up" with test_tabs {
   tab = open_after(rotated_weeks(2))

@@ -2,11 +2,9 @@ import json
 import test_tabs { BrowserTab, css, open_tab }
 import ./flock { Parents }
 import ./game { Turn }
-import ./page_helpers {
-  cockerel, give, go_to_mates, open_after, pair_up, pass_week, rotated_weeks, season_by_family,
-  season_with_a_pair,
-}
+import ./page_helpers { cockerel, give, go_to_mates, open_after, pair_up, pass_week }
 import ./play { Save }
+import ./sample_game { rotated_weeks, sample_couples, season_by_family, season_with_a_pair }
 
 with test_tabs
 
@@ -95,7 +93,7 @@ test "the list gives each cockerel's figure, or says that he has none, or two ma
 
 test "a forecast is the average of two figures, with its yardstick and no verdict" {
   tab = open_after(rotated_weeks(4))
-  pair_up(tab, [("Sage", "Ginger"), ("Ginger", "Ruby"), ("Ruby", "Quince"), ("Quince", "Sage")])
+  pair_up(tab, sample_couples)
   expect forecasts_in(tab) == ["Forecast +0.5", "Forecast +0.2", "Forecast +0.4", "Forecast +0.7"]
   expect tab.has_text(
     css(".nests"),
@@ -122,7 +120,7 @@ test "a hen who was never parted has a forecast only with the twin of her own co
 
 test "with no regrouping there's no forecast, but the chicks can be hatched" {
   tab = open_after(season_by_family())
-  pair_up(tab, [("Sage", "Ginger"), ("Ginger", "Ruby"), ("Ruby", "Quince"), ("Quince", "Sage")])
+  pair_up(tab, sample_couples)
   expect tab.texts(css(".forecast b")) == List.filled(4, "No forecast")
   expect forecasts_in(tab)[0]
     == "No forecast. Sage can’t be told apart from Basil and Thyme. Ginger can’t be told apart from Clove and Mace."

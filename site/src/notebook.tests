@@ -1,10 +1,10 @@
 import test_tabs { css, wait }
-import ./game { Turn, replay }
-import ./helpers { seated }
+import ./game { replay }
 import ./influence { read_flock }
-import ./page_helpers {
-  hen_button, number_at, open_after, pass_week, rotated_weeks, season_by_family, test_seed,
-  turns_so_far,
+import ./page_helpers { hen_button, number_at, open_after, pass_week }
+import ./sample_game {
+  end_of_season, rotated_weeks, sample_hatching, season_by_family, start_of_season, test_seed,
+  up_to_the_fair, weeks_around_a_trade,
 }
 
 with test_tabs
@@ -99,8 +99,9 @@ test "the Influence heading is over the bars" {
 // After these weeks the hens are unwatched, tangled, some of each, and all measured.
 test "every heading lines up with every cell of its column" {
   set_time_limit(120s)
-  one_swap = rotated_weeks(1) + [Turn.week(seated([3, 1, 2, 0, 4, 5, 6, 7, 8, 9, 10, 11]))]
-  tab = open_after(each(rotated_weeks(0), rotated_weeks(1), one_swap, rotated_weeks(4)))
+  tab = open_after(
+    each(rotated_weeks(0), rotated_weeks(1), weeks_around_a_trade(1), rotated_weeks(4))
+  )
   for width in [360, 700, 1280] {
     tab.resize(width, 800)
     for column in 1..=5 {
@@ -120,7 +121,7 @@ test "every heading lines up with every cell of its column" {
 }
 
 test "a daughter's row has her family's forecast until she's watched, and then only her own weeks" {
-  tab = open_after(turns_so_far(5))
+  tab = open_after(start_of_season(2))
   unwatched = ["+0.5", "+0.2", "+0.4", "+0.7"].flat_map(
     figure => List.filled(3, "Not watched yet Forecast {figure}")
   )
@@ -131,17 +132,17 @@ test "a daughter's row has her family's forecast until she's watched, and then o
   tab.click("Skip")
   expect tab.texts(css(".influence"))[0] == "Can’t tell apart from Iris and Poppy"
   expect not tab.has_text(css(".notebook"), "Forecast")
-  expect open_after(turns_so_far(9)).texts(css(".verdict"))[1] == "−0.4 unclear"
+  expect open_after(end_of_season(2)).texts(css(".verdict"))[1] == "−0.4 unclear"
 }
 
 test "at the fair, the rows have the forecasts that were made from the fourth season's figures" {
-  figures = open_after(turns_so_far(19)).texts(css(".verdict"))
+  figures = open_after(end_of_season(4)).texts(css(".verdict"))
   expect [1, 4, 8, 11].map(hen => figures[hen].cut(' ').0) == ["−0.4", "+1.0", "+1.0", "−0.8"]
-  expect open_after(turns_so_far(20)).texts(css(".influence i"))
+  expect open_after(up_to_the_fair()).texts(css(".influence i"))
     == ["+0.3", "+1.0", "+0.1", "−0.6"].flat_map(figure => List.filled(3, "Forecast {figure}"))
 }
 
 test "the daughters of hens who were never regrouped have no forecast" {
-  tab = open_after(season_by_family() + turns_so_far(5)[4..])
+  tab = open_after(season_by_family() + sample_hatching())
   expect tab.texts(css(".influence")) == List.filled(12, "Not watched yet No forecast")
 }

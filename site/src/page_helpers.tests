@@ -1,36 +1,10 @@
+// Steps that the page tests share.
 import json
 import test_tabs { BrowserTab, css, open_blank_tab, role }
-import ./flock { Parents }
 import ./game { Turn }
-import ./helpers { rotation, seated }
 import ./play { Save }
+import ./sample_game { test_seed }
 import ./seating { Seating }
-
-pub const test_seed: u32 = 3
-
-// The first weeks of a season in which no two hens meet twice.
-pub fn rotated_weeks(count: Int) -> List<Turn> {
-  rotation[..count].map(order => Turn.week(seated(order)))
-}
-
-// The same season, but Clove takes a place beside Basil in every week.
-pub fn season_with_a_pair() -> List<Turn> {
-  List.filled_by(4, week => {
-    var seating = seated(rotation[week])
-    seating.swap(3, [1, 3, 4, 8][week])
-    Turn.week(seating)
-  })
-}
-
-pub fn season_by_family() -> List<Turn> { List.filled(4, Turn.week(Seating.by_family())) }
-
-pub fn up_to_the_fair() -> List<Turn> {
-  season = rotated_weeks(4) + [Turn.hatch(Parents { mothers: [1, 4, 8, 11], mates: [4, 8, 11, 1] })]
-  season + season + season + season
-}
-
-// The first turns of a whole game. It takes 20 to reach the fair, and one more to end it.
-pub fn turns_so_far(count: Int) -> List<Turn> { (up_to_the_fair() + rotated_weeks(1))[..count] }
 
 pub fn save_after(turns: List<Turn>, seed: u32 = test_seed) -> Text {
   seating = if turns.last() is some(:week(last)) { last } else { Seating.by_family() }

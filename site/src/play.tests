@@ -1,50 +1,59 @@
 import test_tabs { BrowserTab, css, open_tab, wait }
-import ./page_helpers {
-  cockerel, hen_button, open_after, pair_up, play_again, save_after, test_seed, turns_so_far,
-}
+import ./page_helpers { cockerel, hen_button, open_after, pair_up, play_again, save_after }
+import ./sample_game { end_of_season, rotated_weeks, start_of_season, whole_game }
 
 with test_tabs
 
 // A tab that's frozen, or in the back/forward cache, doesn't hear what another one saves.
 test "playing again in a tab that slept doesn't erase the game that was begun meanwhile" {
-  tab = open_after(turns_so_far(21))
-  newer = save_after(turns_so_far(7), seed: 9)
+  tab = open_after(whole_game())
+  newer = save_after(start_of_season(2) + rotated_weeks(2), seed: 9)
   tab.store(:local, "quail", newer, is_heard: false)
   play_again(tab)
   expect tab.stored(:local, "quail") == newer
 }
 
 test "the question about playing again goes once another tab has begun a game" {
-  tab = open_after(turns_so_far(21))
+  tab = open_after(whole_game())
   tab.click("Play again with a new flock")
   expect tab.is_visible("Play again?")
-  newer = save_after(turns_so_far(2), seed: 9)
+  newer = save_after(rotated_weeks(2), seed: 9)
   tab.store(:local, "quail", newer)
   expect tab.count(css("dialog")) == 0 and tab.stored(:local, "quail") == newer
 }
 
 test "mothers who were chosen in a tab that slept don't stand in for a later season's" {
-  tab = open_after(turns_so_far(4))
+  tab = open_after(end_of_season(1))
   pair_up(tab, [("Basil", "Opal"), ("Sage", "Opal"), ("Fig", "Mace"), ("Plum", "Mace")])
-  newer = save_after(turns_so_far(9))
+  newer = save_after(end_of_season(2))
   tab.store(:local, "quail", newer, is_heard: false)
   tab.click("Hatch their chicks")
   expect tab.stored(:local, "quail") == newer and tab.count(css("dialog")) == 0
 }
 
-// Each way of changing the game, and how many turns come before it.
-table Move   | turns: Int {
-  swap       | 1
-  shuffle    | 2
-  watch      | 3
-  pick       | 4
-  unpick     | 4
-  go_on      | 4
-  mate       | 4
-  go_back    | 4
-  hatch      | 4
-  start_over | 7
-  play_again | 21
+// Each way of changing the game.
+type Move =
+  | swap
+  | shuffle
+  | watch
+  | pick
+  | unpick
+  | go_on
+  | mate
+  | go_back
+  | hatch
+  | start_over
+  | play_again
+
+fn turns_before(move: Move) -> List<Turn> {
+  match move {
+    :swap => rotated_weeks(1)
+    :shuffle => rotated_weeks(2)
+    :watch => rotated_weeks(3)
+    :pick | :unpick | :go_on | :mate | :go_back | :hatch => end_of_season(1)
+    :start_over => start_of_season(2) + rotated_weeks(2)
+    :play_again => whole_game()
+  }
 }
 
 // Does all of the move but the last press, and returns what to press.
@@ -74,12 +83,15 @@ fn lead_up_to(move: Move, tab: BrowserTab) -> Text {
 test "a move changes only the game that the player was looking at" {
   set_time_limit(120s)
   move = each(Move.all)
-  tab = open_after(turns_so_far(move.turns))
+  tab = open_after(turns_before(move))
   last_press = lead_up_to(move, tab)
 
   // Meanwhile the same game has gone on, or another has got just as far.
-  (count, other_seed) = each((5, test_seed), (9, test_seed), (move.turns, 9))
-  newer = save_after(turns_so_far(count), seed: u32(other_seed))
+  newer = each(
+    save_after(start_of_season(2)),
+    save_after(end_of_season(2)),
+    save_after(turns_before(move), seed: 9),
+  )
   tab.store(:local, "quail", newer, is_heard: false)
   tab.press_in(last_press, "space")
   expect tab.stored(:local, "quail") == newer
@@ -93,7 +105,7 @@ test "a move changes only the game that the player was looking at" {
 
 test "in a tab that's up to date, every move is saved" {
   move = each(Move.all)
-  tab = open_after(turns_so_far(move.turns))
+  tab = open_after(turns_before(move))
   last_press = lead_up_to(move, tab)
   before = tab.stored(:local, "quail")
   tab.press_in(last_press, "space")
@@ -109,7 +121,7 @@ type Pastime =
   | seeing_the_chicks
 
 fn open_in_the_middle_of(pastime: Pastime) -> BrowserTab {
-  tab = open_after(turns_so_far(if pastime == :seeing_the_chicks { 4 } else { 2 }))
+  tab = open_after(rotated_weeks(if pastime == :seeing_the_chicks { 4 } else { 2 }))
   last_press = match pastime {
     :holding_a_hen => hen_button(0)
     :watching_a_week => "Watch the week"
@@ -127,9 +139,9 @@ test "nothing that was begun with one flock carries over to another" {
   expect tab.screen() != open_tab("/").screen()
 
   // Another tab goes on to a later flock, starts over, or plays to the end.
-  count = each(11, 0, 21)
-  tab.store(:local, "quail", save_after(turns_so_far(count)))
-  if count == 21 { play_again(tab) }
+  other_turns = each(start_of_season(3) + rotated_weeks(1), start_of_season(1), whole_game())
+  tab.store(:local, "quail", save_after(other_turns))
+  if other_turns == whole_game() { play_again(tab) }
 
   expect tab.screen() == open_tab("/").screen()
 }

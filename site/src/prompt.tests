@@ -1,6 +1,7 @@
 import test_tabs { BrowserTab, becomes_true, css, open_tab, wait }
 import ./game { replay }
-import ./page_helpers { hen_button, names_in, open_after, rotated_weeks, test_seed, turns_so_far }
+import ./page_helpers { hen_button, names_in, open_after }
+import ./sample_game { rotated_weeks, start_of_season, test_seed, up_to_the_fair }
 
 with test_tabs
 
@@ -18,10 +19,10 @@ test "the prompt says how to part the hens, and what to do with one who's picked
 }
 
 test "the prompt brings in a new flock, and the fair" {
-  expect hint_in(open_after(turns_so_far(5))) == [
+  expect hint_in(open_after(start_of_season(2))) == [
     "The chicks have grown, and each has her own temper. You have four weeks to get to know them.",
   ]
-  expect hint_in(open_after(turns_so_far(20))) == [
+  expect hint_in(open_after(up_to_the_fair())) == [
     "Four seasons of breeding come down to one week. Lay more than Mr. Tally’s flock for the ribbon, and 70 eggs for a gold medal.",
   ]
 }
@@ -107,7 +108,7 @@ test "a press on Skip that comes just too late doesn't shuffle the pens" {
 // The week is followed by another, by the choosing of mothers, or by the results.
 test "whatever takes Skip's place when a week ends, a late press there changes nothing" {
   set_time_limit(120s)
-  tab = open_after(turns_so_far(each(1, 3, 20)))
+  tab = open_after(each(rotated_weeks(1), rotated_weeks(3), up_to_the_fair()))
   tab.resize(each(360, 1280), 800)
   tab.click("Watch the week")
   saved = tab.stored(:local, "quail")

@@ -1,6 +1,7 @@
 import test_tabs { BrowserTab, css }
 import ./game { Turn, replay }
-import ./page_helpers { number_at, open_after, rotated_weeks, test_seed, up_to_the_fair }
+import ./page_helpers { number_at, open_after }
+import ./sample_game { rotated_weeks, test_seed, whole_game }
 
 with test_tabs
 
@@ -53,7 +54,7 @@ test "the grid and the medals' lines are at the eggs that their labels say" {
 }
 
 test "each dot is at its week's eggs, in its own season" {
-  turns = up_to_the_fair() + rotated_weeks(1)
+  turns = whole_game()
   tab = open_after(turns)
   seasons = replay(test_seed, turns).seasons()
   (my_weeks, his_weeks) =

@@ -3,11 +3,12 @@ import random
 import test_tabs { BrowserTab, css, wait }
 import ./game { Turn }
 import ./helpers { rotation, seated }
-import ./page_helpers {
-  open_after, open_book_at, pair_up, pass_week, rotated_weeks, save_after, season_by_family,
-  season_with_a_pair, test_seed, turns_so_far,
-}
+import ./page_helpers { open_after, open_book_at, pair_up, pass_week, save_after }
 import ./play { Save }
+import ./sample_game {
+  end_of_season, rotated_weeks, sample_couples, sample_hatching, season_by_family,
+  season_with_a_pair, test_seed, weeks_around_a_trade, whole_game,
+}
 import ./seating { Seating, all_hens }
 
 with test_tabs
@@ -42,7 +43,7 @@ test "there's no headline until the fourth week has been watched" {
 
 test "the notebook keeps its headline until the chicks hatch, and the stud book for good" {
   tab = open_after(rotated_weeks(4))
-  pair_up(tab, [("Sage", "Ginger"), ("Ginger", "Ruby"), ("Ruby", "Quince"), ("Quince", "Sage")])
+  pair_up(tab, sample_couples)
   expect in_notebook(tab) == [first_season]
   tab.reload()
   expect in_notebook(tab) == [first_season] and in_book(tab, "Season 1") == [first_season]
@@ -53,7 +54,7 @@ test "the notebook keeps its headline until the chicks hatch, and the stud book 
 }
 
 test "hens who tie are named in the flock's order, however the notebook is sorted" {
-  tab = open_after(turns_so_far(14))
+  tab = open_after(end_of_season(3))
   expect in_notebook(tab) == [third_season]
   for direction in ["ascending", "descending"] {
     tab.click(css("th button", text: "Eggs"))
@@ -63,7 +64,7 @@ test "hens who tie are named in the flock's order, however the notebook is sorte
 }
 
 test "after the fair, every season has its headline, and the fair has none" {
-  tab = open_after(turns_so_far(21))
+  tab = open_after(whole_game())
   expect tab.texts(css(".entrant h3")) == ["Your flock: 61 eggs", "Mr. Tally’s: 40 eggs"]
   expect in_book(tab, "Season 4")
     == ["Rumba and Delta soothe the most (+1.0). Waffle steals the most (−0.8)."]
@@ -80,7 +81,7 @@ test "thieves can tie too, and each sentence has its verdict's color" {
 }
 
 test "a hen whom the notebook calls unclear is named, but isn't said to soothe or steal" {
-  tab = open_after(turns_so_far(9))
+  tab = open_after(end_of_season(2))
   expect [1, 5, 6].map(hen => tab.texts(css(".verdict"))[hen])
     == ["−0.4 unclear", "+0.4 unclear", "−0.4 unclear"]
   expect tab.texts(css(".headline .unclear")) == [
@@ -113,7 +114,7 @@ test "a headline that leaves out a pair says so, in both places and after the ch
   expect tab.texts(css(".headline .soothes, .headline .steals"))
     == ["Fig soothes the most (+1.1).", "Sage steals the most (−0.6)."]
 
-  pair_up(tab, [("Sage", "Ginger"), ("Ginger", "Ruby"), ("Ruby", "Quince"), ("Quince", "Sage")])
+  pair_up(tab, sample_couples)
   for target in ["Hatch their chicks", "Raise them"] { tab.click(target) }
   tab.reload()
   expect in_book(tab, "Season 1") == [headline]
@@ -159,7 +160,7 @@ test "whatever the pens, a headline is about all twelve hens or begins with how 
   }
 
   expect in_book(tab, "Season 1") == shown
-  tab.store(:local, "quail", save_after(turns + turns_so_far(6)[4..]))
+  tab.store(:local, "quail", save_after(turns + sample_hatching() + rotated_weeks(1)))
   expect in_book(tab, "Season 1") == shown
 }
 
@@ -183,8 +184,7 @@ test "a long headline fits a phone, above the notebook's table and the book's fi
 }
 
 test "a headline about just two hens says so, and fits a phone" {
-  traded = Turn.week(seated([3, 1, 2, 0, 4, 5, 6, 7, 8, 9, 10, 11]))
-  tab = open_after(rotated_weeks(1) + List.filled(3, traded))
+  tab = open_after(weeks_around_a_trade(3))
   tab.resize(360, 740)
   expect fits_above(tab, ".farm", ".notebook")
   tab.click("Stud book")

@@ -1,8 +1,9 @@
 import test_tabs { BrowserTab, css, open_tab, role, wait }
-import ./game { replay }
-import ./page_helpers {
-  hen_button, open_after, open_book_at, pair_up, rotated_weeks, season_by_family,
-  season_with_a_pair, test_seed, turns_so_far,
+import ./game { Turn, replay }
+import ./page_helpers { hen_button, open_after, open_book_at, pair_up }
+import ./sample_game {
+  end_of_season, rotated_weeks, sample_hatching, season_by_family, season_with_a_pair,
+  start_of_season, test_seed, up_to_the_fair, whole_game,
 }
 import ./seating { HenId }
 
@@ -15,8 +16,15 @@ fn row_in(tab: BrowserTab, hen: HenId) -> List<Text> {
 }
 
 test "the book opens on the current season, and has a page for each so far" {
-  (turns, pages) = each((0, 1), (4, 1), (5, 2), (12, 3), (20, 5), (21, 5))
-  tab = open_after(turns_so_far(turns))
+  (turns, pages) = each(
+    (start_of_season(1), 1),
+    (end_of_season(1), 1),
+    (start_of_season(2), 2),
+    (start_of_season(3) + rotated_weeks(2), 3),
+    (up_to_the_fair(), 5),
+    (whole_game(), 5),
+  )
+  tab = open_after(turns)
   titles: List<Text> = ["Season 1", "Season 2", "Season 3", "Season 4", "Fair"]
   open_book_at(tab, "Season 1")
   tab.click("Close")
@@ -26,14 +34,14 @@ test "the book opens on the current season, and has a page for each so far" {
 }
 
 test "a flock that has just hatched has a page that points to its parents" {
-  tab = open_after(turns_so_far(5))
+  tab = open_after(start_of_season(2))
   tab.click("Stud book")
   expect tab.texts(role(:tabpanel))
     == ["This flock hasn’t finished a week yet. Its parents are on the page before."]
 }
 
 test "the fair's page has just its one week and its hens" {
-  tab = open_after(turns_so_far(21))
+  tab = open_after(whole_game())
   tab.click("Stud book")
   expect tab.texts(css(".stud-book h3")) == ["The fair’s week", "The hens"]
   expect tab.texts(css(".pens h4"))
@@ -41,7 +49,7 @@ test "the fair's page has just its one week and its hens" {
 }
 
 test "in season 3, the first page has season 1's pens, hens and matings" {
-  tab = open_after(turns_so_far(12))
+  tab = open_after(start_of_season(3) + rotated_weeks(2))
   open_book_at(tab, "Season 1")
   expect tab.texts(css("[data-week='2'] h4"))[0] == "Orchard 12 eggs"
   expect tab.texts(css("[data-week='2'] li"))[..3] == ["Basil 5", "Clove 3", "Opal 4"]
@@ -56,9 +64,9 @@ test "in season 3, the first page has season 1's pens, hens and matings" {
 }
 
 test "every page has each week's pens as they were, and their totals add up" {
-  tab = open_after(turns_so_far(21))
+  tab = open_after(whole_game())
   tab.click("Stud book")
-  for generation, season in replay(test_seed, turns_so_far(21)).seasons() {
+  for generation, season in replay(test_seed, whole_game()).seasons() {
     tab.click(role(:tab, title_of(generation)))
     var hens = List<Text>(), totals = List<Text>()
     for entry in season.mine.entries() {
@@ -76,14 +84,14 @@ test "every page has each week's pens as they were, and their totals add up" {
 
 test "every hen's row is as the notebook last had it" {
   season = each(0..4)
-  notebook = open_after(turns_so_far(5 * season + 4))
+  notebook = open_after(end_of_season(season + 1))
   (names, eggs) = (notebook.texts(css(".who button")), notebook.texts(css(".egg-count")))
   (verdicts, worths) = (notebook.texts(css(".verdict")), notebook.texts(css(".worth")))
   margins = List.filled_by(12, hen => {
     notebook.attribute(css("tr:nth-child({hen + 1}) .interval"), "aria-label") else ""
   })
 
-  tab = open_after(turns_so_far(20))
+  tab = open_after(up_to_the_fair())
   open_book_at(tab, "Season {season + 1}")
   for hen in 0..12 {
     influence = verdicts[hen].replace(" ", " {margins[hen].lower_ascii()}, ")
@@ -91,9 +99,13 @@ test "every hen's row is as the notebook last had it" {
   }
 }
 
+// The first season leaves a pair unparted, and the second every family. Both have hatched.
+fn two_tangled_seasons() -> List<Turn> {
+  season_with_a_pair() + sample_hatching() + season_by_family() + sample_hatching()
+}
+
 test "hens who weren't parted are named by their own season's names, and have no forecast" {
-  hatching = turns_so_far(5)[4..]
-  tab = open_after(season_with_a_pair() + hatching + season_by_family() + hatching)
+  tab = open_after(two_tangled_seasons())
   open_book_at(tab, "Season 1")
   expect row_in(tab, 0)[2..]
     == ["Can’t tell apart from Clove. Together, +0.2 give or take 0.6", "?"]
@@ -134,7 +146,7 @@ fn shows_a_nature(tab: BrowserTab) -> Bool {
 }
 
 test "no real nature is anywhere on the page until the fair has been watched" {
-  tab = open_after(turns_so_far(each(12, 20)))
+  tab = open_after(each(start_of_season(3) + rotated_weeks(2), up_to_the_fair()))
   is_fair = tab.is_visible("The county fair")
   tab.click("Watch the week")
   tab.click("Stud book")
@@ -150,7 +162,7 @@ test "no real nature is anywhere on the page until the fair has been watched" {
 }
 
 test "after the fair, each hen's real nature is beside her estimate" {
-  tab = open_after(turns_so_far(21))
+  tab = open_after(whole_game())
   open_book_at(tab, "Season 1")
   expect row_in(tab, 2) == ["Thyme", "19", "−1.3 give or take 0.4, steals", "Stole a lot", "−1.7"]
   tab.click(role(:tab, "Season 2"))
@@ -159,14 +171,14 @@ test "after the fair, each hen's real nature is beside her estimate" {
     role(:tabpanel),
     "of her own flock. Natures use one scale for all generations",
   )
-  for generation, season in replay(test_seed, turns_so_far(21)).seasons() {
+  for generation, season in replay(test_seed, whole_game()).seasons() {
     tab.click(role(:tab, title_of(generation)))
     expect tab.texts(css(".nature")) == season.mine.genes.map(it => "{nature_of(it.sway).label}")
   }
 }
 
 test "the book can be read by the keyboard, and changes nothing, not even the hen in hand" {
-  tab = open_after(turns_so_far(7))
+  tab = open_after(start_of_season(2) + rotated_weeks(2))
   tab.click(hen_button(0))
   tab.focus("Stud book")
   (saved, screen) = (tab.stored(:local, "quail"), tab.screen())
@@ -178,7 +190,7 @@ test "the book can be read by the keyboard, and changes nothing, not even the he
 }
 
 test "starting over empties the book, in every tab" {
-  (tab, other) = (open_after(turns_so_far(12)), open_tab("/"))
+  (tab, other) = (open_after(start_of_season(3) + rotated_weeks(2)), open_tab("/"))
   other.click("Stud book")
   for target in ["Start over", "Get a new flock"] { tab.click(target) }
   for it in [tab, other] {
@@ -188,8 +200,7 @@ test "starting over empties the book, in every tab" {
 }
 
 test "the book fits a phone at its fullest" {
-  hatching = turns_so_far(5)[4..]
-  tab = open_after(season_with_a_pair() + hatching + season_by_family() + turns_so_far(21)[9..])
+  tab = open_after(two_tangled_seasons() + whole_game()[start_of_season(3).size..])
   tab.resize(each(360, 621), 740)
   tab.click("Stud book")
   for generation in 0..5 {
@@ -201,7 +212,7 @@ test "the book fits a phone at its fullest" {
 }
 
 test "on a phone, there's a clear gap between every hen's influence and her real nature" {
-  tab = open_after(turns_so_far(21))
+  tab = open_after(whole_game())
   tab.resize(360, 740)
   tab.click("Stud book")
   for generation in 0..5 {

@@ -1,5 +1,6 @@
 import test_tabs { css, wait }
-import ./page_helpers { hen_button, open_on, save_after, turns_so_far }
+import ./page_helpers { hen_button, open_on, save_after }
+import ./sample_game { rotated_weeks, start_of_season }
 
 with test_tabs
 
@@ -19,7 +20,7 @@ test "a save that was cut short is announced until the first move, and is kept" 
 }
 
 test "there's a notice exactly when there's a save that can't be read" {
-  good = save_after(turns_so_far(5))
+  good = save_after(start_of_season(2))
   (text, is_unreadable): (Text?, Bool) = each(
     (none, false),
     (good, false),
@@ -78,7 +79,7 @@ test "the notice goes even if the new game can't be saved" {
 }
 
 test "a page that's open when its save is damaged keeps its game, and doesn't call it a new one" {
-  tab = open_on(save_after(turns_so_far(2)))
+  tab = open_on(save_after(rotated_weeks(2)))
   tab.store(:local, "quail", "damaged", is_heard: each(true, false))
   expect tab.is_visible("Week 3 of 4") and not tab.is_visible(notice)
   tab.press_in("Watch the week", "space")
@@ -90,7 +91,7 @@ test "a page that's open when its save is damaged keeps its game, and doesn't ca
 test "the notice goes when another tab saves a game" {
   tab = open_on(cut_short)
   expect tab.is_visible(notice)
-  tab.store(:local, "quail", save_after(turns_so_far(2)))
+  tab.store(:local, "quail", save_after(rotated_weeks(2)))
   expect tab.is_visible("Week 3 of 4") and not tab.is_visible(notice)
 }
 

@@ -1,8 +1,7 @@
 import test_tabs { css, open_tab, wait }
 import ./game { replay }
-import ./page_helpers {
-  hen_button, names_in, open_after, open_on, pass_week, rotated_weeks, test_seed,
-}
+import ./page_helpers { hen_button, names_in, open_after, open_on, pass_week }
+import ./sample_game { rotated_weeks, test_seed }
 
 with test_tabs
 
