@@ -2,7 +2,7 @@ import test_tabs { becomes_true, css }
 import ./flock { Parents }
 import ./game { Turn, replay }
 import ./page_helpers { open_after }
-import ./sample_game { rotated_weeks, test_seed }
+import ./sample_game { game_bred_from, test_seed }
 
 test nature_of {
   -80 => :tyrant
@@ -16,18 +16,20 @@ test nature_of {
 }
 
 // Each season has other mothers, so a line that's drawn for the wrong season goes astray.
-fn ring_game() -> List<Turn> {
-  choices = [
-    Turn.breed([1, 4, 8, 11]),
-    Turn.breed([0, 2, 9, 10]),
-    Turn.breed([3, 5, 6, 7]),
-    Turn.breed([1, 2, 4, 11]),
-  ]
-  choices.flat_map(choice => rotated_weeks(4) + [choice]) + rotated_weeks(1)
-}
+// Some of these twins are mothers and some aren't, and some cockerels have two broods.
+const chosen_parents = [
+  Parents { mothers: [1, 4, 8, 11], mates: [7, 2, 2, 7] },
+  Parents { mothers: [0, 2, 9, 10], mates: [11, 9, 0, 4] },
+  Parents { mothers: [3, 5, 6, 7], mates: [1, 6, 3, 10] },
+  Parents { mothers: [1, 2, 4, 11], mates: [5, 5, 11, 0] },
+]
+
+fn varied_game() -> List<Turn> { game_bred_from(chosen_parents) }
 
 fn flocks_on(side: Int) -> List<Flock> {
-  replay(test_seed, ring_game()).seasons().map(it => if side == 1 { it.mine } else { it.neighbor })
+  replay(test_seed, varied_game())
+    .seasons()
+    .map(it => if side == 1 { it.mine } else { it.neighbor })
 }
 
 const columns = [26, 71, 116, 172, 217, 262, 318, 363, 408, 464, 509, 554]
@@ -45,7 +47,7 @@ fn look_of(sway: Int) -> (Text, Text) {
 
 test "every hen in both trees is drawn with her own nature, and mine with their names"
     with test_tabs {
-  tab = open_after(ring_game())
+  tab = open_after(varied_game())
   var looks = Set<Text>()
   for side in [1, 2] {
     for generation, flock in flocks_on(side) {
@@ -66,7 +68,7 @@ test "every hen in both trees is drawn with her own nature, and mine with their 
 }
 
 test "every hen's line comes down from her own mother" with test_tabs {
-  tab = open_after(ring_game())
+  tab = open_after(varied_game())
   for side in [1, 2] {
     expect tab.count(css(".entrant:nth-child({side}) .descent")) == 48
     for parents, flock in flocks_on(side)[1..] {
@@ -83,48 +85,36 @@ test "every hen's line comes down from her own mother" with test_tabs {
 }
 
 test "the legend explains each look, and each tree counts its last flock" with test_tabs {
-  tab = open_after(ring_game())
+  tab = open_after(varied_game())
   expect ["tyrant", "bully", "mild", "gentle", "saint"].flat_map(
     look => tab.texts(css(".legend li:has(.{look})"))
   ) == ["−− Stole a lot", "− Stole", "Made little difference", "+ Soothed", "++ Soothed a lot"]
 
-  // Each last flock has one hen who made little difference, and the rest all lean the same way.
-  expect flocks_on(1)[4].genes.count(it => it.sway >= 25) == 11
+  // In each last flock, some hens made little difference, and the rest all lean the same way.
+  expect flocks_on(1)[4].genes.count(it => it.sway >= 25) == 8
   expect flocks_on(2)[4].genes.count(it => it.sway <= -25) == 11
   expect tab.texts(css(".entrant .note")) == [
-    "The last flock has 11 soothers and 0 thieves.",
+    "The last flock has 8 soothers and 0 thieves.",
     "The last flock has 0 soothers and 11 thieves.",
   ]
 }
 
 test "Sage's line to her first daughter starts below her name" with test_tabs {
-  tab = open_after(ring_game())
+  tab = open_after(varied_game())
   line = tab.bounding_box(css(".entrant:nth-child(1) .descent:nth-of-type(1)"))
   expect not line.overlaps(tab.bounding_box(css(".tree .name", text: "Sage")))
 }
 
 test "no line of descent touches any name" with test_tabs {
-  tab = open_after(ring_game())
+  tab = open_after(varied_game())
   tab.resize(each(360, 1280), 800)
   (lines, names) = (tab.bounding_boxes(css(".descent")), tab.bounding_boxes(css(".tree .name")))
   expect lines.size == 96 and names.size == 60
   expect names.count(name => lines.any(line => line.overlaps(name))) == 0
 }
 
-// Some of these twins are mothers and some aren't, and some cockerels have two broods.
-const chosen_parents = [
-  Parents { mothers: [1, 4, 8, 11], mates: [7, 2, 2, 7] },
-  Parents { mothers: [0, 2, 9, 10], mates: [11, 9, 0, 4] },
-  Parents { mothers: [3, 5, 6, 7], mates: [1, 6, 3, 10] },
-  Parents { mothers: [1, 2, 4, 11], mates: [5, 5, 11, 0] },
-]
-
-fn game_with_chosen_mates() -> List<Turn> {
-  chosen_parents.flat_map(it => rotated_weeks(4) + [Turn.hatch(it)]) + rotated_weeks(1)
-}
-
 test "in my tree alone, a dashed line runs to each brood from its father's twin" with test_tabs {
-  tab = open_after(game_with_chosen_mates())
+  tab = open_after(varied_game())
   expect tab.count(css(".tree .dashed")) == 16
     and tab.count(css(".entrant:nth-child(2) .dashed")) == 0
   expect tab.texts(css(".legend li:has(.dashed)")) == ["Dashed line: her twin fathered that brood"]
@@ -144,7 +134,7 @@ test "in my tree alone, a dashed line runs to each brood from its father's twin"
 }
 
 test "no dashed line touches any name, and no name is under 11 pixels" with test_tabs {
-  tab = open_after(game_with_chosen_mates())
+  tab = open_after(varied_game())
   tab.resize(each(360, 1000, 1280), 800)
   (lines, names) =
     (tab.bounding_boxes(css(".tree .dashed")), tab.bounding_boxes(css(".tree .name")))
@@ -157,7 +147,7 @@ test "no dashed line touches any name, and no name is under 11 pixels" with test
 }
 
 test "on a phone, the keyboard scrolls my tree in its own box" with test_tabs {
-  tab = open_after(game_with_chosen_mates())
+  tab = open_after(varied_game())
   tab.resize(360, 740)
   quince = css(".tree .name", text: "Quince")
   expect tab.bounding_box(quince).x > 360.0

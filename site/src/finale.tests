@@ -1,7 +1,8 @@
 import test_tabs { css, role }
-import ./game { Turn, replay }
+import ./flock { Parents }
+import ./game { replay }
 import ./page_helpers { cockerel, names_in, open_after, pass_week, play_again }
-import ./sample_game { rotated_weeks, test_seed, up_to_the_fair, whole_game }
+import ./sample_game { game_bred_from, test_seed, up_to_the_fair, whole_game }
 
 test "the verdict names the winner, or calls a tie" {
   expect [12, 0, -1].map(lead => verdict(lead).0)
@@ -35,18 +36,17 @@ test "the fair is judged on its one week, and only then are the genes shown" wit
   expect first_line == "M71 57V57C71 80 26 63 26 89"
 }
 
-// These mothers are the worst thieves of each season.
+// These mothers are the worst thieves of each season, and their mates the worst that they may have.
 test "a player who breeds from thieves loses the ribbon, and gets no medal" with test_tabs {
-  choices = [
-    Turn.breed([2, 5, 9, 10]),
-    Turn.breed([0, 1, 10, 11]),
-    Turn.breed([1, 2, 3, 4]),
-    Turn.breed([0, 1, 10, 11]),
-  ]
-  tab = open_after(choices.flat_map(choice => rotated_weeks(4) + [choice]) + rotated_weeks(1))
-  expect tab.texts(css(".finale h2")) == ["Mr. Tally wins by 18 eggs"]
+  tab = open_after(game_bred_from([
+    Parents { mothers: [2, 5, 9, 10], mates: [5, 2, 2, 5] },
+    Parents { mothers: [0, 1, 4, 6], mates: [4, 4, 1, 1] },
+    Parents { mothers: [1, 2, 3, 11], mates: [11, 11, 1, 1] },
+    Parents { mothers: [1, 7, 10, 11], mates: [11, 11, 7, 7] },
+  ]))
+  expect tab.texts(css(".finale h2")) == ["Mr. Tally wins by 22 eggs"]
   expect tab.texts(css("h3:has(.ribbon)")) == ["Mr. Tally’s: 40 eggs"]
-  expect tab.texts(css(".judgment")) == ["There’s no medal this time. Bronze was 32 eggs away."]
+  expect tab.texts(css(".judgment")) == ["There’s no medal this time. Bronze was 36 eggs away."]
   expect tab.count(css(".judgment .medal")) == 0
 }
 

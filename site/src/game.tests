@@ -53,12 +53,14 @@ test "nothing that the player does reaches the neighbor's flock" {
 }
 
 test "a turn that comes at the wrong time is ignored" {
-  (week, breed) = (Turn.week(Seating.by_family()), Turn.breed([0, 1, 2, 3]))
-  expect replay(1, [week, breed]).seasons() == replay(1, [week]).seasons()
+  week = Turn.week(Seating.by_family())
   expect replay(1, [week, week, week, week, week]).now.mine.weeks.size == 4
-  expect replay(1, [week, week, week, week, breed, breed]).past.size == 1
 
-  hatch = Turn.hatch(Parents { mothers: [0, 1, 2, 3], mates: [5, 5, 9, 0] })
+  // The second of these is how an old save hatches.
+  hatch = each(
+    Turn.hatch(Parents { mothers: [0, 1, 2, 3], mates: [5, 5, 9, 0] }),
+    Turn.breed([0, 1, 2, 3]),
+  )
   expect replay(1, [week, hatch]).seasons() == replay(1, [week]).seasons()
   expect replay(1, [week, week, week, week, hatch, hatch]).past.size == 1
 

@@ -1,4 +1,5 @@
 import test_tabs { css }
+import ./flock { Parents }
 import ./game { Turn, replay }
 import ./page_helpers { hen_button, names_in, open_after, pair_up, pass_week }
 import ./sample_game { rotated_weeks, test_seed }
@@ -64,6 +65,7 @@ test "the chosen hens found the next families, who start with a clean notebook" 
   expect tab.count(css(".laid, .pinned, .yard .egg")) == 0
 
   pass_week(tab)
-  game = replay(test_seed, rotated_weeks(4) + [Turn.breed([0, 5, 7, 9])] + rotated_weeks(1))
+  hatching = Turn.hatch(Parents { mothers: [0, 5, 7, 9], mates: [5, 7, 9, 0] })
+  game = replay(test_seed, rotated_weeks(4) + [hatching] + rotated_weeks(1))
   expect tab.texts(css(".laid")) == game.now.mine.egg_counts().map(it => "{it}")
 }

@@ -1,4 +1,5 @@
 import test_tabs { css, wait }
+import ./flock { Parents }
 import ./game { Turn, replay }
 import ./helpers { seated }
 import ./influence { read_flock }
@@ -23,7 +24,8 @@ test "a hen's page compares each companion's weeks with her and without" {
 }
 
 test "a hen who has never left her sisters has no figure" {
-  tab = open_after(rotated_weeks(4) + [Turn.breed([9, 0, 5, 7])] + rotated_weeks(1))
+  hatching = Turn.hatch(Parents { mothers: [9, 0, 5, 7], mates: [0, 5, 7, 9] })
+  tab = open_after(rotated_weeks(4) + [hatching] + rotated_weeks(1))
   tab.click("Misty")
   expect tab.has_text(css("dialog"), "Daughter of Mace and Pearl’s twin ·")
   expect tab.texts(css(".finding")) == [

@@ -3,10 +3,11 @@
 // what that version made of it. If they change, mend the code, or save new games under a new key.
 import json
 import test_tabs { css }
-import ./flock { Flock }
-import ./game { Game, replay }
+import ./flock { Flock, Parents }
+import ./game { Game, Turn, replay }
 import ./page_helpers { open_book_at, open_on }
 import ./play { Save }
+import ./sample_game { end_of_season, test_seed }
 
 const old_save: [u8] = embed "old_save.json"
 
@@ -72,10 +73,20 @@ test "an old save replays to the same chicks" {
     == [-136, -125, -134, -67, -144, -134, -91, -92, -135, -180, -170, -111]
 }
 
+test "an old save's turn hatches as today's would, with each mother given the next one's twin" {
+  (old_turn, parents) = each(
+    (Turn.breed([0, 5, 7, 9]), Parents { mothers: [0, 5, 7, 9], mates: [5, 7, 9, 0] }),
+    (Turn.breed([9, 0, 5, 7]), Parents { mothers: [9, 0, 5, 7], mates: [0, 5, 7, 9] }),
+  )
+  expect replay(test_seed, end_of_season(1) + [old_turn]).seasons()
+    == replay(test_seed, end_of_season(1) + [Turn.hatch(parents)]).seasons()
+}
+
 // The tests above run as native code, and this one runs the JavaScript that players get.
 test "the page finds an old save, and ends it the same way" with test_tabs {
   tab = open_on(old_text())
   expect tab.texts(css(".entrant h3")) == ["Your flock: 54 eggs", "Mr. Tally’s: 27 eggs"]
+  expect tab.count(css(".descent")) == 96 and tab.count(css(".tree .dashed")) == 16
   expect tab.texts(css(".tally"))
     == ["6 + 5 + 3 = 14 eggs", "4 + 5 + 4 = 13 eggs", "6 + 5 + 4 = 15 eggs", "3 + 4 + 5 = 12 eggs"]
 }

@@ -1,7 +1,7 @@
 import test_tabs { BrowserTab, css }
-import ./game { Turn, replay }
+import ./game { replay }
 import ./page_helpers { number_at, open_after }
-import ./sample_game { rotated_weeks, test_seed, whole_game }
+import ./sample_game { rotated_weeks, start_of_season, test_seed, whole_game }
 
 with test_tabs
 
@@ -10,7 +10,7 @@ test "the chart starts empty" {
 }
 
 test "each flock has a point for every week of every season" {
-  turns = rotated_weeks(4) + [Turn.breed([0, 1, 2, 3])] + rotated_weeks(1)
+  turns = start_of_season(2) + rotated_weeks(1)
   tab = open_after(turns)
   game = replay(test_seed, turns)
   for (line, weeks) in [

@@ -50,3 +50,8 @@ pub fn end_of_season(season: Int) -> List<Turn> { start_of_season(season) + rota
 pub fn up_to_the_fair() -> List<Turn> { end_of_season(4) + sample_hatching() }
 
 pub fn whole_game() -> List<Turn> { up_to_the_fair() + rotated_weeks(1) }
+
+// A whole game in the sample game's pens, with these parents for its four hatchings.
+pub fn game_bred_from(choices: [Parents]) -> List<Turn> {
+  choices.flat_map(parents => rotated_weeks(4) + [Turn.hatch(parents)]) + rotated_weeks(1)
+}
