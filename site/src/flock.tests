@@ -18,11 +18,7 @@ test "chicks take after the chosen hens, and nobody else" (seed: u32) {
 }
 
 // With the dice held still, a hen who's 100 better makes each chick of hers just 50 better.
-test "in a ring, a mother passes half her genes to her own family, and half to the one before" (
-  seed: u32,
-) {
-  parents = in_a_ring([2, 9, 4, 7])
-  (hen, families) = each((2, [0, 3]), (9, [1, 0]), (4, [2, 1]), (7, [3, 2]))
+fn expect_half_of(hen: HenId, parents: Parents, families: [Int], seed: u32) {
   var genes = List.filled(flock_size, Genes { laying: 500, sway: 0 })
   usual = chicks_of(genes, parents, seed)
   genes[hen] = Genes { laying: 600, sway: 100 }
@@ -30,6 +26,19 @@ test "in a ring, a mother passes half her genes to her own family, and half to t
     gain = if families.has(chick / 3) { 50 } else { 0 }
     expect better.laying - usual[chick].laying == gain and better.sway - usual[chick].sway == gain
   }
+}
+
+test "in a ring, a mother passes half her genes to her own family, and half to the one before" (
+  seed: u32,
+) {
+  (hen, families) = each((2, [0, 3]), (9, [1, 0]), (4, [2, 1]), (7, [3, 2]))
+  expect_half_of(hen, in_a_ring([2, 9, 4, 7]), families, seed)
+}
+
+// Hen 0 is no mother, hen 9 is a mother and has a twin with two mates, and hen 1 has no part.
+test "a cockerel passes half his twin's genes to his own broods, and to no other" (seed: u32) {
+  (hen, families): (HenId, List<Int>) = each((0, [1]), (9, [0, 2, 3]), (5, [3]), (4, [1]), (1, []))
+  expect_half_of(hen, Parents { mothers: [2, 4, 7, 9], mates: [9, 0, 9, 5] }, families, seed)
 }
 
 test "a hen who isn't chosen leaves no trace" (seed: u32, hen: HenId, other: Genes) {
@@ -37,19 +46,6 @@ test "a hen who isn't chosen leaves no trace" (seed: u32, hen: HenId, other: Gen
   parents = in_a_ring([1, 2, 5, 11].map(step => (hen + step) % flock_size))
   genes[hen] = other
   expect chicks_of(genes, parents, seed) == chicks_of(founders, parents, seed)
-}
-
-// Hen 0 is no mother, hen 9 is a mother and has a twin with two mates, and hen 1 has no part.
-test "a cockerel passes half his twin's genes to his own broods, and to no other" (seed: u32) {
-  parents = Parents { mothers: [2, 4, 7, 9], mates: [9, 0, 9, 5] }
-  (hen, families): (HenId, List<Int>) = each((0, [1]), (9, [0, 2, 3]), (5, [3]), (4, [1]), (1, []))
-  var genes = List.filled(flock_size, Genes { laying: 500, sway: 0 })
-  usual = chicks_of(genes, parents, seed)
-  genes[hen] = Genes { laying: 600, sway: 100 }
-  for chick, better in chicks_of(genes, parents, seed) {
-    gain = if families.has(chick / 3) { 50 } else { 0 }
-    expect better.laying - usual[chick].laying == gain and better.sway - usual[chick].sway == gain
-  }
 }
 
 test "the chicks have the same luck whoever is chosen" (seed: u32, mates: [Cockerel; 4]) {

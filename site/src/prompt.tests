@@ -45,7 +45,7 @@ test "a week plays out a day at a time, with one gesture in each pen" {
   expect tab.is_visible("Week 2 of 4") and tab.count(css(".mote")) == 0
 }
 
-test "skipping, reloading and waiting all end the week with the same eggs" {
+test "skipping, reloading and waiting all end the week with the same eggs, signs and faces" {
   tab = open_after([])
   tab.click("Watch the week")
   match each("skip", "reload", "wait") {
@@ -57,17 +57,6 @@ test "skipping, reloading and waiting all end the week with the same eggs" {
   expect tab.is_visible("Week 2 of 4")
   expect tab.count(css(".yard .egg"))
     == replay(test_seed, rotated_weeks(1)).now.mine.weeks[0].total()
-}
-
-test "skipping, reloading and waiting all end the week with the same signs and faces" {
-  tab = open_after([])
-  tab.click("Watch the week")
-  match each("skip", "reload", "wait") {
-    "skip" => tab.click("Skip")
-    "reload" => tab.reload()
-    else => wait(10s)
-  }
-
   expect tab.texts(css(".signs h3"))
     == ["Orchard settled", "Pond calm", "Bramble calm", "Meadow settled"]
   expect tab.texts(css(".tally"))
