@@ -1,5 +1,5 @@
 import test_tabs { css }
-import ./page_helpers { hen_button, names_in, open_after, open_on, pass_week }
+import ./page_helpers { hen_button, name_tags, open_after, open_on, pass_week }
 import ./sample_game { end_of_season, rotated_weeks, start_of_season, up_to_the_fair, whole_game }
 
 with test_tabs
@@ -47,7 +47,7 @@ test "a save that puts one hen on every perch gives way to a new game" {
   zeros = "[0,0,0,0,0,0,0,0,0,0,0,0]"
   tab = open_on(`{"seed":1,"seating":{"seats":` + zeros + `,"hens":` + zeros + `}}`)
   pass_week(tab)
-  expect names_in(tab, 0) == ["Basil", "Sage", "Thyme"] and tab.is_visible("Week 2 of 4")
+  expect name_tags(tab, 0) == ["Basil", "Sage", "Thyme"] and tab.is_visible("Week 2 of 4")
 }
 
 test "the game can be played even if it can't be saved" {

@@ -1,7 +1,7 @@
 // Where a dragged hen lands, in a window too small to show every pen.
 import random
 import test_tabs { BoundingBox, BrowserTab, css, wait }
-import ./page_helpers { hen_button, names_in, open_on, save_after }
+import ./page_helpers { hen_button, name_tags, open_on, save_after }
 import ./sample_game { rotated_weeks }
 
 with test_tabs
@@ -15,7 +15,7 @@ const clove = 3
 const ginger = 4
 const fig = 9
 
-fn pens(tab: BrowserTab) -> List<Text> { List.filled_by(4, pen => names_in(tab, pen).join(" ")) }
+fn pens(tab: BrowserTab) -> List<Text> { List.filled_by(4, pen => name_tags(tab, pen).join(" ")) }
 
 fn lit_up(tab: BrowserTab) -> List<Text> {
   tab.texts(css(".hen:is(.target, [aria-pressed='true']) .name-tag"))

@@ -6,7 +6,8 @@ import ./flock { Flock }
 import ./play
 import ./rosette { Rosette }
 
-fn verdict(lead: Int) -> (Text, Text) {
+// A title for the result, and a remark on it.
+fn outcome(lead: Int) -> (Text, Text) {
   if lead == 0 {
     return ("A dead heat", "You and Mr. Tally will have to share the ribbon.")
   }
@@ -38,11 +39,11 @@ pub view Finale() {
 
   my_eggs = play.game.now.mine.weeks.last()?.total() else return
   his_eggs = play.game.now.neighbor.weeks.last()?.total() else return
-  (headline, remark) = verdict(my_eggs - his_eggs)
+  (title, remark) = outcome(my_eggs - his_eggs)
   seasons = play.game.seasons()
 
   <section class="sheet finale">
-    <h2 tabindex="-1" autofocus>{headline}</h2>
+    <h2 tabindex="-1" autofocus>{title}</h2>
     <p class="judgment">
       if medal_for(my_eggs) is some(medal) {
         <Icon name={icons.medal} class="medal" style.color={medal.color}/>

@@ -1,11 +1,11 @@
 import test_tabs { css, role }
 import ./flock { Parents }
 import ./game { replay }
-import ./page_helpers { cockerel, names_in, open_after, pass_week, play_again }
+import ./page_helpers { cockerel, name_tags, open_after, pass_week, play_again }
 import ./sample_game { game_bred_from, test_seed, up_to_the_fair, whole_game }
 
-test "the verdict names the winner, or calls a tie" {
-  expect [12, 0, -1].map(lead => verdict(lead).0)
+test "the outcome names the winner, or calls a tie" {
+  expect [12, 0, -1].map(lead => outcome(lead).0)
     == ["You win by 12 eggs", "A dead heat", "Mr. Tally wins by 1 egg"]
 }
 
@@ -20,7 +20,7 @@ test "the fair is judged on its one week, and only then are the genes shown" wit
   game = replay(test_seed, whole_game())
   (mine, his) = (game.now.mine.egg_counts().sum(), game.now.neighbor.egg_counts().sum())
   expect tab.texts(css(".entrant h3")) == ["Your flock: {mine} eggs", "Mr. Tally’s: {his} eggs"]
-  expect tab.texts(css(".finale h2")) == [verdict(mine - his).0]
+  expect tab.texts(css(".finale h2")) == [outcome(mine - his).0]
   expect tab.texts(css(".judgment")) == [judgment(mine)]
   expect mine > his and tab.count(css(".judgment .medal")) == 1
   expect tab.texts(css("h3:has(.ribbon)")) == ["Your flock: {mine} eggs"]
@@ -87,7 +87,7 @@ test "a whole game can be won by following the notebook, and then played again" 
   pass_week(tab)
   expect tab.has_text(css(".finale h2"), "You win by")
   play_again(tab)
-  expect tab.is_visible("Week 1 of 4") and names_in(tab, 0) == ["Basil", "Sage", "Thyme"]
+  expect tab.is_visible("Week 1 of 4") and name_tags(tab, 0) == ["Basil", "Sage", "Thyme"]
 }
 
 test "playing again asks first, and Cancel or Escape leaves the game as it was" with test_tabs {

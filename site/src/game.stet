@@ -18,7 +18,8 @@ pub data Season { mine: Flock, neighbor: Flock }
 
 pub type Phase = grouping | choosing | fair | over
 
-// Only games that were saved before mates could be chosen have `breed`.
+// No player can make a `breed` turn today. It's how a game that was saved before mates could be
+// chosen hatches, and it keeps the name that those saves have for it.
 pub type Turn = week(Seating) | hatch(Pairing) | breed(Mothers)
 pub Turn is Json
 
@@ -44,8 +45,8 @@ pub fn replay(seed: u32, turns: [Turn]) -> Game {
   for turn in turns {
     match turn {
       :week(seating) => game.live_week(seating)
-      :hatch(pairing) => game.breed(pairing)
-      :breed(mothers) => game.breed(in_a_ring(mothers))
+      :hatch(pairing) => game.hatch(pairing)
+      :breed(mothers) => game.hatch(in_a_ring(mothers))
     }
   }
 
@@ -117,7 +118,7 @@ pub fn Game.live_week(edit self, seating: Seating) {
 }
 
 // Out of turn, this does nothing.
-pub fn Game.breed(edit self, parents: Parents) {
+pub fn Game.hatch(edit self, parents: Parents) {
   claim if old @phase() == :choosing { @now.mine.parents == some(parents) }
 
   // Whatever the player does, the neighbor never passes over a hen for one who laid less, and

@@ -18,7 +18,7 @@ fn play(seed: u32, method: Method) -> Game {
       })
     }
 
-    game.breed(in_a_ring(top_layers(scores)))
+    game.hatch(in_a_ring(top_layers(scores)))
   }
 
   game.live_week(Seating.by_family())
@@ -77,8 +77,8 @@ test "no choice of mates changes the neighbor's flock" (seed: u8, mates: [HenId;
       other.live_week(seated(order))
     }
 
-    one.breed(in_a_ring([1, 4, 8, 11]))
-    other.breed(Parents { mothers: [1, 4, 8, 11], mates })
+    one.hatch(in_a_ring([1, 4, 8, 11]))
+    other.hatch(Parents { mothers: [1, 4, 8, 11], mates })
   }
 
   expect one.seasons().map(it => it.neighbor) == other.seasons().map(it => it.neighbor)

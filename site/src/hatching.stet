@@ -18,7 +18,7 @@ pub view Hatching() {
     <h2>"Hatching day"</h2>
     <ul>
       for family, mother in parents.mothers key family {
-        <Brood family={family} mother={mother} mate={parents.mates[family]}/>
+        <Clutch family={family} mother={mother} mate={parents.mates[family]}/>
       }
     </ul>
     <p>"Chicks take after their parents, but no two sisters are quite alike."</p>
@@ -27,7 +27,7 @@ pub view Hatching() {
   </dialog.AlertDialog>
 }
 
-view Brood(family: Int, mother: HenId, mate: Cockerel) {
+view Clutch(family: Int, mother: HenId, mate: Cockerel) {
   elders = play.generation - 1
 
   <li>

@@ -1,7 +1,7 @@
 import test_tabs { css }
 import ./flock { Parents }
 import ./game { Turn, replay }
-import ./page_helpers { hen_button, names_in, open_after, pair_up, pass_week }
+import ./page_helpers { hen_button, name_tags, open_after, pair_up, pass_week }
 import ./sample_game { rotated_weeks, test_seed }
 
 with test_tabs
@@ -61,7 +61,7 @@ test "the chosen hens found the next families, who start with a clean notebook" 
   expect tab.has_text(css("dialog"), "They laid {his[11]}, {his[10]}, {his[9]} and {his[8]} eggs.")
 
   tab.click("Raise them")
-  expect tab.is_visible("Week 1 of 4") and names_in(tab, 0) == ["Daisy", "Iris", "Poppy"]
+  expect tab.is_visible("Week 1 of 4") and name_tags(tab, 0) == ["Daisy", "Iris", "Poppy"]
   expect tab.count(css(".laid, .pinned, .yard .egg")) == 0
 
   pass_week(tab)

@@ -58,7 +58,7 @@ fn shown_in_game(seed: Int, breeding: Breeding, grouping: Grouping) -> List<Show
       }
     }
 
-    game.breed(in_a_ring(top_layers(match breeding {
+    game.hatch(in_a_ring(top_layers(match breeding {
       :by_eggs => game.now.mine.egg_counts()
       :by_worth => read_flock(game.now.mine.entries()).map(it => it.measure()?.worth() else 0)
     })))

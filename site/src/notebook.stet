@@ -8,7 +8,7 @@ import ./game { weeks_in_season }
 import ./hen_card { HenCard }
 import ./influence { Estimate, Reading }
 import ./names { hen_name }
-import ./outlook { about_forecasts, headline }
+import ./outlook { about_forecasts, forecast_label }
 import ./play
 import ./quail { Portrait }
 import ./season_headline { SeasonHeadline }
@@ -56,7 +56,7 @@ pub view Notebook() {
   if play.entries.is_empty() and not play.broods.is_empty() {
     <p class="note">{about_forecasts}</p>
   }
-  if play.opened is some(hen) { <HenCard hen={hen} on.close={play.close_page()}/> }
+  if play.hen_page is some(hen) { <HenCard hen={hen} on.close={play.close_hen_page()}/> }
 }
 
 view Cell(row: Row, field: Str) {
@@ -82,7 +82,7 @@ view Name(row: Row) {
         on.change={play.toggle_pick(row.hen)}
       />
     }
-    <button class="plain" on.click={play.open_page(row.hen)}>
+    <button class="plain" on.click={play.open_hen_page(row.hen)}>
       <Portrait family={family_of(row.hen)}/>{row.name}
     </button>
   </span>
@@ -106,7 +106,7 @@ view Influence(reading: Reading, forecast: Forecast?) {
   match reading {
     :unwatched => <span class="influence unclear unwatched">
       "Not watched yet"
-      if forecast is some(it) { <i>" {headline(it)}"</i> }
+      if forecast is some(it) { <i>" {forecast_label(it)}"</i> }
     </span>
     :tangled(others, _) => <span class="influence tangled">
       <Icon name={icons.link}/>

@@ -5,7 +5,7 @@ import ./wording { listed, signed_tenths }
 
 pub const about_forecasts = "A forecast is the influence to expect of a brood, next to an average hen of the parents’ flock. Sisters will differ."
 
-pub fn headline(forecast: Forecast) -> Text {
+pub fn forecast_label(forecast: Forecast) -> Text {
   match forecast {
     :expected(tenths) => "Forecast {signed_tenths(tenths)}"
     :unknown(_) => "No forecast"
@@ -20,7 +20,7 @@ fn excuse(unparted: Unparted, generation: Int) -> Text {
 // The `generation` is the parents'.
 pub view Outlook(forecast: Forecast, generation: Int) {
   <span class="forecast">
-    <b>{headline(forecast)}</b>
+    <b>{forecast_label(forecast)}</b>
     if forecast is :unknown(hens) { ". {hens.map(it => excuse(it, generation)).join(" ")}" }
   </span>
 }

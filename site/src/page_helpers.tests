@@ -26,7 +26,7 @@ pub fn open_after(turns: List<Turn>, seed: u32 = test_seed) -> BrowserTab {
   open_on(save_after(turns, seed: seed))
 }
 
-pub fn names_in(tab: BrowserTab, pen: Int) -> List<Text> {
+pub fn name_tags(tab: BrowserTab, pen: Int) -> List<Text> {
   tab.texts(css(".hen.pen-{pen} .name-tag"))
 }
 

@@ -46,7 +46,7 @@ pub live is_watching = @beat is not none
 pub var held: HenId? = none
 
 // The hen whose page of the notebook is open.
-pub var opened: HenId? = none
+pub var hen_page: HenId? = none
 
 // The generation at which the stud book is open.
 pub var book_page: Int? = none
@@ -155,9 +155,9 @@ pub fn skip_to_weekend() {
   @beat = none
 }
 
-pub fn open_page(hen: HenId) { @opened = hen }
+pub fn open_hen_page(hen: HenId) { @hen_page = hen }
 
-pub fn close_page() { @opened = none }
+pub fn close_hen_page() { @hen_page = none }
 
 pub fn open_book(generation: Int) { @book_page = generation }
 
@@ -221,6 +221,6 @@ fn stop_everything() {
   finish_hatching()
   skip_to_weekend()
   put_down()
-  close_page()
+  close_hen_page()
   close_book()
 }

@@ -1,6 +1,6 @@
 import test_tabs { BrowserTab, becomes_true, css, open_tab, wait }
 import ./game { replay }
-import ./page_helpers { hen_button, names_in, open_after }
+import ./page_helpers { hen_button, name_tags, open_after }
 import ./sample_game { rotated_weeks, start_of_season, test_seed, up_to_the_fair }
 
 with test_tabs
@@ -91,7 +91,7 @@ test "a press on Skip that comes just too late doesn't shuffle the pens" {
   expect tab.is_visible("Week 3 of 4")
   tab.pointer_down()
   tab.pointer_up()
-  expect names_in(tab, 0) == ["Basil", "Sage", "Thyme"]
+  expect name_tags(tab, 0) == ["Basil", "Sage", "Thyme"]
 }
 
 // The week is followed by another, by the choosing of mothers, or by the results.
@@ -114,5 +114,5 @@ test "Shuffle works once the player has had time to see it" {
   tab.click("Watch the week")
   if each(true, false) { tab.click("Skip") } else { wait(10s) }
   tab.click("Shuffle")
-  expect names_in(tab, 0) != ["Basil", "Sage", "Thyme"]
+  expect name_tags(tab, 0) != ["Basil", "Sage", "Thyme"]
 }

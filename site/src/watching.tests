@@ -27,9 +27,9 @@ fn first_weeks(side: Side) -> List<Watched> {
   })
 }
 
-type Standout = ruffles_most | calmest_face | most_restless_face
+type Quirk = ruffles_most | calmest_face | most_restless_face
 
-fn Standout.score(self, scenes: [Scene], perch: Perch) -> Int {
+fn Quirk.score(self, scenes: [Scene], perch: Perch) -> Int {
   calm = Int(demeanor_of(scenes[beats_in_week - 1].moods[perch]))
   match self {
     :ruffles_most => scenes.count(it => it.actor == perch and it.gesture == :ruffle)
@@ -39,10 +39,10 @@ fn Standout.score(self, scenes: [Scene], perch: Perch) -> Int {
 }
 
 test "a hen who stands out is her pen's worst influence a third of the time, and its best as often" {
-  standout = each(Standout.all)
+  quirk = each(Quirk.all)
   var pens = 0, worst = 0, best = 0
   for pen in first_weeks(each(Side.all)) {
-    scores = List.filled_by(3, perch => standout.score(pen.scenes, perch))
+    scores = List.filled_by(3, perch => quirk.score(pen.scenes, perch))
     top = scores.find_where(score => scores.count(other => other >= score) == 1) else continue
     pens += 1
     if pen.sways[top] == pen.sways.min() { worst += 1 }
@@ -67,7 +67,7 @@ fn play_by_watching(seed: u32, counting: Counting = :her_own) -> Game {
       scene.gesture == :stretch and (counting == :her_pens or scene.actor == hen % 3)
     })))
 
-    game.breed(in_a_ring(top_layers(stretches)))
+    game.hatch(in_a_ring(top_layers(stretches)))
   }
 
   game.live_week(Seating.by_family())

@@ -1,14 +1,14 @@
 import test_tabs { css, open_tab, wait }
 import ./game { replay }
-import ./page_helpers { hen_button, names_in, open_after, open_on, pass_week }
+import ./page_helpers { hen_button, name_tags, open_after, open_on, pass_week }
 import ./sample_game { rotated_weeks, test_seed }
 
 with test_tabs
 
 test "a new game has a family in each pen, and empty nests" {
   tab = open_tab("/")
-  expect names_in(tab, 0) == ["Basil", "Sage", "Thyme"]
-  expect names_in(tab, 3) == ["Fig", "Plum", "Quince"]
+  expect name_tags(tab, 0) == ["Basil", "Sage", "Thyme"]
+  expect name_tags(tab, 3) == ["Fig", "Plum", "Quince"]
   expect tab.count(css(".yard .egg")) == 0
 }
 
@@ -60,8 +60,8 @@ test "two clicks trade two hens, clear just their pens, and outlast a reload" {
   tab.click(hen_button(0))
   tab.click(hen_button(4))
   tab.reload()
-  expect names_in(tab, 0) == ["Sage", "Thyme", "Ginger"]
-  expect names_in(tab, 1) == ["Basil", "Clove", "Mace"]
+  expect name_tags(tab, 0) == ["Sage", "Thyme", "Ginger"]
+  expect name_tags(tab, 1) == ["Basil", "Clove", "Mace"]
   expect tab.texts(css(".tally")) == tallies[2..]
   expect tab.texts(css(".remark")) == ["Sage and Thyme have met", "Clove and Mace have met"]
 
@@ -100,13 +100,13 @@ test "a second click, Escape or the start of a week puts a hen down" {
   }
 
   tab.click(hen_button(4))
-  expect names_in(tab, 0) == ["Basil", "Sage", "Thyme"]
+  expect name_tags(tab, 0) == ["Basil", "Sage", "Thyme"]
 }
 
 test "a hen who's dragged onto another trades with her, and isn't left picked up" {
   tab = open_tab("/")
   tab.drag(hen_button(0), hen_button(4))
-  expect names_in(tab, 0) == ["Sage", "Thyme", "Ginger"]
+  expect name_tags(tab, 0) == ["Sage", "Thyme", "Ginger"]
   expect tab.count(css(".hen[aria-pressed='true'], .carried")) == 0
 }
 
@@ -118,14 +118,14 @@ test "a drag that misses, or is called off, moves nobody" {
   expect tab.count(css(".carried")) == 1 and tab.texts(css(".target")) == ["Ginger"]
   if each(true, false) { tab.press("escape") } else { tab.point_at(css("h1"), 5.0, 5.0) }
   tab.pointer_up()
-  expect names_in(tab, 0) == ["Basil", "Sage", "Thyme"] and tab.count(css(".carried")) == 0
+  expect name_tags(tab, 0) == ["Basil", "Sage", "Thyme"] and tab.count(css(".carried")) == 0
 }
 
 test "two taps trade two hens on a touch screen" {
   tab = open_on(none, has_touch: true)
   tab.tap(hen_button(0))
   tab.tap(hen_button(4))
-  expect names_in(tab, 0) == ["Sage", "Thyme", "Ginger"]
+  expect name_tags(tab, 0) == ["Sage", "Thyme", "Ginger"]
 }
 
 test "no hen can be moved in the middle of a week" {
@@ -134,14 +134,14 @@ test "no hen can be moved in the middle of a week" {
   tab.drag(hen_button(0), hen_button(4))
   tab.press_in(hen_button(1), "enter")
   tab.press_in(hen_button(5), "enter")
-  expect names_in(tab, 0) == ["Basil", "Sage", "Thyme"]
+  expect name_tags(tab, 0) == ["Basil", "Sage", "Thyme"]
 }
 
 test "a shuffle regroups the hens, three to a pen" {
   tab = open_tab("/")
   tab.click("Shuffle")
-  expect names_in(tab, 0) != ["Basil", "Sage", "Thyme"]
-  expect [0, 1, 2, 3].all(pen => names_in(tab, pen).size == 3)
+  expect name_tags(tab, 0) != ["Basil", "Sage", "Thyme"]
+  expect [0, 1, 2, 3].all(pen => name_tags(tab, pen).size == 3)
 }
 
 test "each pen's sign has the average mood of its own hens" {

@@ -32,8 +32,8 @@ pub proof fn regrouping_leaves_other_pens_alone(
   moods_stay_in_their_pen(genes, one, genes, other, seed, pen)
 }
 
-fn Game.after_breeding(take self, parents: Parents) -> Game {
-  @breed(parents)
+fn Game.after_hatching(take self, parents: Parents) -> Game {
+  @hatch(parents)
   self
 }
 
@@ -54,7 +54,7 @@ pub proof fn no_seating_reaches_the_neighbor(a: Game, b: Game, one: Seating, oth
 
 pub proof fn no_choice_reaches_the_neighbor(a: Game, b: Game, one: Parents, other: Parents) {
   require are_alike_over_the_hedge(a, b)
-  claim are_alike_over_the_hedge(a.after_breeding(one), b.after_breeding(other))
+  claim are_alike_over_the_hedge(a.after_hatching(one), b.after_hatching(other))
 }
 
 // Once a season has a headline, no turn changes it.
@@ -64,7 +64,7 @@ pub proof fn headlines_stand(game: Game, generation: Int, seating: Seating, pare
     later == game.standouts(generation)
   }
 
-  claim if game.after_breeding(parents).standouts(generation) returns later {
+  claim if game.after_hatching(parents).standouts(generation) returns later {
     later == game.standouts(generation)
   }
 }
