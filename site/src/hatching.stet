@@ -1,15 +1,14 @@
 // The chicks come out of their shells, each brood under its parents.
 import widgets/dialog
-import ./flock { Cockerel, family_of, family_size, hens_of }
-import ./names { hen_name, twin_name }
+import ./flock { family_of, family_size, hens_of }
+import ./forecast { Brood }
+import ./names { couple_name, names_in }
 import ./play
 import ./quail { Couple }
-import ./seating { HenId }
 import ./wording { listed }
 
 pub view Hatching() {
   elders = play.game.past.last() else return
-  parents = play.game.now.mine.parents else return
   his_mothers = play.game.now.neighbor.parents?.mothers else return
   his_counts = his_mothers.map(hen => elders.neighbor.egg_counts()[hen]).sorted().reversed()
   his_list = listed(his_counts.map(eggs => "{eggs}"))
@@ -17,8 +16,8 @@ pub view Hatching() {
   <dialog.AlertDialog class="hatching" aria-label="Hatching day" on.close={play.finish_hatching()}>
     <h2>"Hatching day"</h2>
     <ul>
-      for family, mother in parents.mothers key family {
-        <Clutch family={family} mother={mother} mate={parents.mates[family]}/>
+      for family, brood in play.broods key family {
+        <Clutch brood={brood} family={family}/>
       }
     </ul>
     <p>"Chicks take after their parents, but no two sisters are quite alike."</p>
@@ -27,13 +26,11 @@ pub view Hatching() {
   </dialog.AlertDialog>
 }
 
-view Clutch(family: Int, mother: HenId, mate: Cockerel) {
-  elders = play.generation - 1
-
+view Clutch(brood: Brood, family: Int) {
   <li>
     <svg viewBox="-82 -44 164 136" aria-hidden="true">
       <ellipse cy="62" rx="78" ry="28" fill="#f1dda4"/>
-      <Couple hers={family_of(mother)} his={family_of(mate)}/>
+      <Couple hers={family_of(brood.mother)} his={family_of(brood.mate)}/>
       for chick in 0..family_size {
         <g
           transform="translate({46 * chick - 46} {62 + chick % 2 * 6})"
@@ -43,8 +40,8 @@ view Clutch(family: Int, mother: HenId, mate: Cockerel) {
         </g>
       }
     </svg>
-    <h3>"{hen_name(elders, mother)} and {twin_name(elders, mate)}"</h3>
-    <p class="note">{listed(play.names_of(hens_of(family)))}</p>
+    <h3>{couple_name(play.generation - 1, brood.mother, brood.mate)}</h3>
+    <p class="note">{names_in(play.generation, hens_of(family))}</p>
   </li>
 }
 

@@ -3,13 +3,13 @@ import widgets/dialog
 import ./evidence { Testimony, testimonies }
 import ./flock { family_of }
 import ./influence { Estimate, Reading, Verdict }
-import ./names { hen_name, twin_name }
+import ./names { couple_name, names_in }
 import ./outlook { Outlook, about_forecasts }
 import ./pen { days_in_week }
 import ./play
 import ./quail { Portrait }
 import ./seating { HenId }
-import ./wording { listed, plain_tenths, signed_tenths }
+import ./wording { plain_tenths, signed_tenths }
 
 fn in_words(estimate: Estimate) -> Text {
   "{signed_tenths(estimate.tenths)} eggs a week, give or take {plain_tenths(estimate.margin)}"
@@ -29,7 +29,7 @@ fn finding(reading: Reading) -> Text {
       "Her influence on each companion is {in_words(measure.influence)}, next to an average hen. {verdict}"
     }
     :tangled(others, together) => {
-      names = listed(play.names_of(others))
+      names = names_in(play.generation, others)
       shared = together.map(
         it => " Between them, it comes to {in_words(it)}, next to two average hens."
       ) else ""
@@ -40,8 +40,7 @@ fn finding(reading: Reading) -> Text {
 
 fn parentage(hen: HenId) -> Text {
   brood = play.broods.get(family_of(hen)) else return "One of your first hens"
-  elders = play.generation - 1
-  "Daughter of {hen_name(elders, brood.mother)} and {twin_name(elders, brood.mate)}"
+  "Daughter of {couple_name(play.generation - 1, brood.mother, brood.mate)}"
 }
 
 pub view HenCard(hen: HenId, on.close) {

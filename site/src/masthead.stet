@@ -1,6 +1,7 @@
 // The title, how far the game has got, and the buttons for the stud book, help and starting over.
 import ./game { season_count, weeks_in_season }
 import ./help { Help }
+import ./names { season_title }
 import ./play
 import ./quail { Portrait }
 
@@ -21,9 +22,9 @@ pub view Masthead() {
       <h1><Portrait family={1} demeanor={:calm}/>"Breeding Good Neighbors"</h1>
       <ol class="calendar">
         for season in 0..season_count {
-          <Stage number={season} label="Season {season + 1}" weeks={weeks_in_season}/>
+          <Stage number={season} weeks={weeks_in_season}/>
         }
-        <Stage number={season_count} label="Fair" weeks={1}/>
+        <Stage number={season_count} weeks={1}/>
       </ol>
       <div class="buttons">
         <button class="ghost" on.click={play.open_book(play.generation)}>"Stud book"</button>
@@ -35,9 +36,9 @@ pub view Masthead() {
   if @shows_help { <Help on.close={@shows_help = false}/> }
 }
 
-view Stage(number: Int, label: Str, weeks: Int) {
+view Stage(number: Int, weeks: Int) {
   <li aria-current={number == play.generation}>
-    {label}
+    {season_title(number)}
     <span class="pips">
       for week in 0..weeks {
         <i class.done={number * weeks_in_season + week < @weeks_done}></i>

@@ -1,4 +1,6 @@
-// What everyone is called. Sisters' names have a theme, so that a family is easy to remember.
+// What everything is called. Sisters' names have a theme, so that a family is easy to remember.
+import ./flock { Cockerel }
+import ./game { season_count }
 import ./seating { HenId, PenId }
 import ./wording { listed }
 
@@ -20,4 +22,12 @@ pub fn names_in(generation: Int, hens: [HenId]) -> Text {
 
 pub fn twin_name(generation: Int, hen: HenId) -> Text { "{hen_name(generation, hen)}’s twin" }
 
+pub fn couple_name(generation: Int, mother: HenId, mate: Cockerel) -> Text {
+  "{hen_name(generation, mother)} and {twin_name(generation, mate)}"
+}
+
 pub fn pen_name(pen: PenId) -> Text { pens[pen] }
+
+pub fn season_title(generation: Int) -> Text {
+  if generation == season_count { "Fair" } else { "Season {generation + 1}" }
+}

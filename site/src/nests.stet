@@ -3,12 +3,12 @@ import widgets/menus
 import ./flock { Cockerel, Mothers, family_of }
 import ./forecast { forecast }
 import ./mating { Bar }
-import ./names { twin_name }
+import ./names { names_in, twin_name }
 import ./outlook { Outlook, about_forecasts }
 import ./play
 import ./quail { Couple, Portrait }
 import ./seating { HenId, all_hens }
-import ./wording { listed, signed_tenths }
+import ./wording { signed_tenths }
 
 fn name_of(cockerel: Cockerel) -> Text { twin_name(play.generation, cockerel) }
 
@@ -16,7 +16,7 @@ fn refusal(bar: Bar, mother: HenId, cockerel: Cockerel) -> Text {
   reason = match bar {
     :own_family => "he’s of her own family"
     :spoken_for =>
-      "he already has two mates, {listed(play.names_of(play.mates.served_by(cockerel)))}"
+      "he already has two mates, {names_in(play.generation, play.mates.served_by(cockerel))}"
   }
 
   "{play.name_of(mother)} can’t have {name_of(cockerel)}, since {reason}."

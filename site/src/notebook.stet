@@ -7,13 +7,13 @@ import ./forecast { Forecast }
 import ./game { weeks_in_season }
 import ./hen_card { HenCard }
 import ./influence { Estimate, Reading }
-import ./names { hen_name }
+import ./names { hen_name, names_in }
 import ./outlook { about_forecasts, forecast_label }
 import ./play
 import ./quail { Portrait }
 import ./season_headline { SeasonHeadline }
 import ./seating { HenId, all_hens }
-import ./wording { listed, plain_tenths, signed_tenths }
+import ./wording { plain_tenths, signed_tenths }
 
 pub data Row { hen: HenId, name: Text, eggs: Int, influence: Int?, worth: Int? }
 pub Row is fields.Fields
@@ -110,7 +110,7 @@ view Influence(reading: Reading, forecast: Forecast?) {
     </span>
     :tangled(others, _) => <span class="influence tangled">
       <Icon name={icons.link}/>
-      "Can’t tell apart from {listed(play.names_of(others))}"
+      "Can’t tell apart from {names_in(play.generation, others)}"
     </span>
     :measured(measure) => {
       verdict = measure.influence.verdict()

@@ -1,7 +1,7 @@
 // A forecast, as the page words it.
 import ./forecast { Forecast, Unparted }
-import ./names { hen_name }
-import ./wording { listed, signed_tenths }
+import ./names { hen_name, names_in }
+import ./wording { signed_tenths }
 
 pub const about_forecasts = "A forecast is the influence to expect of a brood, next to an average hen of the parents’ flock. Sisters will differ."
 
@@ -13,7 +13,7 @@ pub fn forecast_label(forecast: Forecast) -> Text {
 }
 
 fn excuse(unparted: Unparted, generation: Int) -> Text {
-  others = listed(unparted.others.map(other => hen_name(generation, other)))
+  others = names_in(generation, unparted.others)
   "{hen_name(generation, unparted.hen)} can’t be told apart from {others}."
 }
 

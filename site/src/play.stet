@@ -85,8 +85,6 @@ pub live pairing = if @mothers is some(mothers) { @mates.pairing(mothers) } else
 
 pub fn name_of(hen: HenId) -> Text { hen_name(@generation, hen) }
 
-pub fn names_of(hens: [HenId]) -> List<Text> { hens.map(hen => name_of(hen)) }
-
 // A tab that's frozen, or in the back/forward cache, misses what other tabs save. A move that's
 // made there was meant for a game that has gone, so it's dropped, and this returns false.
 fn save_move(make_move: fn(edit Save)) -> ignorable Bool {

@@ -1,6 +1,7 @@
 // A chart of both flocks' eggs, week by week.
 import ./game { season_count, weeks_in_season }
 import ./medals { Medal }
+import ./names { season_title }
 import ./pen { days_in_week }
 import ./play
 import ./seating { flock_size }
@@ -50,9 +51,9 @@ view Axes() {
       height={y_of(0) - y_of(most_eggs)}
       rx="5"
     />
-    <text x={x + season_width / 2} y="246">"Season {season + 1}"</text>
+    <text x={x + season_width / 2} y="246">{season_title(season)}</text>
   }
-  <text x={x_of(season_count * weeks_in_season)} y="246">"Fair"</text>
+  <text x={x_of(season_count * weeks_in_season)} y="246">{season_title(season_count)}</text>
   for eggs in 0..most_eggs by 20 {
     <path class="grid" d="M{left} {y_of(eggs)}H486"/>
     <text x="12" y={y_of(eggs) + 4.0}>"{eggs}"</text>

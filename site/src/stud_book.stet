@@ -7,7 +7,7 @@ import ./flock { Flock, family_of, hens_of }
 import ./forecast { Brood }
 import ./game { season_count }
 import ./influence { Estimate, Reading, read_flock }
-import ./names { hen_name, names_in, pen_name, twin_name }
+import ./names { couple_name, hen_name, names_in, pen_name, season_title }
 import ./notebook { rows_of }
 import ./outlook { Outlook, about_forecasts }
 import ./play
@@ -16,10 +16,6 @@ import ./season_headline { SeasonHeadline }
 import ./seating { pen_count }
 import ./week { Week }
 import ./wording { plain_tenths, signed_tenths }
-
-fn title_of(generation: Int) -> Text {
-  if generation == season_count { "Fair" } else { "Season {generation + 1}" }
-}
 
 fn with_margin(estimate: Estimate) -> Text {
   "{signed_tenths(estimate.tenths)} give or take {plain_tenths(estimate.margin)}"
@@ -46,7 +42,7 @@ pub view StudBook(generation: Int) {
       selected={generation}
       on.select={play.open_book(value)}
     >
-      view label(it) { {title_of(it)} }
+      view label(it) { {season_title(it)} }
     </tabs.Tabs>
     <tabs.Panel id="seasons">
       if @flocks.get(generation) is some(flock) and not flock.weeks.is_empty() {
@@ -153,7 +149,7 @@ view Mating(brood: Brood, family: Int, generation: Int) {
     <h4>
       <Portrait family={family_of(brood.mother)}/>
       <Portrait family={family_of(brood.mate)} is_cockerel={true}/>
-      "{hen_name(generation, brood.mother)} and {twin_name(generation, brood.mate)}"
+      {couple_name(generation, brood.mother, brood.mate)}
     </h4>
     <p><Outlook forecast={brood.forecast} generation={generation}/></p>
     <p>"Daughters: {names_in(generation + 1, hens_of(family))}"</p>

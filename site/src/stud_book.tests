@@ -67,7 +67,7 @@ test "every page has each week's pens as they were, and their totals add up" {
   tab = open_after(whole_game())
   tab.click("Stud book")
   for generation, season in replay(test_seed, whole_game()).seasons() {
-    tab.click(role(:tab, title_of(generation)))
+    tab.click(role(:tab, season_title(generation)))
     var hens = List<Text>(), totals = List<Text>()
     for entry in season.mine.entries() {
       for pen, name in ["Orchard", "Pond", "Bramble", "Meadow"] {
@@ -172,7 +172,7 @@ test "after the fair, each hen's real nature is beside her estimate" {
     "of her own flock. Natures use one scale for all generations",
   )
   for generation, season in replay(test_seed, whole_game()).seasons() {
-    tab.click(role(:tab, title_of(generation)))
+    tab.click(role(:tab, season_title(generation)))
     expect tab.texts(css(".nature")) == season.mine.genes.map(it => "{nature_of(it.sway).label}")
   }
 }
@@ -204,7 +204,7 @@ test "the book fits a phone at its fullest" {
   tab.resize(each(360, 621), 740)
   tab.click("Stud book")
   for generation in 0..5 {
-    tab.click(role(:tab, title_of(generation)))
+    tab.click(role(:tab, season_title(generation)))
     for part in ["html", ".stud-book", ".seasons", ".hens"] {
       expect not tab.overflows_horizontally(css(part))
     }
@@ -216,7 +216,7 @@ test "on a phone, there's a clear gap between every hen's influence and her real
   tab.resize(360, 740)
   tab.click("Stud book")
   for generation in 0..5 {
-    tab.click(role(:tab, title_of(generation)))
+    tab.click(role(:tab, season_title(generation)))
     findings = tab.bounding_boxes(css(".hens td:nth-child(3) > span"))
     natures = tab.bounding_boxes(css(".nature"))
     expect findings.size == 12 and natures.size == 12
