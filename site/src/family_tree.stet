@@ -1,22 +1,8 @@
 // Every generation of a flock, with the influence that each hen really inherited.
 import ./flock { Cockerel, Flock, family_of, family_size }
 import ./names { hen_name }
+import ./nature { Nature, nature_of }
 import ./seating { HenId, all_hens }
-
-pub table Nature | sign: Str | label: Str {
-  tyrant         | "−−"      | "Stole a lot"
-  bully          | "−"       | "Stole"
-  mild           | ""        | "Made little difference"
-  gentle         | "+"       | "Soothed"
-  saint          | "++"      | "Soothed a lot"
-}
-
-pub fn nature_of(sway: Int) -> Nature {
-  if sway <= -80 { return :tyrant }
-  if sway <= -25 { return :bully }
-  if sway < 25 { return :mild }
-  if sway < 80 { :gentle } else { :saint }
-}
 
 fn x_of(hen: HenId) -> Int { 26 + 45 * hen + 11 * family_of(hen) }
 

@@ -4,17 +4,6 @@ import ./game { Turn, replay }
 import ./page_helpers { open_after }
 import ./sample_game { game_bred_from, test_seed }
 
-test nature_of {
-  -80 => :tyrant
-  -79 => :bully
-  -25 => :bully
-  -24 => :mild
-  24  => :mild
-  25  => :gentle
-  79  => :gentle
-  80  => :saint
-}
-
 // Each season has other mothers, so a line that's drawn for the wrong season goes astray.
 // Some of these twins are mothers and some aren't, and some cockerels have two broods.
 const chosen_parents = [

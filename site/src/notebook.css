@@ -1,8 +1,6 @@
-.notebook { margin-inline: -10px; padding-inline: 10px; border: 0; border-radius: 0; background: none; }
 .notebook :global(tr) { --row-background: var(--paper); }
 .notebook :global(tbody tr:hover) { --row-background: #f8f0da; }
-.notebook :global(td), .notebook :global(th) { padding: 0 5px; height: 31px; background: var(--row-background); border-color: #efe6d0; }
-.notebook :global(th button) { margin: 0; padding-inline: 2px; gap: 2px; }
+.notebook :global(td), .notebook :global(th) { padding: 0 5px; background: var(--row-background); }
 
 /* Influence sorts as a number, so the table would put its heading on the right, far from the bars. */
 .notebook :global(tr > :nth-child(4)) { text-align: start; padding-inline: 10px 0; }
@@ -35,8 +33,9 @@
 }
 
 @media (max-width: 620px), (max-width: 38.75em) {
+  .notebook { --row-height: 38px; }
   .notebook :global(tr > :nth-child(2)) { display: none; }
-  .notebook :global(td), .notebook :global(th) { padding-inline: 2px; height: 38px; }
+  .notebook :global(td), .notebook :global(th) { padding-inline: 2px; }
   .influence:has(.interval) { flex-direction: column-reverse; align-items: start; gap: 0; }
   .interval { width: 84px; height: 13px; }
 }

@@ -1,37 +1,20 @@
 // The table of every hen's eggs and influence.
-import fields
 import icons { Icon }
 import extra/data_table
 import ./flock { family_of }
 import ./forecast { Forecast }
 import ./game { weeks_in_season }
 import ./hen_card { HenCard }
+import ./hen_table { HenTable, Row, cant_tell_apart_from, rows_of }
 import ./influence { Estimate, Reading }
-import ./names { hen_name, names_in }
 import ./outlook { about_forecasts, forecast_label }
 import ./play
 import ./quail { Portrait }
 import ./season_headline { SeasonHeadline }
-import ./seating { HenId, all_hens }
+import ./seating { HenId }
 import ./wording { plain_tenths, signed_tenths }
 
-pub data Row { hen: HenId, name: Text, eggs: Int, influence: Int?, worth: Int? }
-pub Row is fields.Fields
-
 live rows = rows_of(play.generation, play.egg_counts, play.readings)
-
-pub fn rows_of(generation: Int, egg_counts: [Int], readings: [Reading]) -> List<Row> {
-  all_hens().map(hen => {
-    measure = readings[hen].measure()
-    Row {
-      hen,
-      name: hen_name(generation, hen),
-      eggs: egg_counts[hen],
-      influence: measure.map(it => it.influence.tenths),
-      worth: measure?.worth(),
-    }
-  })
-}
 
 pub view Notebook() {
   live columns = [
@@ -41,12 +24,11 @@ pub view Notebook() {
     data_table.column("influence", "Influence"),
     data_table.column("worth", "Worth"),
   ]
-  live table = data_table.table(@rows, row => row.name, @columns)
 
   <SeasonHeadline generation={play.generation}/>
-  <data_table.Table table={@table} label="Your hens" class="notebook" cards={false}>
-    view cell(row, field) { <Cell row={row} field={field}/> }
-  </data_table.Table>
+  <HenTable rows={@rows} columns={@columns} label="Your hens" class="notebook">
+    view other_cell(row, field) { <Cell row={row} field={field}/> }
+  </HenTable>
   <p class="note">
     <b>"Influence"</b>
     " is the eggs a week that she adds to each companion, next to an average hen. The bar is the doubt. "
@@ -64,11 +46,10 @@ view Cell(row: Row, field: Str) {
     "name" => <Name row={row}/>
     "weeks" => <WeeklyEggs hen={row.hen}/>
     "eggs" => <b class="egg-count">"{row.eggs}"</b>
-    "influence" => <Influence
+    else => <Influence
       reading={play.readings[row.hen]}
       forecast={play.broods.get(family_of(row.hen))?.forecast}
     />
-    else => <span class="worth">{row.worth.map(it => signed_tenths(it)) else "?"}</span>
   }
 }
 
@@ -110,7 +91,7 @@ view Influence(reading: Reading, forecast: Forecast?) {
     </span>
     :tangled(others, _) => <span class="influence tangled">
       <Icon name={icons.link}/>
-      "Can’t tell apart from {names_in(play.generation, others)}"
+      {cant_tell_apart_from(play.generation, others)}
     </span>
     :measured(measure) => {
       verdict = measure.influence.verdict()

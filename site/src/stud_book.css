@@ -13,11 +13,12 @@ li { margin: 0; }
 .pens li, h4, .who { display: flex; align-items: center; gap: 5px; }
 .pens span { margin-left: auto; white-space: nowrap; }
 
-.hens { margin-inline: -10px; padding-inline: 10px; border: 0; border-radius: 0; background: none; }
-.hens :global(td), .hens :global(th) { padding: 2px 5px; height: 31px; background: var(--paper); border-color: #efe6d0; }
-.hens :global(th button) { margin: 0; padding-inline: 2px; gap: 2px; }
+.hens :global(td), .hens :global(th) { padding: 2px 5px; background: var(--paper); }
+
+/* As in the notebook, Influence is kept from going to the right like a number. */
 .hens :global(tr > :nth-child(3)) { text-align: start; white-space: normal; padding-left: 14px; }
 .hens :global(th:nth-child(3) button) { flex-direction: row; }
+
 .nature { white-space: normal; font-weight: 600; }
 .soothes { color: var(--calm); }
 .steals { color: var(--restless); }

@@ -2,13 +2,13 @@
 import extra/data_table
 import widgets/dialog
 import widgets/tabs
-import ./family_tree { nature_of }
 import ./flock { Flock, family_of, hens_of }
 import ./forecast { Brood }
 import ./game { season_count }
+import ./hen_table { HenTable, cant_tell_apart_from, rows_of }
 import ./influence { Estimate, Reading, read_flock }
 import ./names { couple_name, hen_name, names_in, pen_name, season_title }
-import ./notebook { rows_of }
+import ./nature { nature_of }
 import ./outlook { Outlook, about_forecasts }
 import ./play
 import ./quail { Portrait }
@@ -109,19 +109,17 @@ view Hens(flock: Flock, generation: Int) {
     data_table.column("worth", "Worth"),
   ].filter(column => column.field != "nature" or play.phase == :over)
   live rows = rows_of(generation, flock.egg_counts(), @readings)
-  live table = data_table.table(@rows, row => row.name, @columns)
 
-  <data_table.Table table={@table} label="The season’s hens" class="hens" cards={false}>
-    view cell(row, field) {
+  <HenTable rows={@rows} columns={@columns} label="The season’s hens" class="hens">
+    view other_cell(row, field) {
       match field {
         "name" => <b class="who"><Portrait family={family_of(row.hen)}/>{row.name}</b>
         "eggs" => "{row.eggs}"
         "influence" => <Finding reading={@readings[row.hen]} generation={generation}/>
-        "nature" => <span class="nature">{nature_of(flock.genes[row.hen].sway).label}</span>
-        else => <span>{row.worth.map(it => signed_tenths(it)) else "?"}</span>
+        else => <span class="nature">{nature_of(flock.genes[row.hen].sway).label}</span>
       }
     }
-  </data_table.Table>
+  </HenTable>
   <p class="note">
     "Influence is the eggs a week that she adds to each companion, next to an average hen of her own flock."
     if play.phase == :over {
@@ -134,7 +132,7 @@ view Finding(reading: Reading, generation: Int) {
   match reading {
     :unwatched => "Not watched yet"
     :tangled(others, together) => <span class="tangled">
-      "Can’t tell apart from {names_in(generation, others)}"
+      {cant_tell_apart_from(generation, others)}
       if together is some(it) { ". Together, {with_margin(it)}" }
     </span>
     :measured(measure) => {
