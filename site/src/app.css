@@ -6,15 +6,17 @@
 .lost-save p { margin: 0; }
 .lost-save button { flex: none; }
 
+/* Wider than stacked (see style.css). */
 @media (min-width: 1151px) and (min-width: 71.9375em) {
   .full-width { --hutches-across: 4; }
 }
 
+/* Stacked (see style.css). */
 @media (max-width: 1150px), (max-width: 71.875em) {
   .farm { grid-template-columns: minmax(0, 1fr); }
 }
 
-/* Here the prompt's buttons are along the bottom of the window. */
+/* Handheld (see style.css). */
 @media (max-width: 760px), (max-width: 47.5em) {
   .page > main { padding-bottom: var(--room-for-buttons); }
   .page :global(.toasts) { --toasts-inset: auto 1rem var(--room-for-buttons) auto; }

@@ -11,6 +11,7 @@ li b { grid-row: span 2; display: flex; align-items: center; gap: 5px; }
 .family { margin: 4px 0; }
 .family + .note { margin-bottom: 14px; }
 
+/* Cramped (see style.css). */
 @media (max-width: 19.9em) {
   .title { font-size: 1.6rem; }
   li { grid-template-columns: 1fr; }

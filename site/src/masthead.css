@@ -11,10 +11,12 @@ h1 { display: flex; align-items: center; gap: 10px; font-size: clamp(1.4rem, 2.5
 .pips i { width: 11px; height: 14px; border: 1px solid var(--soft-ink); border-radius: 50% / 60% 60% 40% 40%; }
 .pips .done { background: var(--yolk); }
 
+/* Handheld (see style.css). */
 @media (max-width: 760px), (max-width: 47.5em) {
   .inner { justify-content: center; padding-inline: 0; }
 }
 
+/* Cramped (see style.css). */
 @media (max-width: 19.9em) {
   h1 { padding-inline: 10px; }
 }

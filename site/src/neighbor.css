@@ -7,6 +7,7 @@ text { fill: white; font-size: 14px; text-anchor: middle; }
 .pen-eggs { font-weight: 700; }
 .air { fill: var(--ink); font: italic 17px var(--font-heading); }
 
+/* Phone, for drawings alone (see style.css). */
 @media (max-width: 560px) {
   .hutches { grid-template-columns: 1fr; }
 }

@@ -12,6 +12,7 @@ li p { margin: 0; min-height: 1.3em; font-size: 0.9rem; line-height: 1.3; }
 .barred b { font-weight: 400; color: var(--soft-ink); }
 .barred :global(.portrait) { opacity: 0.45; }
 
+/* Cramped (see style.css). */
 @media (max-width: 19.9em) {
   ul { grid-template-columns: 1fr; }
   .cockerel-row small { width: 100%; padding: 0 0 0.5rem 2rem; line-height: 1; }

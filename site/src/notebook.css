@@ -1,5 +1,5 @@
 .notebook :global(tr) { --row-background: var(--paper); }
-.notebook :global(tbody tr:hover) { --row-background: #f8f0da; }
+.notebook :global(tbody tr:hover) { --row-background: var(--shaded-paper); }
 .notebook :global(td), .notebook :global(th) { padding: 0 5px; background: var(--row-background); }
 
 /* Influence sorts as a number, so the table would put its heading on the right, far from the bars. */
@@ -16,22 +16,21 @@
 .weekly .laid { border: 1px solid #d5c194; background: #faefd2; }
 
 .influence { display: flex; align-items: center; gap: 5px; font-size: 0.85rem; }
-.soothes { color: var(--calm); }
-.steals { color: var(--restless); }
-.unclear { color: var(--soft-ink); }
 .unwatched { flex-wrap: wrap; gap: 0 8px; line-height: 1.15; }
-.tangled { color: var(--tangle); font-size: 0.75rem; line-height: 1.1; white-space: normal; }
+.tangled { font-size: 0.75rem; line-height: 1.1; white-space: normal; }
 .verdict { flex: none; width: 5.9em; text-align: start; }
 .soothes .verdict, .steals .verdict { font-weight: 600; }
 .interval { width: 92px; height: 18px; fill: currentColor; }
 .axis { stroke: #d5c8a8; }
 .doubt { stroke: currentColor; stroke-width: 9; opacity: 0.3; }
 
-/* A touch screen's text and checkboxes are larger, which would push Worth out of its column. */
+/* Wider than stacked (see style.css). A touch screen's text and checkboxes are larger, which would
+   push Worth out of its column, so the bars are drawn shorter. */
 @media (pointer: coarse) and (min-width: 1151px) {
   .notebook:has(input) .interval { width: 74px; }
 }
 
+/* Compact (see style.css). */
 @media (max-width: 620px), (max-width: 38.75em) {
   .notebook { --row-height: 38px; }
   .notebook :global(tr > :nth-child(2)) { display: none; }

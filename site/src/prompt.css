@@ -11,6 +11,7 @@ p { margin: 0; line-height: 1.4; font-size: 0.95rem; }
 .ruffle { color: var(--restless); }
 .stretch { color: var(--calm); }
 
+/* Handheld (see style.css). */
 @media (max-width: 760px), (max-width: 47.5em) {
   .prompt { position: static; flex-direction: column; align-items: stretch; }
   .words { min-height: 108px; align-content: start; }

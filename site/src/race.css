@@ -3,7 +3,7 @@ svg { width: 100%; max-width: 700px; margin: auto; }
 .note { display: flex; gap: 16px; }
 .mine { color: var(--calm); }
 .his { color: #5f6968; }
-.season { fill: #f8f0da; }
+.season { fill: var(--shaded-paper); }
 .grid { stroke: var(--rule); }
 text { fill: var(--soft-ink); font-size: 13px; text-anchor: middle; }
 .waiting { font: italic 19px var(--font-heading); }

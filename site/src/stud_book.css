@@ -9,7 +9,7 @@ li { margin: 0; }
 
 .pens, .matings { display: grid; grid-template-columns: repeat(4, 1fr); gap: 8px; font-size: 0.9rem; }
 .matings { grid-template-columns: 1fr 1fr; }
-.pens > div, .matings li { padding: 6px 10px; border-radius: 10px; background: #f8f0da; }
+.pens > div, .matings li { padding: 6px 10px; border-radius: 10px; background: var(--shaded-paper); }
 .pens li, h4, .who { display: flex; align-items: center; gap: 5px; }
 .pens span { margin-left: auto; white-space: nowrap; }
 
@@ -20,10 +20,11 @@ li { margin: 0; }
 .hens :global(th:nth-child(3) button) { flex-direction: row; }
 
 .nature { white-space: normal; font-weight: 600; }
-.soothes { color: var(--calm); }
-.steals { color: var(--restless); }
-.tangled { color: var(--tangle); }
 
+/* Unlike the notebook's, this table leaves an unclear hen in the plain ink. */
+.hens .unclear { color: inherit; }
+
+/* Compact (see style.css). */
 @media (max-width: 620px), (max-width: 38.75em) {
   .stud-book { padding-inline: 10px; }
   .seasons { flex-wrap: wrap; gap: 0 0.5rem; justify-content: space-between; }
@@ -37,6 +38,7 @@ li { margin: 0; }
   .hens :global(.portrait) { display: none; }
 }
 
+/* Cramped (see style.css). */
 @media (max-width: 19.9em) {
   .seasons { justify-content: start; column-gap: 1rem; }
   .pens { grid-template-columns: 1fr; }

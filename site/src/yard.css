@@ -41,6 +41,7 @@
 .hen[aria-pressed="true"], .target { background: #ffffff66; box-shadow: 0 0 0 2px white; }
 .carried { z-index: 3; transition: none; pointer-events: none; }
 
+/* Phone, for drawings alone (see style.css). */
 @media (max-width: 560px) {
   .yard { --across: 1; --down: 4; }
   .pen-1 { --column: 0; --row: 1; }
