@@ -39,6 +39,8 @@
 .hen[aria-pressed="true"] > svg, .carried > svg { filter: drop-shadow(0 0 3px white) drop-shadow(0 0 7px white); }
 .hen[aria-pressed="true"] .name-tag { background: var(--ink); color: white; }
 .hen[aria-pressed="true"], .target { background: #ffffff66; box-shadow: 0 0 0 2px white; }
+
+/* She takes no pointer events, so that hen_drag.stet can find the hen who's under her. */
 .carried { z-index: 3; transition: none; pointer-events: none; }
 
 /* Phone, for drawings alone (see style.css). */

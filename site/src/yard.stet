@@ -1,19 +1,14 @@
 // The player's four pens. The hens are laid over them, so that one can walk from pen to pen.
-import browser
 import icons { Icon }
-import page
-import extra/sortable/dragging { Point }
 import ./evidence { have_met }
 import ./flock { family_of }
+import ./hen_drag { button_id, hen_drag, yard_id }
 import ./names { pen_name }
 import ./pen_picture { PenPicture }
 import ./play
 import ./quail { Quail, demeanor_of }
 import ./rosette { Rosette }
 import ./seating { HenId, PenId, all_hens, pen_count }
-
-// A hen who's being dragged. The points are measured from the yard's corner, in case it scrolls.
-data Carry { hen: HenId, from: Point, to: Point, over: HenId? = none }
 
 live last_week = play.latest.now.mine.weeks.last()
 
@@ -38,71 +33,11 @@ fn is_still_tangled(hen: HenId) -> Bool {
   others.any(other => play.seating.are_companions(hen, other))
 }
 
-fn in_yard(pointer: Point) -> Point {
-  yard = page.rect(".yard") else return pointer
-  Point { x: pointer.x - yard.x, y: pointer.y - yard.y }
-}
-
-// The browser knows what's on top. It looks through the carried hen, who takes no pointer events.
-fn hen_showing_at(pointer: Point) -> HenId? {
-  top = try document.element_from_point(pointer.x, pointer.y)
-  all_hens().first_where(hen => top.closest("#hen-{hen}") is not none)
-}
-
 pub view Yard() {
-  var carry: Carry? = none
-  var pressed_at = Point { x: 0.0, y: 0.0 }
-  live drag = dragging.drag<HenId>(
-    on.lift: @carry = Carry { hen: value, from: @pressed_at, to: @pressed_at },
-    on.follow: follow(),
-    on.drop: set_down(),
-    on.cancel: @carry = none,
-  )
-
-  fn press(hen: HenId, event: PointerEvent) {
-    if not play.is_between_weeks { return }
-    @pressed_at = in_yard(Point { x: event.client_x, y: event.client_y })
-    @drag.begin(hen, event.handle)
-  }
-
-  fn follow() {
-    // A hen who's been picked up by a click is lit up too, and would look like the one to trade.
-    play.put_down()
-    pointer = @drag.pointer
-    under = if play.is_between_weeks { hen_showing_at(pointer) } else { none }
-    if edit @carry is some(carry) {
-      carry.to = in_yard(pointer)
-      carry.over = if under == carry.hen { none } else { under }
-    }
-  }
-
-  // Under a pointer that's held still, the page may scroll, a hen walk by or a notice come up.
-  task keep_following {
-    run while @carry is not none
-
-    loop {
-      _ = await Window.next_frame()
-      follow()
-    }
-  }
-
-  fn set_down() {
-    follow()
-    dropped = @carry.take() else return
-    if dropped.over is some(other) { play.swap(dropped.hen, other) }
-  }
-
-  task call_off_at_escape {
-    run while @carry is not none
-
-    await Window.wait_for_key("Escape")
-
-    // She goes back to her perch, where letting go of the mouse would count as a click on her.
-    if document.query_selector(".yard")?.as<HTMLElement>() is some(yard) { @drag.capture_in(yard) }
-    @carry = none
-  }
+  live drag = hen_drag()
 
   <section
+    id={yard_id}
     class="yard"
     aria-label="Your pens"
     on.touchmove={if @drag.is_lifted { event.prevent_default() }}
@@ -111,14 +46,14 @@ pub view Yard() {
       <PenPicture pen={pen} scene={@scenes[pen]} beat={play.beat} remark={who_has_met(pen)}/>
     }
     for hen in all_hens() {
-      own_carry = if @carry?.hen == hen { @carry } else { none }
+      offset = @drag.offset_of(hen)
       <Hen
         hen={hen}
-        class.carried={own_carry is not none}
-        class.target={@carry?.over == hen}
-        style.--across-by="{own_carry.map(it => it.to.x - it.from.x) else 0.0}px"
-        style.--down-by="{own_carry.map(it => it.to.y - it.from.y) else 0.0}px"
-        on.pointerdown={press(hen, event)}
+        class.carried={@drag.carried == hen}
+        class.target={@drag.target == hen}
+        style.--across-by="{offset.x}px"
+        style.--down-by="{offset.y}px"
+        on.pointerdown={@drag.press(hen, event)}
       />
     }
   </section>
@@ -131,7 +66,7 @@ view Hen(hen: HenId, ...button) {
   gesture = if play.is_watching and scene?.actor == perch { scene?.gesture } else { none }
 
   <button
-    id="hen-{hen}"
+    id={button_id(hen)}
     class="hen pen-{pen} perch-{perch}"
     style.--offbeat="{hen * -370}ms"
     aria-label="{play.name_of(hen)}, {demeanor.name}, in {pen_name(pen)}"

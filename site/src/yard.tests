@@ -103,24 +103,6 @@ test "a second click, Escape or the start of a week puts a hen down" {
   expect name_tags(tab, 0) == ["Basil", "Sage", "Thyme"]
 }
 
-test "a hen who's dragged onto another trades with her, and isn't left picked up" {
-  tab = open_tab("/")
-  tab.drag(hen_button(0), hen_button(4))
-  expect name_tags(tab, 0) == ["Sage", "Thyme", "Ginger"]
-  expect tab.count(css(".hen[aria-pressed='true'], .carried")) == 0
-}
-
-test "a drag that misses, or is called off, moves nobody" {
-  tab = open_tab("/")
-  tab.point_at(hen_button(0), 40.0, 40.0)
-  tab.pointer_down()
-  for x in [30.0, 40.0] { tab.point_at(hen_button(4), x, 40.0) }
-  expect tab.count(css(".carried")) == 1 and tab.texts(css(".target")) == ["Ginger"]
-  if each(true, false) { tab.press("escape") } else { tab.point_at(css("h1"), 5.0, 5.0) }
-  tab.pointer_up()
-  expect name_tags(tab, 0) == ["Basil", "Sage", "Thyme"] and tab.count(css(".carried")) == 0
-}
-
 test "two taps trade two hens on a touch screen" {
   tab = open_on(none, has_touch: true)
   tab.tap(hen_button(0))
@@ -128,10 +110,9 @@ test "two taps trade two hens on a touch screen" {
   expect name_tags(tab, 0) == ["Sage", "Thyme", "Ginger"]
 }
 
-test "no hen can be moved in the middle of a week" {
+test "no hen can be picked up and traded in the middle of a week" {
   tab = open_tab("/")
   tab.click("Watch the week")
-  tab.drag(hen_button(0), hen_button(4))
   tab.press_in(hen_button(1), "enter")
   tab.press_in(hen_button(5), "enter")
   expect name_tags(tab, 0) == ["Basil", "Sage", "Thyme"]

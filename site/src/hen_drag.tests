@@ -1,6 +1,6 @@
-// Where a dragged hen lands, in a window too small to show every pen.
+// Where a dragged hen lands. Most of these are in a window too small to show every pen.
 import random
-import test_tabs { BoundingBox, BrowserTab, css, wait }
+import test_tabs { BoundingBox, BrowserTab, css, open_tab, wait }
 import ./page_helpers { hen_button, name_tags, open_on, save_after }
 import ./sample_game { rotated_weeks }
 
@@ -36,6 +36,31 @@ fn lift(tab: BrowserTab, hen: Str) {
 fn move_to(tab: BrowserTab, x: F64, y: F64) {
   yard = tab.bounding_box(css(".yard"))
   tab.point_at(css(".yard"), x - yard.x, y - yard.y)
+}
+
+test "a hen who's dragged onto another trades with her, and isn't left picked up" {
+  tab = open_tab("/")
+  tab.drag(hen_button(basil), hen_button(ginger))
+  expect name_tags(tab, 0) == ["Sage", "Thyme", "Ginger"]
+  expect tab.count(css(".hen[aria-pressed='true'], .carried")) == 0
+}
+
+test "a drag that misses, or is called off, moves nobody" {
+  tab = open_tab("/")
+  tab.point_at(hen_button(basil), 40.0, 40.0)
+  tab.pointer_down()
+  for x in [30.0, 40.0] { tab.point_at(hen_button(ginger), x, 40.0) }
+  expect tab.count(css(".carried")) == 1 and tab.texts(css(".target")) == ["Ginger"]
+  if each(true, false) { tab.press("escape") } else { tab.point_at(css("h1"), 5.0, 5.0) }
+  tab.pointer_up()
+  expect name_tags(tab, 0) == ["Basil", "Sage", "Thyme"] and tab.count(css(".carried")) == 0
+}
+
+test "no hen can be dragged in the middle of a week" {
+  tab = open_tab("/")
+  tab.click("Watch the week")
+  tab.drag(hen_button(basil), hen_button(ginger))
+  expect pens(tab) == by_family
 }
 
 test "a finger that rests on a hen lifts her, and trades her with the hen that it leaves" {
