@@ -1,7 +1,7 @@
 // Mr. Tally's pens, which live the same weeks as the player's.
-import ./flock { family_of }
+import ./penned_quail { PennedQuail }
 import ./play
-import ./quail { Quail, demeanor_of }
+import ./quail { demeanor_of }
 import ./scenes { Scene }
 import ./seating { HenId, Seating, pen_count }
 
@@ -36,10 +36,8 @@ view Hutch(hens: [HenId], scene: Scene?) {
     for wire in 1..24 { <path class="wire" d="M{15 * wire} 4V92"/> }
     <path class="tray" d="M4 92H356V112q0 8-8 8H12q-8 0-8-8Z"/>
     for perch, hen in hens key perch {
-      demeanor = demeanor_of(scene.map(it => it.moods[perch]) else 0)
-      gesture = if play.is_watching and scene?.actor == perch { scene?.gesture } else { none }
-      <g transform="translate({56 + 88 * perch} 58) scale(0.76)" style.--offbeat="{hen * -370}ms">
-        <Quail family={family_of(hen)} demeanor={demeanor} gesture={gesture}/>
+      <g transform="translate({56 + 88 * perch} 58) scale(0.76)">
+        <PennedQuail hen={hen} perch={perch} scene={scene}/>
       </g>
       <text class="hen-eggs" x={56 + 88 * perch} y="111">
         "{scene.map(it => it.eggs.nests[perch]) else 0}"

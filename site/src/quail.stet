@@ -17,12 +17,14 @@ pub view Quail(
   demeanor: Demeanor = :settled,
   gesture: Gesture? = none,
   is_cockerel: Bool = false,
+  ...g,
 ) {
   <g
     class="quail plumage-{family} is-{demeanor.name}"
     class.cockerel={is_cockerel}
     class.ruffling={gesture is some(:ruffle)}
     class.stretching={gesture is some(:stretch)}
+    ...
   >
     <ellipse class="shadow" cx="-2" cy="44" rx="32" ry="5"/>
     <path class="legs" d="M-9 30v13m-5 1 5-1 7 1M7 30v13m-5 1 5-1 7 1"/>

@@ -1,12 +1,11 @@
 // The player's four pens. The hens are laid over them, so that one can walk from pen to pen.
 import icons { Icon }
 import ./evidence { have_met }
-import ./flock { family_of }
 import ./hen_drag { button_id, hen_drag, yard_id }
 import ./names { pen_name }
 import ./pen_picture { PenPicture }
+import ./penned_quail { PennedQuail, face_at }
 import ./play
-import ./quail { Quail, demeanor_of }
 import ./rosette { Rosette }
 import ./seating { HenId, PenId, all_hens, pen_count }
 
@@ -62,21 +61,18 @@ pub view Yard() {
 view Hen(hen: HenId, ...button) {
   (pen, perch) = (play.seating.pen_of(hen), play.seating.perch_of(hen))
   scene = @scenes[pen]
-  demeanor = demeanor_of(scene.map(it => it.moods[perch]) else 0)
-  gesture = if play.is_watching and scene?.actor == perch { scene?.gesture } else { none }
 
   <button
     id={button_id(hen)}
     class="hen pen-{pen} perch-{perch}"
-    style.--offbeat="{hen * -370}ms"
-    aria-label="{play.name_of(hen)}, {demeanor.name}, in {pen_name(pen)}"
+    aria-label="{play.name_of(hen)}, {face_at(perch, scene).name}, in {pen_name(pen)}"
     aria-pressed={play.held == hen or play.picks.has(hen)}
     aria-disabled={play.is_watching or play.phase == :over}
     on.click={if play.phase == :choosing { play.toggle_pick(hen) } else { play.pick_up(hen) }}
     ...
   >
     <svg viewBox="-60 -66 120 116" aria-hidden="true">
-      <Quail family={family_of(hen)} demeanor={demeanor} gesture={gesture}/>
+      <PennedQuail hen={hen} perch={perch} scene={scene}/>
     </svg>
     if play.picks.has(hen) { <Rosette class="pinned"/> }
     <span class="name-tag">

@@ -1,6 +1,7 @@
 import test_tabs { css, open_tab, wait }
 import ./game { replay }
 import ./page_helpers { hen_button, name_tags, open_after, open_on, pass_week }
+import ./quail { demeanor_of }
 import ./sample_game { rotated_weeks, test_seed }
 
 with test_tabs
