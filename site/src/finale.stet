@@ -30,6 +30,7 @@ pub view Finale() {
   var is_asking = false
 
   // A task stops when its view goes, so a yes can't erase a game that another tab has begun since.
+  // Masthead's way, an action at the top of the file, would outlast this view.
   task ask_to_play_again {
     run while @is_asking
 

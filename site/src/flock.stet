@@ -1,4 +1,7 @@
 // One generation of hens, and how the next is bred from it.
+//
+// The claims about parents spell out 3 hens to a family and 4 families, in place of `family_of` and
+// `family_count`, so that a slip in those can't change the claims along with the code.
 import json { Json }
 import random { Rng }
 import ./genes { Genes, Variation, founders, inherit, takes_after }

@@ -7,6 +7,8 @@ import ./quail { Portrait }
 
 live weeks_done = play.generation * weeks_in_season + play.entries.size
 
+// Finale asks in a task, so that its question goes when it does. The masthead is always there, so
+// an action will do. This question stays open when another tab moves, as README.md says.
 action ask_to_start_over() {
   skip if running
 

@@ -1,4 +1,8 @@
 // Which cockerels the player may give to her mothers.
+//
+// The claims here spell out 3 hens to a family, 4 families and 2 mates at most. If they used
+// `family_of`, `family_count` and `most_mates`, as the code does, a slip in one of those would
+// change the claims along with the code, and they'd still be proved.
 import json { Json }
 import ./flock { Cockerel, Mothers, Parents, family_count, family_of }
 import ./seating { HenId, all_hens, flock_size }
