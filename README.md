@@ -70,6 +70,18 @@ The step that starts over is proved to run only once you've said yes, by a kind 
 - Shuffle takes Skip's place when a week ends, so it ignores presses for half a second, unless you skipped.
 - A hen lays at most one egg a day. The other numbers are made up.
 
+## Known limits
+
+- There's no undo. A second press on Skip can land on Shuffle, and a second on "Choose their mates" hatches the chicks if four mates are already chosen. Only a quick double click is ignored.
+- A headline can name the same hens as both highest and lowest, if all the figures tie.
+- A hen who "steals" can turn out to have "Soothed", since the notebook and the real natures use different scales. In one trial, that was so for 101 of the 364 headlines that named a thief after the first season.
+- In a trial of 300 games, forecasts ran about 0.1 too high, and typically missed a brood's real average by 0.3. Those figures are rough.
+- The ribbon takes no evidence to win. Breeding from the first hen of each family won it in 125 games of 150, though it never won gold.
+- The page doesn't say when a killed browser has lost some play.
+- Nothing on the page brings back a save that was put aside as unreadable, even by an earlier version.
+- On a touch screen 360 pixels wide, the notebook scrolls sideways by up to 12 pixels while you choose mothers, even at the usual size of text.
+- In high contrast, the calendar's finished weeks look like the rest, and with a dark theme the family tree's names are dark brown on black.
+
 ## The code
 
 It's all in site/src. The rules have no vars or views, and read best in this order: seating, genes, pen, scenes, week, evidence, fit, influence, standouts, flock, mating, forecast, game and medals. play.stet has the state, and the rest are words and views. Who really did what in a pen is private to pen.stet, so a view can't show it. The longer proofs are in site/src/proofs. A page test can't set the size of the browser's text, so test/large_text.py drives Chromium itself.
