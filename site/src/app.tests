@@ -4,6 +4,23 @@ import ./sample_game { end_of_season, rotated_weeks, start_of_season, up_to_the_
 
 with test_tabs
 
+test "README.md's first moves go as it says, whatever the flock" {
+  tab = open_after([], seed: u32(each(0..6)))
+  pass_week(tab)
+  expect tab.is_visible("Week 2 of 4")
+  expect tab.texts(css(".influence"))[0] == "Can’t tell apart from Sage and Thyme"
+
+  for basil_then_clove in [0, 3] { tab.click(hen_button(basil_then_clove)) }
+  expect tab.texts(css("[data-pen='0'] .remark")) == ["Sage and Thyme have met"]
+
+  pass_week(tab)
+  expect tab.texts(css("tr:has(.verdict) .who")) == ["Basil", "Clove"]
+  expect tab.has_text(
+    css(".prompt"),
+    "10 hens have never been parted from a companion, so they can’t be told apart.",
+  )
+}
+
 test "the calendar shows the season and the weeks that are done" {
   tab = open_after(start_of_season(2) + rotated_weeks(2))
   expect tab.texts(css(".calendar [aria-current='true']")) == ["Season 2"]

@@ -22,6 +22,16 @@ test "the question about playing again goes once another tab has begun a game" {
   expect tab.count(css("dialog")) == 0 and tab.stored(:local, "quail") == newer
 }
 
+test "the question about starting over stays when another tab moves, and a yes erases that game" {
+  tab = open_after(rotated_weeks(2))
+  tab.click("Start over")
+  tab.store(:local, "quail", save_after(rotated_weeks(3)))
+  expect tab.is_visible("Start over?") and tab.has_text(css(".prompt"), "Week 4 of 4")
+  tab.click("Get a new flock")
+  tab.reload()
+  expect tab.is_visible("Week 1 of 4")
+}
+
 test "mothers who were chosen in a tab that slept don't stand in for a later season's" {
   tab = open_after(end_of_season(1))
   pair_up(tab, [("Basil", "Opal"), ("Sage", "Opal"), ("Fig", "Mace"), ("Plum", "Mace")])
